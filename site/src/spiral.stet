@@ -1,0 +1,70 @@
+// Which way the cord is wound along its length, and where that changes.
+//
+// The wire is cut into short pieces, and each goes a twelfth of a turn round the middle of the
+// cord, to the left or to the right. Kinks aren't stored. They're read off the pieces.
+
+pub const coil_count = 64
+pub const pieces_per_coil = 12
+pub const piece_count = coil_count * pieces_per_coil
+
+pub type Hand = left | right
+pub type Piece = Int where 0 <= it < piece_count
+
+// The pieces run from the phone to the receiver.
+pub type Spiral { pub readonly hands: List<Hand> }
+  claim @hands.size == piece_count
+
+// The pieces `from..to`, which are all wound the same way.
+pub data Stretch { from: Int, to: Int, hand: Hand }
+
+pub fn Stretch.size(self) -> Int { @to - @from }
+
+// A cord leaves the factory right-handed.
+pub fn Spiral.new() -> Spiral {
+  claim result.left_count() == 0
+
+  Spiral { hands: List.filled(piece_count, Hand.right) }
+}
+
+pub fn Spiral.left_count(self) -> Size { @hands.count(hand => hand == :left) }
+
+pub fn Spiral.wind(edit self, piece: Piece, hand: Hand) {
+  claim @hands[piece] == hand
+  claim every other in 0..piece_count { other == piece or @hands[other] == old @hands[other] }
+
+  @hands[piece] = hand
+}
+
+// Each kink is given as the piece that follows it.
+pub fn Spiral.kinks(self) -> List<Int> {
+  // A kink is marked only where a left-handed stretch meets a right-handed one.
+  claim every kink in result { 0 < kink < piece_count and @hands[kink - 1] != @hands[kink] }
+
+  // Every such place is marked, and none is marked twice.
+  claim every at in 1..piece_count { @hands[at - 1] == @hands[at] or result.has(at) }
+  claim every i in 1..result.size { result[i - 1] < result[i] }
+
+  var kinks = List<Int>()
+  for at in 1..piece_count {
+    if @hands[at - 1] != @hands[at] { kinks.push(at) }
+  }
+
+  kinks
+}
+
+// The longest stretch that has this piece in it.
+pub fn Spiral.stretch_at(self, piece: Piece) -> Stretch {
+  claim 0 <= result.from <= piece < result.to <= piece_count
+  claim every at in result.from..result.to { @hands[at] == result.hand }
+  claim result.from == 0 or @hands[result.from - 1] != result.hand
+  claim result.to == piece_count or @hands[result.to] != result.hand
+
+  hand = @hands[piece]
+  var from: Int = piece, to: Int = piece + 1
+  while from > 0 and @hands[from - 1] == hand { from -= 1 }
+  while to < piece_count and @hands[to] == hand { to += 1 }
+
+  Stretch { from, to, hand }
+}
+
+pub fn Spiral.stretches(self) -> List<Stretch> { ([0] + @kinks()).map(start => @stretch_at(start)) }
