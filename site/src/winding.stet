@@ -1,0 +1,134 @@
+// The ledger of turns. Every turn that's put in at the receiver is somewhere in the cord: as twist,
+// as writhe (the cord's loops and braids), or in coils that have been reversed.
+//
+// Amounts are whole numbers, so that nothing leaks away by rounding. Right-handed is positive.
+import ./spiral { Hand, Piece, Spiral, pieces_per_coil }
+
+pub const one_turn = 120_000
+
+// A piece that went a twelfth of a turn to the right now goes a twelfth to the left.
+const per_reversed_piece = 2 * one_turn / pieces_per_coil
+
+// The cord won't take more twist and writhe than this from a hand.
+pub const most_strain = 12 * one_turn
+
+// A hand holds the receiver at a whole number of turns.
+pub type Grip = held(turns: Int) | hanging
+
+pub type Winding {
+  pub readonly grip: Grip,
+  // How far the receiver has turned. It takes a moment to catch up with the grip.
+  pub readonly turned: Int,
+  pub readonly twist: Int,
+  pub readonly writhe: Int,
+  pub readonly spiral: Spiral,
+}
+  claim @turned == @twist + @writhe - @spiral.left_count() * per_reversed_piece
+
+pub fn Winding.new() -> Winding {
+  claim result.is_held_at(0)
+
+  Winding { grip: :held(0), turned: 0, twist: 0, writhe: 0, spiral: Spiral() }
+}
+
+// Whether the receiver is held, and has come to rest at this many turns.
+pub fn Winding.is_held_at(self, turns: Int) -> Bool {
+  @grip == :held(turns) and @turned % one_turn == 0 and @turned / one_turn == turns
+}
+
+// What's in the cord and trying to get out. Reversed coils are at ease, and don't count.
+pub fn Winding.strain(self) -> Int { @twist + @writhe }
+
+// The cord has moved into a shape with this much writhe, and its twist makes up the difference.
+pub fn Winding.writhe_to(edit self, writhe: Int) {
+  claim @writhe == writhe
+  claim @grip == old @grip and @turned == old @turned and @spiral == old @spiral
+
+  @twist -= writhe - @writhe
+  @writhe = writhe
+}
+
+// Winds one piece of the spiral this way, and the twist makes up the difference.
+pub fn Winding.wind(edit self, piece: Piece, hand: Hand) {
+  claim @spiral.hands[piece] == hand
+  claim @grip == old @grip and @turned == old @turned and @writhe == old @writhe
+
+  if @spiral.hands[piece] == hand { return }
+  @spiral.wind(piece, hand)
+  @twist += if hand == :left { per_reversed_piece } else { -per_reversed_piece }
+}
+
+// Whether the cord can take one more turn this way, on top of those that are on their way in.
+pub fn Winding.can_twirl(self, hand: Hand) -> Bool {
+  :held(turns) = @grip else return false
+  strain = @strain() + turns * one_turn - @turned
+  if hand == :right { strain + one_turn <= most_strain } else { strain - one_turn >= -most_strain }
+}
+
+pub fn Winding.twirl(edit self, hand: Hand) {
+  claim if not (old self).can_twirl(hand) { identical(self, old self) }
+  claim if (old self).can_twirl(hand) and old @grip is :held(turns) {
+    @grip == :held(if hand == :right { turns + 1 } else { turns - 1 })
+  }
+
+  if @can_twirl(hand) and @grip is :held(turns) {
+    @grip = :held(if hand == :right { turns + 1 } else { turns - 1 })
+  }
+}
+
+// Turns the receiver. One that's held stops where the grip wants it, and goes no other way.
+pub fn Winding.spin(edit self, angle: Int) {
+  claim @grip == old @grip and @writhe == old @writhe and @spiral == old @spiral
+  claim if @grip == :hanging { @turned == old @turned + angle }
+  claim if @grip is :held(turns) {
+    min(old @turned, turns * one_turn) <= @turned <= max(old @turned, turns * one_turn)
+  }
+
+  allowed = match @grip {
+    :hanging => angle
+    :held(_) => angle.clamp(min(@lag(), 0), max(@lag(), 0))
+  }
+
+  @turned += allowed
+  @twist += allowed
+}
+
+// How far the receiver still has to turn to catch up with the grip.
+pub fn Winding.lag(self) -> Int {
+  if @grip is :held(turns) { turns * one_turn - @turned } else { 0 }
+}
+
+pub fn Winding.let_go(edit self) {
+  claim identical(self, Winding { ..old self, grip: :hanging })
+
+  @grip = :hanging
+}
+
+// The hand takes the receiver at the nearest whole turn.
+pub fn Winding.pick_up(edit self) {
+  claim @grip is :held(_) and @turned == old @turned
+  claim if old @grip == :hanging { @lag().abs() <= one_turn / 2 } else { @grip == old @grip }
+
+  if @grip == :hanging { @grip = :held((@turned + one_turn / 2).floor_div(one_turn)) }
+}
+
+// The ledger as the page shows it, in tenths of a turn.
+pub data Tally { total: Int, twist: Int, braids: Int, reversed: Int }
+
+const one_tenth = one_turn / 10
+
+fn tenths(amount: Int) -> Int { (amount + one_tenth / 2).floor_div(one_tenth) }
+
+pub fn Winding.tally(self) -> Tally {
+  // The figures add up exactly, though each is rounded.
+  claim result.total == result.twist + result.braids + result.reversed
+  claim if @grip is :held(turns) and @lag() == 0 { result.total == 10 * turns }
+  claim (result.total * one_tenth - @turned).abs() <= one_tenth / 2
+  claim (result.braids * one_tenth - @writhe).abs() <= one_tenth / 2
+  claim (result.twist * one_tenth - @twist).abs() <= 3 * one_tenth / 2
+
+  total = tenths(@turned)
+  braids = tenths(@writhe)
+  reversed = tenths(-Int(@spiral.left_count()) * per_reversed_piece)
+  Tally { total, twist: total - braids - reversed, braids, reversed }
+}
