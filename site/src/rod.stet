@@ -1,0 +1,189 @@
+// The cord's motion. Forces propose where each node goes next, and the path decides if it may.
+import math { pi }
+
+import ./bodies { phone, plug_to_grip }
+import ./contact { Contact, cord_radius }
+import ./elastic { coil_pitch }
+import ./geometry { Vector, limited, share_nearest, vector }
+import ./path { Path, link_count }
+import ./spiral { coil_count }
+
+pub const tick_seconds = 1.0 / 240.0
+const steps_per_tick = 6
+
+// Node 0 is inside the phone, the coils run from the socket to the plug, and the last node is the
+// middle of the receiver.
+pub const socket = 1
+pub const plug = socket + coil_count
+pub const grip = plug + 1
+
+const gravity = 1500.0
+const air_drag = 2.2
+const inner_drag = 90.0
+const top_speed = 2600.0
+
+const plug_mass = 7.0
+const grip_mass = 15.0
+const receiver_stiffness = 400_000.0
+
+// What acts on the rod from outside during one tick.
+pub data Load {
+  torque: F64 = 0.0,
+  // Where a hand is holding the receiver, if one is.
+  hand: Vector? = none,
+  // A node that a finger has hooked, and where the finger is.
+  hook: (Int, Vector)? = none,
+  // How much longer than usual each coil would like to be.
+  openings: List<F64> = List.filled(coil_count, 0.0),
+}
+
+pub type Rod { pub readonly path: Path, places: List<Vector>, velocities: List<Vector> }
+
+// A rod that hangs in a half circle from the phone, and comes up to the receiver.
+pub fn Rod.new() -> Rod {
+  radius = coil_pitch * F64(coil_count) / pi
+  var places: List<Vector> = [vector(0.0, -coil_pitch)]
+  for i in 0..=coil_count {
+    angle = pi * F64(i) / F64(coil_count)
+
+    // A perfectly flat rod would never know which way to buckle.
+    depth = 6.0 * angle.sin() * (3.0 * angle).sin()
+    places.push(vector(radius * (1.0 - angle.cos()), radius * angle.sin(), depth))
+  }
+
+  places[plug].z = 0.0
+  places.push(places[plug] - vector(0.0, plug_to_grip))
+  path = Path.through(places) else panic("a half circle doesn't touch itself")
+  Rod { path, places, velocities: List.filled(link_count + 1, vector(0.0, 0.0)) }
+}
+
+pub fn Rod.tick(edit self, load: Load) {
+  claim @path == old @path or path.never_passes_through(old @path.points, @path.points)
+
+  before = copy @places
+  contacts = contact.find(@places)
+  var forces = List.filled(link_count + 1, vector(0.0, 0.0))
+  for _ in 0..steps_per_tick {
+    @gather_forces(load, contacts, edit forces)
+    @accelerate(forces, tick_seconds / F64(steps_per_tick))
+  }
+
+  @move_path(before)
+}
+
+// Links that would go through each other are stopped dead, and the rest may still move. If that
+// only makes more trouble, the whole rod waits.
+fn Rod.move_path(edit self, before: [Vector]) {
+  claim @path == old @path or path.never_passes_through(old @path.points, @path.points)
+
+  for _ in 0..6 {
+    at_fault = @path.move_to(@places)
+    if at_fault.is_empty() { return }
+    for link in at_fault {
+      @stop(link, before[link])
+      @stop(link + 1, before[link + 1])
+    }
+  }
+
+  for node, place in before { @stop(node, place) }
+}
+
+fn Rod.stop(edit self, node: Int, place: Vector) {
+  @places[node] = place
+  @velocities[node] = vector(0.0, 0.0)
+}
+
+fn mass(node: Int) -> F64 {
+  if node == grip { grip_mass } else if node == plug { plug_mass } else { 1.0 }
+}
+
+fn Rod.accelerate(edit self, forces: [Vector], seconds: F64) {
+  for node in socket + 1..=grip {
+    acceleration = forces[node] / mass(node) + vector(0.0, gravity) - @velocities[node] * air_drag
+    var velocity = limited(@velocities[node] + acceleration * seconds, top_speed)
+    if node >= plug { velocity.z = 0.0 }
+    @velocities[node] = velocity
+    @places[node] += velocity * seconds
+  }
+}
+
+fn Rod.gather_forces(self, load: Load, contacts: [Contact], edit forces: List<Vector>) {
+  forces.fill(vector(0.0, 0.0))
+  @spring_back(load, edit forces)
+  @bump_into_bodies(edit forces)
+  for touch in contacts { touch.push(@places, @velocities, edit forces) }
+  if load.hand is some(hand) { @hold(hand, edit forces) }
+  if load.hook is some((node, finger)) {
+    pull = vector(finger.x - @places[node].x, finger.y - @places[node].y) * 5000.0
+    forces[node] += limited(pull, 160_000.0) - @velocities[node] * 120.0
+  }
+}
+
+fn Rod.spring_back(self, load: Load, edit forces: List<Vector>) {
+  var previous = elastic.edge(@places[0], @places[socket])
+  for node in socket..=plug {
+    edge = elastic.edge(@places[node], @places[node + 1])
+    tension = if node == plug {
+      receiver_stiffness * (edge.length - plug_to_grip)
+    } else {
+      elastic.tension(edge.length - coil_pitch - load.openings[node - socket])
+    }
+
+    pull = edge.along * tension + (@velocities[node + 1] - @velocities[node]) * inner_drag
+    (behind, ahead) = elastic.joint_forces(previous, edge, load.torque)
+    forces[node - 1] += behind
+    forces[node] += pull - behind - ahead
+    forces[node + 1] += ahead - pull
+    previous = edge
+  }
+}
+
+// The first few coils at each end are plugged into a body, and so can't keep away from it.
+const plugged_coils = 3
+
+fn Rod.bump_into_bodies(self, edit forces: List<Vector>) {
+  receiver = bodies.receiver(@places[plug], @places[grip])
+  for node in socket + plugged_coils..=plug {
+    if phone.way_out(@places[node], cord_radius) is some(out) {
+      forces[node] += out * contact.stiffness
+    }
+  }
+
+  for node in socket..=plug - plugged_coils {
+    out = receiver.way_out(@places[node], cord_radius) else continue
+    forces[node] += out * contact.stiffness
+    @push_receiver(@places[node], -out * contact.stiffness, edit forces)
+  }
+
+  for end in [receiver.from, @places[grip], receiver.to] {
+    out = phone.way_out(end, receiver.radius) else continue
+    @push_receiver(end, out * contact.stiffness, edit forces)
+  }
+}
+
+// Shares a force between the receiver's two nodes, as a lever would.
+fn Rod.push_receiver(self, at: Vector, force: Vector, edit forces: List<Vector>) {
+  far_end = @places[plug].mix(@places[grip], 2.0)
+  share = 2.0 * share_nearest(@places[plug], far_end, at)
+  forces[plug] += force * (1.0 - share)
+  forces[grip] += force * share
+}
+
+// The hand is strong, but not so strong as to crush the cord, and the wrist likes to be upright.
+fn Rod.hold(self, hand: Vector, edit forces: List<Vector>) {
+  forces[grip] += limited((hand - @places[grip]) * 60_000.0, 420_000.0) - @velocities[grip] * 220.0
+
+  down = (@places[plug] - @places[grip]) / plug_to_grip
+  clockwise = vector(-down.y, down.x)
+  swing = (@velocities[plug] - @velocities[grip]).dot(clockwise)
+  wrist = clockwise * (-70_000.0 * tilt(@places[plug], @places[grip]) - 110.0 * swing)
+  forces[plug] += wrist
+  forces[grip] -= wrist
+}
+
+// How far the receiver leans clockwise from upright. One that's upside down counts as clockwise,
+// so that it's turned back with its plug toward the phone.
+pub fn tilt(plug_at: Vector, grip_at: Vector) -> F64 {
+  angle = (grip_at.x - plug_at.x).atan2(plug_at.y - grip_at.y)
+  if angle < -pi / 2.0 { angle + 2.0 * pi } else { angle }
+}
