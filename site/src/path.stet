@@ -64,6 +64,7 @@ pub fn Path.move_to(edit self, places: [Vector]) -> List<Int> {
   at_fault
 }
 
+pub fn Path.place(self, node: Int) -> Vector { place_of(@points[node]) }
 pub fn Path.places(self) -> List<Vector> { @points.map(place_of) }
 
 fn clashes(before: [Point], after: [Point]) -> List<Int> {

@@ -1,0 +1,108 @@
+// The whole toy, a tick at a time: the rod that moves, and the ledger of its turns.
+import ./bodies { plug_to_grip }
+import ./elastic { coil_pitch }
+import ./geometry { Spot, Vector, limited, spot, vector }
+import ./rod { Load, Rod, tick_seconds }
+import ./spiral { Hand, coil_count }
+import ./winding { Winding, one_turn }
+
+// How far from the socket a hand can take the receiver.
+pub const reach = 2.55 * coil_pitch * F64(coil_count) + plug_to_grip
+
+pub const at_ease = spot(420.0, -120.0)
+pub const together = spot(150.0, -112.0)
+
+const hand_speed = 1900.0
+
+// These are in turns and seconds.
+const twirl_speed = 3.5
+const top_spin = 4.0
+const receiver_inertia = 520_000.0
+const spin_drag = 1.1
+
+pub type Cord {
+  pub readonly rod: Rod,
+  pub readonly winding: Winding,
+  // Where the hand is, and where it's going.
+  pub readonly hand: Spot = at_ease,
+  pub readonly goal: Spot = at_ease,
+  // How fast a hanging receiver is spinning, in turns a second.
+  pub readonly spin: F64 = 0.0,
+}
+
+pub fn Cord.new() -> Cord { Cord { rod: Rod(), winding: Winding() } }
+
+pub fn in_turns(amount: Int) -> F64 { F64(amount) / F64(one_turn) }
+fn from_turns(turns: F64) -> Int { (turns * F64(one_turn)).round().to_int_clamped() }
+
+pub fn Cord.is_held(self) -> Bool { @winding.grip != :hanging }
+
+// Where the middle of the receiver is.
+pub fn Cord.receiver(self) -> Spot { @rod.path.place(rod.grip).xy() }
+
+// The hand stays in reach of the socket, and below the phone or to the right of it.
+fn allowed(wanted: Spot) -> Spot {
+  (beside, below) = (together.x, 260.0)
+  var place = spot(max(wanted.x, -200.0), max(wanted.y, -300.0))
+  if place.x < beside and place.y < below {
+    if beside - place.x < below - place.y { place.x = beside } else { place.y = below }
+  }
+
+  limited(Vector.of(place, 0.0), reach).xy()
+}
+
+// Sends the hand somewhere. If the receiver is hanging, the hand picks it up first.
+pub fn Cord.carry_to(edit self, place: Spot) {
+  claim every turns: Int {
+    if (old @winding).is_held_at(turns) { @winding.is_held_at(turns) }
+  }
+
+  if not @is_held() {
+    @winding.pick_up()
+    @hand = @receiver()
+    @spin = 0.0
+  }
+
+  @goal = allowed(place)
+}
+
+pub fn Cord.twirl(edit self, hand: Hand) { @winding.twirl(hand) }
+pub fn Cord.let_go(edit self) { @winding.let_go() }
+
+pub fn Cord.tick(edit self) {
+  // While both ends are held, the turns in the cord stay fixed, however it coils.
+  claim @winding.grip == old @winding.grip
+  claim every turns: Int {
+    if (old @winding).is_held_at(turns) { @winding.is_held_at(turns) }
+  }
+
+  torque = elastic.torque(in_turns(@winding.twist))
+  @move_hand()
+  @turn_receiver(torque)
+  @rod.tick(Load { torque, hand: if @is_held() { Vector.of(@hand, 0.0) } else { none } })
+  @winding.writhe_to(from_turns(elastic.writhe(@rod.path.places(), in_turns(@winding.writhe))))
+}
+
+fn Cord.move_hand(edit self) {
+  step = limited(Vector.of(@goal - @hand, 0.0) * 22.0, hand_speed) * tick_seconds
+  next = @hand + step.xy()
+
+  // A hand that has just picked the receiver up may still be somewhere that it couldn't have gone.
+  @hand = next + limited(Vector.of(allowed(next) - next, 0.0), hand_speed * tick_seconds).xy()
+}
+
+fn Cord.turn_receiver(edit self, torque: F64) {
+  if @is_held() {
+    lag = in_turns(@winding.lag())
+    speed = (lag.abs() * 9.0).clamp(0.4, twirl_speed)
+    @winding.spin(from_turns(speed.copysign(lag) * tick_seconds))
+  } else {
+    @spin -= (torque / receiver_inertia + @spin * spin_drag) * tick_seconds
+    @spin = @spin.clamp(-top_spin, top_spin)
+    @winding.spin(from_turns(@spin * tick_seconds))
+  }
+}
+
+pub fn Cord.run(edit self, ticks: Int) {
+  for _ in 0..ticks { @tick() }
+}

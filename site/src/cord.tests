@@ -1,0 +1,44 @@
+const second = 240
+
+fn braided(turns: Int) -> Cord {
+  var cord = Cord()
+  for _ in 0..turns.abs() {
+    cord.twirl(if turns > 0 { :right } else { :left })
+  }
+
+  cord.carry_to(together)
+  cord.run(6 * second)
+  cord
+}
+
+test "twist turns into a braid of the same hand when the ends come together" {
+  right = braided(6).winding.tally()
+  expect right.total == 60 and right.braids > 30
+  left = braided(-6).winding.tally()
+  expect left.total == -60 and left.braids < -30
+}
+
+test "a cord with no turns in it doesn't braid" { expect braided(0).winding.tally().braids == 0 }
+
+test "pulling the ends apart turns a braid back into twist" {
+  var cord = braided(3)
+  cord.carry_to(spot(1400.0, 0.0))
+  cord.run(4 * second)
+  expect cord.winding.tally() == winding.Tally { total: 30, twist: 30, braids: 0, reversed: 0 }
+}
+
+test "a hanging receiver spins the turns away" {
+  var cord = braided(8)
+  cord.let_go()
+  cord.run(14 * second)
+  expect cord.winding.tally().total == 0 and cord.spin.abs() < 0.05
+  cord.carry_to(at_ease)
+  cord.run(3 * second)
+  expect cord.winding.is_held_at(0) and cord.winding.tally().braids == 0
+}
+
+test "the hand keeps within reach, and out of the phone" (x: i16, y: i16) {
+  place = allowed(spot(F64(x), F64(y)))
+  expect place.length() <= reach + 1e-6
+  expect bodies.phone.way_out(Vector.of(place, 0.0), 34.0) is none
+}
