@@ -6,8 +6,10 @@ import ./rod { Load, Rod, tick_seconds }
 import ./spiral { Hand, coil_count }
 import ./winding { Winding, one_turn }
 
+const rest_length = coil_pitch * F64(coil_count)
+
 // How far from the socket a hand can take the receiver.
-pub const reach = 2.55 * coil_pitch * F64(coil_count) + plug_to_grip
+pub const reach = 2.55 * rest_length + plug_to_grip
 
 pub const at_ease = spot(420.0, -120.0)
 pub const together = spot(150.0, -112.0)
@@ -39,6 +41,9 @@ pub fn Cord.is_held(self) -> Bool { @winding.grip != :hanging }
 
 // Where the middle of the receiver is.
 pub fn Cord.receiver(self) -> Spot { @rod.path.place(rod.grip).xy() }
+
+// The distance between the cord's ends, where 1 is its length at rest.
+pub fn Cord.stretch(self) -> F64 { @rod.path.place(rod.plug).length() / rest_length }
 
 // The hand stays in reach of the socket, and below the phone or to the right of it.
 fn allowed(wanted: Spot) -> Spot {

@@ -12,9 +12,14 @@ const stretch_stiffness = 30_000.0
 const bend_stiffness = 1_500_000.0
 const torque_per_turn = 650_000.0
 
+// Past about 22 degrees, the coils on the inside of a bend touch, and it's much harder to bend
+// more.
+const jams_at = 0.93
+const jamming = 18.0
+
 // A cord that's pulled or twisted very hard gives way, and doesn't crush its own loops.
 const most_tension = 240_000.0
-const most_torque = 3_200_000.0
+const most_torque = 2_600_000.0
 
 // Grows like `x` while that's small, and never reaches `limit`.
 fn softened(x: F64, limit: F64) -> F64 { x * limit / (limit * limit + x * x).sqrt() }
@@ -42,7 +47,7 @@ pub fn joint_forces(first: Edge, second: Edge, torque: F64) -> (Vector, Vector) 
   (a, b) = (first.along, second.along)
   cosine = a.dot(b)
   sharpness = 1.0 / (1.0 + cosine)
-  bending = bend_stiffness * 4.0 * sharpness * sharpness
+  bending = bend_stiffness * (4.0 * sharpness * sharpness + jamming * max(jams_at - cosine, 0.0))
   twisting = a.cross(b) * (torque * sharpness)
   on_first = (twisting - (b - a * cosine) * bending) / first.length
   on_second = ((a - b * cosine) * bending - twisting) / second.length

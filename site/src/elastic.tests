@@ -17,6 +17,7 @@ fn bending_energy(places: [Vector]) -> F64 {
   for i in 1..links.size {
     angle = links[i - 1].along.dot(links[i].along).acos()
     energy += bend_stiffness * 2.0 * (angle / 2.0).tan().powi(2)
+    energy += bend_stiffness * jamming * max(jams_at - angle.cos(), 0.0).powi(2) / 2.0
   }
 
   energy
