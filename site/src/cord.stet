@@ -42,6 +42,10 @@ pub fn Cord.is_held(self) -> Bool { @winding.grip != :hanging }
 // Where the middle of the receiver is.
 pub fn Cord.receiver(self) -> Spot { @rod.path.place(rod.grip).xy() }
 
+pub fn Cord.tilt(self) -> F64 {
+  rod.tilt(@rod.path.place(rod.plug), @rod.path.place(rod.grip))
+}
+
 // The distance between the cord's ends, where 1 is its length at rest.
 pub fn Cord.stretch(self) -> F64 { @rod.path.place(rod.plug).length() / rest_length }
 
