@@ -2,7 +2,7 @@
 // keeps the cord from passing through itself, which is path.stet's job.
 import ./geometry { Vector, approach }
 
-pub const cord_radius = 14.0
+pub const cord_radius = 15.0
 
 pub const stiffness = 90_000.0
 const friction = 60.0

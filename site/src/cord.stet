@@ -9,17 +9,17 @@ import ./winding { Winding, one_turn }
 const rest_length = coil_pitch * F64(coil_count)
 
 // How far from the socket a hand can take the receiver.
-pub const reach = 2.55 * rest_length + plug_to_grip
+pub const reach = 2.3 * rest_length + plug_to_grip
 
-pub const at_ease = spot(420.0, -120.0)
-pub const together = spot(150.0, -112.0)
+pub const at_ease = spot(480.0, -120.0)
+pub const together = spot(165.0, -112.0)
 
 const hand_speed = 1900.0
 
 // These are in turns and seconds.
 const twirl_speed = 3.5
 const top_spin = 4.0
-const receiver_inertia = 520_000.0
+const receiver_inertia = 450_000.0
 const spin_drag = 1.1
 
 pub type Cord {

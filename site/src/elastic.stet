@@ -8,25 +8,28 @@ import ./geometry { Vector, carried, vector }
 
 pub const coil_pitch = 11.0
 
-const stretch_stiffness = 30_000.0
-const bend_stiffness = 1_500_000.0
-const torque_per_turn = 650_000.0
+const stretch_stiffness = 36_000.0
+const bend_stiffness = 2_000_000.0
+const torque_per_turn = 620_000.0
 
-// Past about 22 degrees, the coils on the inside of a bend touch, and it's much harder to bend
+// Past about 30 degrees, the coils on the inside of a bend touch, and it's much harder to bend
 // more.
-const jams_at = 0.93
-const jamming = 18.0
+const jams_at = 0.87
+const jamming = 14.0
 
 // A cord that's pulled or twisted very hard gives way, and doesn't crush its own loops.
 const most_tension = 240_000.0
-const most_torque = 2_600_000.0
+const most_torque = 2_100_000.0
 
 // Grows like `x` while that's small, and never reaches `limit`.
 fn softened(x: F64, limit: F64) -> F64 { x * limit / (limit * limit + x * x).sqrt() }
 
 pub fn tension(stretch: F64) -> F64 {
   force = stretch_stiffness * stretch
-  if force > 0.0 { softened(force, most_tension) } else { force }
+  if force < 0.0 { return force }
+
+  // Once the coils have been pulled out, the wire itself takes the load.
+  softened(force, most_tension) + stretch_stiffness * max(stretch - 0.75 * coil_pitch, 0.0)
 }
 
 pub fn torque(twist_in_turns: F64) -> F64 {

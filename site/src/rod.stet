@@ -18,7 +18,7 @@ pub const plug = socket + coil_count
 pub const grip = plug + 1
 
 const gravity = 1500.0
-const air_drag = 2.2
+const air_drag = 1.7
 const inner_drag = 90.0
 const top_speed = 2600.0
 
@@ -171,12 +171,12 @@ fn Rod.push_receiver(self, at: Vector, force: Vector, edit forces: List<Vector>)
 
 // The hand is strong, but not so strong as to crush the cord, and the wrist likes to be upright.
 fn Rod.hold(self, hand: Vector, edit forces: List<Vector>) {
-  forces[grip] += limited((hand - @places[grip]) * 60_000.0, 420_000.0) - @velocities[grip] * 220.0
+  forces[grip] += limited((hand - @places[grip]) * 80_000.0 - @velocities[grip] * 1500.0, 800_000.0)
 
   down = (@places[plug] - @places[grip]) / plug_to_grip
   clockwise = vector(-down.y, down.x)
   swing = (@velocities[plug] - @velocities[grip]).dot(clockwise)
-  wrist = clockwise * (-70_000.0 * tilt(@places[plug], @places[grip]) - 110.0 * swing)
+  wrist = clockwise * (-110_000.0 * tilt(@places[plug], @places[grip]) - 160.0 * swing)
   forces[plug] += wrist
   forces[grip] -= wrist
 }

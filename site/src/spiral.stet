@@ -3,7 +3,7 @@
 // The wire is cut into short pieces, and each goes a twelfth of a turn round the middle of the
 // cord, to the left or to the right. Kinks aren't stored. They're read off the pieces.
 
-pub const coil_count = 64
+pub const coil_count = 80
 pub const pieces_per_coil = 12
 pub const piece_count = coil_count * pieces_per_coil
 

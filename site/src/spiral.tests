@@ -6,20 +6,20 @@ fn reversed(from: Int, to: Int) -> Spiral {
 
 test "a new cord is one right-handed stretch, with no kinks" {
   expect Spiral().kinks().is_empty()
-  expect Spiral().stretches() == [Stretch { from: 0, to: 768, hand: :right }]
+  expect Spiral().stretches() == [Stretch { from: 0, to: 960, hand: :right }]
 }
 
 test "a reversed stretch in the middle has a kink at each end" {
   spiral = reversed(100, 130)
   expect spiral.kinks() == [100, 130]
-  expect spiral.stretches().map(stretch => stretch.size()) == [100, 30, 638]
+  expect spiral.stretches().map(stretch => stretch.size()) == [100, 30, 830]
   expect spiral.stretch_at(129) == Stretch { from: 100, to: 130, hand: :left }
 }
 
 test "the ends of the cord aren't kinks" {
   expect reversed(0, 30).kinks() == [30]
-  expect reversed(700, 768).kinks() == [700]
-  expect reversed(0, 768).kinks().is_empty()
+  expect reversed(700, 960).kinks() == [700]
+  expect reversed(0, 960).kinks().is_empty()
 }
 
 test "the stretches cover the cord, and alternate" (pieces: List<Piece>) {

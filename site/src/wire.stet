@@ -20,7 +20,7 @@ pub fn beads(cord: Cord) -> List<Bead> {
   normals = elastic.normals(edges)
   turns = turns_along(cord.winding.spiral)
   twist = in_turns(cord.winding.twist)
-  radius = coil_radius * (1.0 - 0.72 * ramp(cord.stretch(), 1.15, 2.6))
+  radius = coil_radius * (1.0 - 0.66 * ramp(cord.stretch(), 1.15, 2.4))
 
   List.filled_by(piece_count + 1, bead => {
     frame = frame_at(places, edges, normals, F64(bead) / F64(pieces_per_coil))

@@ -1,9 +1,9 @@
 import ./cord { together }
 import ./measure
 
-test "a new cord is 64 right-handed coils, from the socket to the plug" {
+test "a new cord is 80 right-handed coils, from the socket to the plug" {
   wire = beads(Cord())
-  expect measure.linking_number(Cord()) == 64.0
+  expect measure.linking_number(Cord()) == 80.0
   expect every at in 0..piece_count { measure.is_right_handed(wire, at) }
   expect wire[0].center == geometry.vector(0.0, 0.0)
   expect wire[piece_count].center == Cord().rod.path.place(plug)
@@ -21,7 +21,7 @@ test "the turns that were put in can be counted in the picture as it braids" {
   for _ in 0..10 {
     cord.run(50)
     wire = beads(cord)
-    expect measure.linking_number(cord) == F64(64 + turns)
+    expect measure.linking_number(cord) == F64(80 + turns)
     expect measure.closest_pass(wire) > 2.0
   }
 }

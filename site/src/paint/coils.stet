@@ -1,6 +1,8 @@
 // Paints the wire as short arcs, from the back to the front, so that each covers those behind it.
 import browser
 
+import ../geometry { Vector, ramp }
+import ../spiral { coil_count, pieces_per_coil }
 import ../wire { Bead, thickness }
 import ./pen { Pen, outline, red, shadow }
 
@@ -10,8 +12,8 @@ data Arc { first: Int, last: Int, is_near: Bool, depth: F64 }
 const longest_arc = 7
 
 fn is_near(beads: [Bead], piece: Int) -> Bool {
-  beads[piece].place.z + beads[piece + 1].place.z
-    < beads[piece].center.z + beads[piece + 1].center.z
+  (from, to) = (beads[piece], beads[piece + 1])
+  from.place.z + to.place.z < from.center.z + to.center.z
 }
 
 fn arcs_of(beads: [Bead]) -> List<Arc> {
@@ -27,6 +29,18 @@ fn arcs_of(beads: [Bead]) -> List<Arc> {
   arcs.sorted_by(arc => -arc.depth)
 }
 
+// How much each coil is in the shade of strands that pass in front of it, from 0 to 1. Without
+// this, a braid is just a jumble of coils.
+fn shade_of_coils(beads: [Bead]) -> List<F64> {
+  centers = List.filled_by(coil_count, coil => beads[coil * pieces_per_coil + 6].center)
+  centers.map(center => centers.map(other => shade_from(other - center)).max() else 0.0)
+}
+
+fn shade_from(offset: Vector) -> F64 {
+  across = offset.xy().length()
+  ramp(-offset.z - 0.35 * across, 0.0, 14.0) * ramp(across, 52.0, 20.0)
+}
+
 fn trace_wire(pen: Pen, beads: [Bead], right: F64 = 0.0, down: F64 = 0.0) {
   pen.begin_path()
   for bead in beads { pen.line_to(bead.place.x + right, bead.place.y + down) }
@@ -38,17 +52,24 @@ pub fn paint_shadow(pen: Pen, beads: [Bead]) {
 }
 
 pub fn paint(pen: Pen, beads: [Bead]) {
+  shades = shade_of_coils(beads)
   for arc in arcs_of(beads) {
-    trace_wire(pen, beads[arc.first..=arc.last])
+    piece = (arc.first + arc.last) / 2
+    paint_arc(pen, beads, arc, shades[piece / pieces_per_coil])
+  }
+}
 
-    // A square end keeps the dark edge from drawing a seam across the next arc.
-    pen.line_cap = :butt
-    outline(pen, thickness + 1.6, red.edge)
-    pen.line_cap = :round
-    outline(pen, thickness - 0.6, if arc.is_near { red.body } else { red.shade })
-    if arc.is_near and arc.last - arc.first > 3 {
-      trace_wire(pen, beads[arc.first + 1..arc.last], right: -0.8, down: -1.0)
-      outline(pen, 1.7, red.gloss)
-    }
+fn paint_arc(pen: Pen, beads: [Bead], arc: Arc, shade: F64) {
+  trace_wire(pen, beads[arc.first..=arc.last])
+
+  // A square end keeps the dark edge from drawing a seam across the next arc.
+  pen.line_cap = :butt
+  outline(pen, thickness + 1.6, red.edge)
+  pen.line_cap = :round
+  lightness = (if arc.is_near { 57.0 } else { 40.0 }) * (1.0 - 0.45 * shade)
+  outline(pen, thickness - 0.6, "hsl(8 78% {lightness.to_fixed(0)}%)")
+  if arc.is_near and arc.last - arc.first > 4 {
+    trace_wire(pen, beads[arc.first + 2..arc.last - 1], right: -0.8, down: -1.0)
+    outline(pen, 1.8, "hsl(18 100% {(84.0 - 42.0 * shade).to_fixed(0)}%)")
   }
 }

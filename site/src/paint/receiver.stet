@@ -11,9 +11,10 @@ import ./pen { Pen, bar, outline, red, shadow, sheen }
 const cup_offset = 74.0
 
 // A cup's outline, as its radius at each distance from the receiver's axis.
-const cup_profile = [
-  (-22.0, 8.0), (-18.0, 18.0), (-8.0, 27.0), (6.0, 33.0), (22.0, 36.0), (34.0, 36.0),
-]
+const cup_profile = List.filled_by(17, i => {
+  angle = F64(i) * pi / 32.0
+  (34.0 - 58.0 * angle.cos(), 36.0 * angle.sin().pow(0.7))
+})
 
 // Where the cups point: across the picture, and out of it toward the player.
 data Facing { across: F64, outward: F64 }
