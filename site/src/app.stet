@@ -28,6 +28,7 @@ view Page() {
       aria-label="A wall phone and its cord"
       on.mount={await animate(element)}
     ></canvas>
+    <button on.click={@toy.twirl(:left)}>"Twirl left"</button>
     <button on.click={@toy.twirl(:right)}>"Twirl right"</button>
     <button on.click={@toy.carry_to(cord.together)}>"Bring together"</button>
     <button on.click={@toy.carry_to(spot(3000.0, 400.0))}>"Pull straight"</button>

@@ -2,8 +2,9 @@
 import ./bodies { plug_to_grip }
 import ./elastic { coil_pitch }
 import ./geometry { Spot, Vector, limited, spot, vector }
+import ./kinking
 import ./rod { Load, Rod, tick_seconds }
-import ./spiral { Hand, coil_count }
+import ./spiral { Hand, Piece, coil_count, piece_count, pieces_per_coil }
 import ./winding { Winding, one_turn }
 
 const rest_length = coil_pitch * F64(coil_count)
@@ -13,6 +14,12 @@ pub const reach = 2.3 * rest_length + plug_to_grip
 
 pub const at_ease = spot(480.0, -120.0)
 pub const together = spot(165.0, -112.0)
+
+// Past this stretch the cord is nearly straight, and can kink.
+const nearly_straight = 2.0
+
+// The spiral opens up at a kink, by this much.
+const kink_opening = 13.0
 
 const hand_speed = 1900.0
 
@@ -30,6 +37,9 @@ pub type Cord {
   pub readonly goal: Spot = at_ease,
   // How fast a hanging receiver is spinning, in turns a second.
   pub readonly spin: F64 = 0.0,
+  // Where the spiral will give way. It's somewhere else for each pull.
+  weak_spot: Piece = piece_count / 2,
+  ticks: Int = 0,
 }
 
 pub fn Cord.new() -> Cord { Cord { rod: Rod(), winding: Winding() } }
@@ -48,6 +58,8 @@ pub fn Cord.tilt(self) -> F64 {
 
 // The distance between the cord's ends, where 1 is its length at rest.
 pub fn Cord.stretch(self) -> F64 { @rod.path.place(rod.plug).length() / rest_length }
+
+pub fn Cord.is_nearly_straight(self) -> Bool { @stretch() >= nearly_straight }
 
 // The hand stays in reach of the socket, and below the phone or to the right of it.
 fn allowed(wanted: Spot) -> Spot {
@@ -88,7 +100,9 @@ pub fn Cord.tick(edit self) {
   torque = elastic.torque(in_turns(@winding.twist))
   @move_hand()
   @turn_receiver(torque)
-  @rod.tick(Load { torque, hand: if @is_held() { Vector.of(@hand, 0.0) } else { none } })
+  @rewind_spiral()
+  hand = if @is_held() { Vector.of(@hand, 0.0) } else { none }
+  @rod.tick(Load { torque, hand, openings: @openings() })
   @winding.writhe_to(from_turns(elastic.writhe(@rod.path.places(), in_turns(@winding.writhe))))
 }
 
@@ -110,6 +124,26 @@ fn Cord.turn_receiver(edit self, torque: F64) {
     @spin = @spin.clamp(-top_spin, top_spin)
     @winding.spin(from_turns(@spin * tick_seconds))
   }
+}
+
+// A piece changes its hand only every few ticks, so that the eye can follow.
+fn Cord.rewind_spiral(edit self) {
+  @ticks += 1
+  if @ticks % 5 != 0 { return }
+  if @is_nearly_straight() {
+    kinking.give_way(edit @winding, @weak_spot)
+  } else {
+    @weak_spot = piece_count / 4 + (@weak_spot + 53) % (piece_count / 2)
+    kinking.spring_back(edit @winding)
+  }
+}
+
+fn Cord.openings(self) -> List<F64> {
+  kinkiness = @winding.spiral.kinkiness()
+  List.filled_by(
+    coil_count,
+    coil => kink_opening * kinkiness[coil * pieces_per_coil + pieces_per_coil / 2],
+  )
 }
 
 pub fn Cord.run(edit self, ticks: Int) {

@@ -42,3 +42,16 @@ test "the hand keeps within reach, and out of the phone" (x: i16, y: i16) {
   expect place.length() <= reach + 1e-6
   expect bodies.phone.way_out(Vector.of(place, 0.0), 34.0) is none
 }
+
+test "a pull leaves kinks only if it's nearly straight, and they stay when the cord is slack" {
+  var cord = braided(-6)
+  cord.carry_to(spot(1500.0, 0.0))
+  cord.run(4 * second)
+  expect cord.winding.spiral.kinks().is_empty()
+  cord.carry_to(spot(reach, 0.0))
+  cord.run(3 * second)
+  cord.carry_to(together)
+  cord.run(4 * second)
+  expect cord.winding.spiral.kinks().size == 2
+  expect cord.winding.tally().reversed == -60 and cord.winding.is_held_at(-6)
+}

@@ -31,9 +31,12 @@ pub fn linking_number(cord: Cord) -> F64 {
   first = beyond(drawn[0], (path[1] - path[0]).normalize_or_zero(), -60.0)
   last = beyond(drawn[drawn.size - 1], (path[grip] - path[plug]).normalize_or_zero(), 60.0)
   beads = [first] + drawn + [last]
+
+  // On a cord with no twist, some beads are exactly in front of the middle, unless they're nudged.
+  nudge = geometry.vector(3e-5, 7e-5)
   var crossings = 0
   for i in 1..beads.size {
-    (a, b) = (beads[i - 1].place, beads[i].place)
+    (a, b) = (beads[i - 1].place + nudge, beads[i].place + nudge)
     for j in 1..beads.size {
       crossings += crossing(a, b, beads[j - 1].center, beads[j].center)
     }
@@ -58,4 +61,14 @@ pub fn closest_pass(beads: [Bead]) -> F64 {
 pub fn is_right_handed(beads: [Bead], at: Int) -> Bool {
   (here, next) = (beads[at], beads[at + 1])
   (here.place - here.center).cross(next.place - next.center).dot(next.center - here.center) > 0.0
+}
+
+// The beads at which the wire stops going round one way and starts going round the other.
+pub fn changes_of_hand(beads: [Bead]) -> List<Int> {
+  var changes = List<Int>()
+  for at in 1..beads.size - 1 {
+    if is_right_handed(beads, at - 1) != is_right_handed(beads, at) { changes.push(at) }
+  }
+
+  changes
 }

@@ -2,6 +2,7 @@
 //
 // The wire is cut into short pieces, and each goes a twelfth of a turn round the middle of the
 // cord, to the left or to the right. Kinks aren't stored. They're read off the pieces.
+import ./geometry { ramp }
 
 pub const coil_count = 80
 pub const pieces_per_coil = 12
@@ -50,6 +51,19 @@ pub fn Spiral.kinks(self) -> List<Int> {
   }
 
   kinks
+}
+
+// How much each bead, where two pieces meet, is disturbed by a kink. It's 1 at the kink, and has
+// faded to 0 a coil and a half away.
+pub fn Spiral.kinkiness(self) -> List<F64> {
+  var near = List.filled(piece_count + 1, 0.0)
+  for kink in @kinks() {
+    for bead in max(kink - 18, 0)..=min(kink + 18, piece_count) {
+      near[bead] = max(near[bead], ramp(F64((bead - kink).abs()), 18.0, 0.0))
+    }
+  }
+
+  near
 }
 
 // The longest stretch that has this piece in it.

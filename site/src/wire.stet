@@ -9,6 +9,7 @@ import ./spiral { Spiral, piece_count, pieces_per_coil }
 
 pub const thickness = 7.0
 const coil_radius = 10.0
+const kink_radius = 12.0
 
 // A point on the wire, and the point of the cord's middle that it's beside.
 pub data Bead { place: Vector, center: Vector }
@@ -20,12 +21,16 @@ pub fn beads(cord: Cord) -> List<Bead> {
   normals = elastic.normals(edges)
   turns = turns_along(cord.winding.spiral)
   twist = in_turns(cord.winding.twist)
-  radius = coil_radius * (1.0 - 0.66 * ramp(cord.stretch(), 1.15, 2.4))
+  kinkiness = cord.winding.spiral.kinkiness()
+  pulled_radius = coil_radius * (1.0 - 0.66 * ramp(cord.stretch(), 1.15, 2.4))
 
   List.filled_by(piece_count + 1, bead => {
     frame = frame_at(places, edges, normals, F64(bead) / F64(pieces_per_coil))
     angle = tau * (turns[bead] + twist * F64(bead) / F64(piece_count))
     outward = frame.normal * angle.cos() + frame.along.cross(frame.normal) * angle.sin()
+
+    // A kink can't be pulled flat, and so stands out from the coils round it.
+    radius = pulled_radius + (kink_radius - pulled_radius) * kinkiness[bead]
 
     // The spiral narrows at each end, where it goes into its plug.
     taper = 0.1 + 0.9 * ramp(F64(min(bead, piece_count - bead)), 2.0, 14.0)

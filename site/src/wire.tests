@@ -25,3 +25,17 @@ test "the turns that were put in can be counted in the picture as it braids" {
     expect measure.closest_pass(wire) > 2.0
   }
 }
+
+test "the wire changes its hand at each kink and nowhere else, and keeps its turns" {
+  var cord = Cord()
+  for _ in 0..8 { cord.twirl(:left) }
+  cord.run(900)
+  for place in [geometry.spot(3000.0, 0.0), together] {
+    cord.carry_to(place)
+    cord.run(900)
+    wire = beads(cord)
+    expect cord.winding.spiral.kinks().size == 2
+    expect measure.changes_of_hand(wire) == cord.winding.spiral.kinks()
+    expect measure.linking_number(cord) == 72.0
+  }
+}

@@ -2,7 +2,7 @@
 import browser
 
 import ../geometry { Vector, ramp }
-import ../spiral { coil_count, pieces_per_coil }
+import ../spiral { Hand, Spiral, coil_count, pieces_per_coil }
 import ../wire { Bead, thickness }
 import ./pen { Pen, outline, red, shadow }
 
@@ -16,11 +16,12 @@ fn is_near(beads: [Bead], piece: Int) -> Bool {
   from.place.z + to.place.z < from.center.z + to.center.z
 }
 
-fn arcs_of(beads: [Bead]) -> List<Arc> {
+fn arcs_of(beads: [Bead], kinks: [Int]) -> List<Arc> {
   var arcs = List<Arc>(), first = 0
   for last in 1..beads.size {
     side = is_near(beads, first)
-    if last == beads.size - 1 or last - first == longest_arc or is_near(beads, last) != side {
+    is_at_end = last == beads.size - 1 or kinks.has(last)
+    if is_at_end or last - first == longest_arc or is_near(beads, last) != side {
       arcs.push(Arc { first, last, is_near: side, depth: beads[(first + last) / 2].place.z })
       first = last
     }
@@ -51,15 +52,17 @@ pub fn paint_shadow(pen: Pen, beads: [Bead]) {
   outline(pen, thickness + 1.0, shadow)
 }
 
-pub fn paint(pen: Pen, beads: [Bead]) {
+pub fn paint(pen: Pen, beads: [Bead], spiral: Spiral) {
   shades = shade_of_coils(beads)
-  for arc in arcs_of(beads) {
+  for arc in arcs_of(beads, spiral.kinks()) {
     piece = (arc.first + arc.last) / 2
-    paint_arc(pen, beads, arc, shades[piece / pieces_per_coil])
+    paint_arc(pen, beads, arc, spiral.hands[piece], shades[piece / pieces_per_coil])
   }
 }
 
-fn paint_arc(pen: Pen, beads: [Bead], arc: Arc, shade: F64) {
+// Left-handed wire is tinted gold, so that it can be seen from across the room.
+fn paint_arc(pen: Pen, beads: [Bead], arc: Arc, hand: Hand, shade: F64) {
+  hue = if hand == :left { 42 } else { 8 }
   trace_wire(pen, beads[arc.first..=arc.last])
 
   // A square end keeps the dark edge from drawing a seam across the next arc.
@@ -67,9 +70,9 @@ fn paint_arc(pen: Pen, beads: [Bead], arc: Arc, shade: F64) {
   outline(pen, thickness + 1.6, red.edge)
   pen.line_cap = :round
   lightness = (if arc.is_near { 57.0 } else { 40.0 }) * (1.0 - 0.45 * shade)
-  outline(pen, thickness - 0.6, "hsl(8 78% {lightness.to_fixed(0)}%)")
+  outline(pen, thickness - 0.6, "hsl({hue} 80% {lightness.to_fixed(0)}%)")
   if arc.is_near and arc.last - arc.first > 4 {
     trace_wire(pen, beads[arc.first + 2..arc.last - 1], right: -0.8, down: -1.0)
-    outline(pen, 1.8, "hsl(18 100% {(84.0 - 42.0 * shade).to_fixed(0)}%)")
+    outline(pen, 1.8, "hsl({hue + 10} 100% {(84.0 - 42.0 * shade).to_fixed(0)}%)")
   }
 }

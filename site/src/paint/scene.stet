@@ -21,6 +21,6 @@ pub fn paint(pen: Pen, cord: Cord, camera: Camera, sharpness: F64) {
   coils.paint_shadow(pen, beads)
   receiver.paint_shadow(pen, cord)
   room.paint_phone(pen)
-  coils.paint(pen, beads)
+  coils.paint(pen, beads, cord.winding.spiral)
   receiver.paint(pen, cord)
 }
