@@ -1,6 +1,7 @@
 // The whole toy, a tick at a time: the rod that moves, and the ledger of its turns.
 import ./bodies { plug_to_grip }
 import ./elastic { coil_pitch }
+import ./finger { Finger }
 import ./geometry { Spot, Vector, limited, spot, vector }
 import ./kinking
 import ./rod { Load, Rod, tick_seconds }
@@ -37,6 +38,7 @@ pub type Cord {
   pub readonly goal: Spot = at_ease,
   // How fast a hanging receiver is spinning, in turns a second.
   pub readonly spin: F64 = 0.0,
+  pub readonly finger: Finger = :away,
   // Where the spiral will give way. It's somewhere else for each pull.
   weak_spot: Piece = piece_count / 2,
   ticks: Int = 0,
@@ -90,6 +92,19 @@ pub fn Cord.carry_to(edit self, place: Spot) {
 pub fn Cord.twirl(edit self, hand: Hand) { @winding.twirl(hand) }
 pub fn Cord.let_go(edit self) { @winding.let_go() }
 
+// The finger that would come down here, where it can take what's within reach.
+pub fn Cord.finger_at(self, tip: Spot, reach_of_tip: F64) -> Finger {
+  finger.touching(@rod.path, @winding, tip, reach_of_tip)
+}
+
+pub fn Cord.touch(edit self, tip: Spot, reach_of_tip: F64) {
+  @finger = @finger_at(tip, reach_of_tip)
+}
+
+pub fn Cord.move_finger(edit self, tip: Spot) { @finger.move_to(tip) }
+pub fn Cord.lift_finger(edit self) { @finger = :away }
+pub fn Cord.shoo_a_kink(edit self) { @finger = finger.shooing(@winding) }
+
 pub fn Cord.tick(edit self) {
   // While both ends are held, the turns in the cord stay fixed, however it coils.
   claim @winding.grip == old @winding.grip
@@ -102,7 +117,8 @@ pub fn Cord.tick(edit self) {
   @turn_receiver(torque)
   @rewind_spiral()
   hand = if @is_held() { Vector.of(@hand, 0.0) } else { none }
-  @rod.tick(Load { torque, hand, openings: @openings() })
+  hook = if @finger is :hooking(node, tip) { (node, Vector.of(tip, 0.0)) } else { none }
+  @rod.tick(Load { torque, hand, hook, openings: @openings() })
   @winding.writhe_to(from_turns(elastic.writhe(@rod.path.places(), in_turns(@winding.writhe))))
 }
 
@@ -126,9 +142,16 @@ fn Cord.turn_receiver(edit self, torque: F64) {
   }
 }
 
-// A piece changes its hand only every few ticks, so that the eye can follow.
+// Left to itself, a piece changes its hand only every few ticks, so that the eye can follow. While
+// a finger is on a kink, nothing else moves one.
 fn Cord.rewind_spiral(edit self) {
   @ticks += 1
+  if @finger.kink() is not none {
+    @finger.push(@rod.path, edit @winding)
+    if @finger is :chasing(_, _) { @finger.push(@rod.path, edit @winding) }
+    return
+  }
+
   if @ticks % 5 != 0 { return }
   if @is_nearly_straight() {
     kinking.give_way(edit @winding, @weak_spot)

@@ -1,0 +1,92 @@
+// The player's other hand, which can hook the cord or chase a kink along it.
+import ./geometry { Spot }
+import ./kinking { Way, has_same_turns }
+import ./path { Path }
+import ./rod { plug, socket }
+import ./spiral { piece_count, pieces_per_coil }
+import ./winding { Winding }
+
+// A finger that's chasing follows the pointer. One that's shooing goes to the end by itself.
+pub type Finger =
+  | away
+  | hooking(node: Int, tip: Spot)
+  | chasing(kink: Int, tip: Spot)
+  | shooing(kink: Int, way: Way)
+
+// Where the middle of the cord is, beside this bead.
+pub fn place_of(path: Path, bead: Int) -> Spot {
+  (node, share) =
+    (socket + bead / pieces_per_coil, F64(bead % pieces_per_coil) / F64(pieces_per_coil))
+  path.place(node).mix(path.place(node + 1), share).xy()
+}
+
+// A finger that comes down here. It takes a kink that's within reach, or else the cord.
+pub fn touching(path: Path, winding: Winding, tip: Spot, reach: F64) -> Finger {
+  kinks = winding.spiral.kinks()
+  if kinks.min_by(kink => (place_of(path, kink) - tip).length()) is some(kink) {
+    if (place_of(path, kink) - tip).length() <= reach { return :chasing(kink, tip) }
+  }
+
+  distances = path.places()[socket + 1..plug].map(place => (place.xy() - tip).length())
+  nearest = distances.min() else return :away
+  if nearest <= reach and distances.find(nearest) is some(i) {
+    :hooking(socket + 1 + i, tip)
+  } else {
+    :away
+  }
+}
+
+// A finger that will push a reversed stretch off the nearer end of the cord, from behind.
+pub fn shooing(winding: Winding) -> Finger {
+  first = winding.spiral.kinks().first() else return :away
+  stretch = kinking.reversed_beside(winding, first)
+  if stretch.from <= piece_count - stretch.to {
+    :shooing(stretch.to, :to_phone)
+  } else {
+    :shooing(stretch.from, :to_receiver)
+  }
+}
+
+pub fn Finger.kink(self) -> Int? {
+  match self {
+    :chasing(kink, _) | :shooing(kink, _) => kink
+    :away | :hooking(_, _) => none
+  }
+}
+
+pub fn Finger.move_to(edit self, tip: Spot) {
+  match self {
+    :hooking(node, _) => self = :hooking(node, tip)
+    :chasing(kink, _) => self = :chasing(kink, tip)
+    :away | :shooing(_, _) => return
+  }
+}
+
+// Pushes the finger's kink along by a piece, if it has one.
+pub fn Finger.push(edit self, path: Path, edit winding: Winding) {
+  claim has_same_turns(winding, old winding)
+
+  kink = @kink() else return
+  way = @way(path) else return
+  stretch = kinking.reversed_beside(winding, kink)
+  moved = kinking.push(edit winding, kink, way)
+  other = (if kink == stretch.from { stretch.to } else { stretch.from }) + way.step
+
+  // When its own kink goes off the end or meets another, the finger moves on to the one behind.
+  kinks = winding.spiral.kinks()
+  self = match (self, [moved, other].first_where(at => kinks.has(at))) {
+    (:chasing(_, tip), some(next)) => :chasing(next, tip)
+    (:shooing(_, _), some(next)) if moved != kink => :shooing(next, way)
+    else => :away
+  }
+}
+
+// A kink goes whichever way along the cord takes it nearer to the fingertip.
+fn Finger.way(self, path: Path) -> Way? {
+  if self is :shooing(_, way) { return way }
+  :chasing(kink, tip) = self else return none
+  behind = place_of(path, max(kink - pieces_per_coil, 0))
+  ahead = place_of(path, min(kink + pieces_per_coil, piece_count))
+  lead = (tip - place_of(path, kink)).dot((ahead - behind).normalize_or_zero())
+  if lead > 4.0 { :to_receiver } else if lead < -4.0 { :to_phone } else { none }
+}
