@@ -26,7 +26,9 @@ fn softened(x: F64, limit: F64) -> F64 { x * limit / (limit * limit + x * x).sqr
 
 pub fn tension(stretch: F64) -> F64 {
   force = stretch_stiffness * stretch
-  if force < 0.0 { return force }
+
+  // Pushed together, the coils soon touch.
+  if force < 0.0 { return force * (1.0 + min(-stretch, 4.0)) }
 
   // Once the coils have been pulled out, the wire itself takes the load.
   softened(force, most_tension) + stretch_stiffness * max(stretch - 0.75 * coil_pitch, 0.0)

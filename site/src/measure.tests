@@ -16,12 +16,11 @@ fn crossing(a: Vector, b: Vector, c: Vector, d: Vector) -> Int {
 }
 
 // A bead further on from the end of the cord, inside the phone or the receiver. At a whole turn the
-// wire ends right behind the middle, where it's a toss-up whether it crosses. So this is turned a
-// little, the same way at both ends.
+// wire is fixed right behind the middle, where it's a toss-up whether it crosses. So this is turned
+// a little, the same way at both ends.
 fn beyond(end: Bead, along: Vector, distance: F64) -> Bead {
-  step = along * distance
-  sideways = geometry.vector(along.y, -along.x) * 0.1
-  Bead { place: end.place + step + sideways, center: end.center + step }
+  center = end.center + along * distance
+  Bead { place: center + geometry.vector(0.1 * along.y, -0.1 * along.x, 1.0), center }
 }
 
 // How many times the wire goes round the middle of the cord, which a knot theorist would call their

@@ -113,9 +113,15 @@ fn Rod.gather_forces(self, load: Load, contacts: [Contact], edit forces: List<Ve
   @bump_into_bodies(edit forces)
   for touch in contacts { touch.push(@places, @velocities, edit forces) }
   if load.hand is some(hand) { @hold(hand, edit forces) }
-  if load.hook is some((node, finger)) {
-    pull = vector(finger.x - @places[node].x, finger.y - @places[node].y) * 5000.0
-    forces[node] += limited(pull, 160_000.0) - @velocities[node] * 120.0
+  if load.hook is some((node, finger)) { @hook(node, finger, edit forces) }
+}
+
+// A finger is about five coils wide.
+fn Rod.hook(self, middle: Int, finger: Vector, edit forces: List<Vector>) {
+  pull =
+    limited(vector(finger.x - @places[middle].x, finger.y - @places[middle].y) * 1200.0, 45_000.0)
+  for node in max(middle - 2, socket)..=min(middle + 2, plug) {
+    forces[node] += pull - @velocities[node] * 30.0
   }
 }
 

@@ -19,14 +19,18 @@ pub fn beads(cord: Cord) -> List<Bead> {
   places = cord.rod.path.places()
   edges = elastic.edges(places)
   normals = elastic.normals(edges)
-  turns = turns_along(cord.winding.spiral)
-  twist = in_turns(cord.winding.twist)
+  turns = turns_along(cord.winding.spiral, in_turns(cord.winding.twist))
   kinkiness = cord.winding.spiral.kinkiness()
   pulled_radius = coil_radius * (1.0 - 0.66 * ramp(cord.stretch(), 1.15, 2.4))
 
+  frames = List.filled_by(
+    piece_count + 1,
+    bead => frame_at(places, edges, normals, F64(bead) / F64(pieces_per_coil)),
+  )
+
   List.filled_by(piece_count + 1, bead => {
-    frame = frame_at(places, edges, normals, F64(bead) / F64(pieces_per_coil))
-    angle = tau * (turns[bead] + twist * F64(bead) / F64(piece_count))
+    frame = frames[bead]
+    angle = tau * turns[bead]
     outward = frame.normal * angle.cos() + frame.along.cross(frame.normal) * angle.sin()
 
     // A kink can't be pulled flat, and so stands out from the coils round it.
@@ -34,8 +38,21 @@ pub fn beads(cord: Cord) -> List<Bead> {
 
     // The spiral narrows at each end, where it goes into its plug.
     taper = 0.1 + 0.9 * ramp(F64(min(bead, piece_count - bead)), 2.0, 14.0)
-    Bead { place: frame.center + outward * (radius * taper), center: frame.center }
+    offset = squashed(outward * (radius * taper), curvature_at(frames, bead))
+    Bead { place: frame.center + offset, center: frame.center }
   })
+}
+
+// Points to the inside of a bend, and is longer the sharper the bend is.
+fn curvature_at(frames: [Frame], bead: Int) -> Vector {
+  (from, to) = (frames[max(bead - 6, 0)], frames[min(bead + 6, piece_count)])
+  (to.along - from.along) / (to.center - from.center).length()
+}
+
+// Coils crowd together on the inside of a bend, and would meet at its center. So they flatten.
+fn squashed(offset: Vector, curvature: Vector) -> Vector {
+  crowding = max(offset.dot(curvature), 0.0) / 0.55
+  offset / (1.0 + crowding.powi(4)).sqrt().sqrt()
 }
 
 data Frame { center: Vector, along: Vector, normal: Vector }
@@ -58,16 +75,23 @@ fn frame_at(places: [Vector], edges: [Edge], normals: [Vector], coils: F64) -> F
   Frame { center: from.mix(to, t), along, normal }
 }
 
-// How many turns the untwisted spiral has made at each bead. Each is averaged with its neighbors,
-// which changes nothing along a stretch, but rounds off the hairpin at a kink.
-fn turns_along(spiral: Spiral) -> List<F64> {
-  var pieces: List<F64> = [0.0]
-  for i, hand in spiral.hands {
-    pieces.push(pieces[i] + if hand == :right { 1.0 } else { -1.0 })
-  }
+// How many turns the wire has made at each bead. It goes round more slowly near a kink, which
+// rounds off the hairpin there, but each piece still goes the way of its own hand. Whatever that
+// leaves over is shared out along with the twist, so the wire meets the receiver at the right
+// angle.
+fn turns_along(spiral: Spiral, twist: F64) -> List<F64> {
+  kinks = spiral.kinks()
+  paces = List.filled_by(piece_count, piece => pace_at(piece, kinks))
+  steps = spiral.hands.map(hand => (if hand == :right { 1.0 } else { -1.0 }) / F64(pieces_per_coil))
+  shared = (twist + steps.sum() - math.dot(paces, steps)) / paces.sum()
 
-  List.filled_by(piece_count + 1, bead => {
-    reach = min(3, min(bead, piece_count - bead))
-    pieces[bead - reach..=bead + reach].sum() / F64((2 * reach + 1) * pieces_per_coil)
-  })
+  var turns: List<F64> = [0.0]
+  for piece, step in steps { turns.push(turns[piece] + paces[piece] * (step + shared)) }
+  turns
+}
+
+fn pace_at(piece: Int, kinks: [Int]) -> F64 {
+  var pace = 1.0
+  for kink in kinks { pace = min(pace, (F64(piece - kink) + 0.5).abs() / 3.5) }
+  pace
 }

@@ -1,5 +1,6 @@
 import ./cord { together }
 import ./measure
+import ./winding
 
 test "a new cord is 80 right-handed coils, from the socket to the plug" {
   wire = beads(Cord())
@@ -37,5 +38,14 @@ test "the wire changes its hand at each kink and nowhere else, and keeps its tur
     expect cord.winding.spiral.kinks().size == 2
     expect measure.changes_of_hand(wire) == cord.winding.spiral.kinks()
     expect measure.linking_number(cord) == 72.0
+  }
+}
+
+test "even a sliver of a reversed stretch is drawn reversed, however twisted the cord is" {
+  var twisted = winding.Winding()
+  for piece in 435..435 + each(1, 3, 20) { twisted.wind(piece, :left) }
+  turns = turns_along(twisted.spiral, each(-16.0, 0.0, 16.0))
+  for piece, hand in twisted.spiral.hands {
+    expect (turns[piece + 1] > turns[piece]) == (hand == :right)
   }
 }

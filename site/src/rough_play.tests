@@ -1,0 +1,61 @@
+// Plays with the cord at random, far more roughly than a person would, and measures the picture.
+import random
+
+import ./cord { Cord }
+import ./finger
+import ./geometry { Spot, spot }
+import ./measure
+import ./spiral { coil_count, piece_count }
+import ./wire
+
+const second = 240
+
+fn anywhere(edit dice: random.Rng) -> Spot {
+  spot(dice.float() - 0.3, dice.float() - 0.4) * [500.0, 1200.0, 6000.0][dice.below(3)]
+}
+
+fn fidget(edit cord: Cord, edit dice: random.Rng) {
+  match dice.below(12) {
+    0..=3 => cord.carry_to(anywhere(edit dice))
+    4 | 5 => for _ in 0..dice.below(13) { cord.twirl(:left) }
+    6 => for _ in 0..dice.below(13) { cord.twirl(:right) }
+    7 => cord.let_go()
+    8 | 9 => {
+      cord.touch(finger.place_of(cord.rod.path, dice.below(piece_count)), 80.0)
+      cord.move_finger(anywhere(edit dice))
+    }
+    10 => cord.shoo_a_kink()
+    else => cord.lift_finger()
+  }
+}
+
+fn check_picture(cord: Cord) {
+  beads = wire.beads(cord)
+  expect measure.changes_of_hand(beads) == cord.winding.spiral.kinks()
+  expect measure.closest_pass(beads) > 2.0
+  if cord.winding.grip is :held(turns) and cord.winding.is_held_at(turns) {
+    expect measure.linking_number(cord) == F64(coil_count + turns)
+  }
+}
+
+test "rough play breaks no rule, and leaves nothing that can't be undone" {
+  set_time_limit(120s)
+  var cord = Cord(), dice = random.new(each(4, 11, 17, 21, 24, 28))
+  for _ in 0..40 {
+    fidget(edit cord, edit dice)
+    cord.run(20 + dice.below(2 * second))
+    check_picture(cord)
+  }
+
+  cord.lift_finger()
+  cord.carry_to(spot(900.0, 300.0))
+  cord.run(2 * second)
+  cord.let_go()
+  for _ in 0..12 {
+    cord.shoo_a_kink()
+    cord.run(3 * second)
+  }
+
+  expect cord.winding.spiral.kinks().is_empty()
+  expect cord.winding.tally().total.abs() <= 2 and cord.receiver().y > 1100.0
+}
