@@ -1,5 +1,78 @@
 @import "stet/look";
 
-/* The build works out the page's colors from this one. `stet doc PAGE-PARTS.look` has the other settings, and the classes. */
-@palette { color: #2a5bd7 }
-canvas { display: block; width: 100%; height: 90dvh }
+@palette { color: #2c7a76 }
+
+:root {
+  --night: #0b262d;
+  --dusk: #143a42;
+  --cream: #f6ecd4;
+  --dim: #a3c2bd;
+  --cord: #ef5640;
+  --gold: #ecb93f;
+  --font-heading: Georgia, "Liberation Serif", serif;
+}
+
+body { background: var(--night) }
+
+main {
+  display: grid;
+  grid-template: "stage masthead" auto "stage side" minmax(0, 1fr) "controls side" auto / minmax(0, 1fr) 21rem;
+  height: 100dvh;
+  background: var(--night);
+  color: var(--cream);
+}
+
+h1, h2, p { margin: 0 }
+
+.masthead { grid-area: masthead; padding: 1.25rem 1.25rem 1rem }
+.masthead h1 { font-size: 1.8rem; font-style: italic; letter-spacing: -0.01em }
+.masthead p { margin-top: 0.2rem; color: var(--dim) }
+
+.stage { grid-area: stage; position: relative; overflow: hidden; background: #1a5458 }
+.stage canvas { position: absolute; inset: 0; width: 100%; height: 100%; touch-action: none }
+
+.controls {
+  grid-area: controls;
+  display: grid;
+  grid-template-columns: repeat(6, 1fr);
+  gap: 0.5rem;
+  padding: 0.75rem;
+}
+
+.controls button {
+  height: 2.75rem;
+  padding: 0 0.5rem;
+  border: 0;
+  background: #1d4d54;
+  color: var(--cream);
+  font-weight: 600;
+  touch-action: manipulation;
+}
+
+.controls button:hover:enabled { background: #2a6a6e }
+
+aside {
+  grid-area: side;
+  display: flex;
+  flex-direction: column;
+  gap: 1rem;
+  padding: 0 1.25rem 1rem;
+  overflow-y: auto;
+}
+
+aside footer { display: flex; justify-content: space-between; margin-top: auto }
+aside footer button { color: var(--dim) }
+
+@media (max-width: 1150px) {
+  .controls button { flex-direction: column; gap: 0.1rem; height: 3.25rem; font-size: 0.8rem }
+}
+
+@media (max-width: 820px) {
+  main { grid-template: "masthead" auto "stage" max(62svh, 16rem) "controls" auto "side" auto / minmax(0, 1fr); height: auto }
+  .masthead { padding: 0.6rem 0.75rem }
+  .masthead h1 { font-size: 1.35rem }
+  .masthead p { margin: 0; font-size: 0.85rem }
+  .controls { grid-template-columns: repeat(3, 1fr) }
+  .controls button { flex-direction: row; gap: 0.35rem; height: 2.75rem; padding: 0 0.2rem }
+  aside { padding: 0 0.75rem 1rem; overflow: visible }
+}

@@ -5,7 +5,7 @@ import ./geometry { Vector, approach }
 pub const cord_radius = 15.0
 
 pub const stiffness = 90_000.0
-const friction = 60.0
+const friction = 25.0
 
 // Links that are this near to touching may touch before contacts are next looked for.
 const lookahead = 8.0

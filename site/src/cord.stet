@@ -27,7 +27,7 @@ const hand_speed = 1900.0
 // These are in turns and seconds.
 const twirl_speed = 3.5
 const top_spin = 4.0
-const receiver_inertia = 450_000.0
+const receiver_inertia = 560_000.0
 const spin_drag = 1.1
 
 pub type Cord {

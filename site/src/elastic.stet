@@ -10,7 +10,7 @@ pub const coil_pitch = 11.0
 
 const stretch_stiffness = 36_000.0
 const bend_stiffness = 2_000_000.0
-const torque_per_turn = 620_000.0
+const torque_per_turn = 900_000.0
 
 // Past about 30 degrees, the coils on the inside of a bend touch, and it's much harder to bend
 // more.

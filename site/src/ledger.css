@@ -1,0 +1,36 @@
+.ledger { padding: 0.9rem 1rem; border-radius: 0.6rem; background: var(--dusk) }
+
+header { display: flex; align-items: center; justify-content: space-between }
+h2 { font-size: 1.15rem }
+
+.grip { display: flex; align-items: center; gap: 0.3rem; color: var(--dim); font-size: 0.8rem }
+.total { font-size: 2.4rem; font-weight: 700; line-height: 1 }
+.total, .figure { font-variant-numeric: tabular-nums }
+
+dl { display: grid; grid-template-columns: 1fr; gap: 0.3rem; margin: 0.75rem 0 }
+dl > div { display: grid; grid-template-columns: 6.4rem 1fr 2.9rem; align-items: center }
+dt, dd { margin: 0; color: inherit }
+.figure { text-align: right; font-weight: 600 }
+
+.bar { position: relative; height: 0.55rem; border-radius: 2px; background: var(--night) }
+.bar span { position: absolute; height: 100%; background: var(--cord) }
+.reversed .bar span { background: var(--gold) }
+
+.bar::after {
+  content: "";
+  position: absolute;
+  inset: -2px auto -2px 50%;
+  border-left: 1px solid var(--dim);
+}
+
+.strip {
+  display: grid;
+  grid-template-columns: 4.2rem 1fr;
+  align-items: center;
+  padding-top: 0.6rem;
+  border-top: 1px solid #27535a;
+}
+
+line { stroke: var(--cord); stroke-width: 20 }
+line.left { stroke: var(--gold) }
+circle { fill: none; stroke: var(--cream); stroke-width: 6 }

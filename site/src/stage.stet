@@ -1,0 +1,42 @@
+// The canvas, and the loop that moves and paints each frame.
+import browser
+
+import ./geometry { spot }
+import ./paint/scene
+import ./play
+
+pub view Stage() {
+  <canvas
+    role="img"
+    aria-label="A wall phone, its coiled cord and its receiver"
+    on.mount={await animate(element)}
+  ></canvas>
+}
+
+fn animate(canvas: HTMLCanvasElement) {
+  pen = canvas.get_context("2d") else return
+  var last_frame = await Window.next_frame()
+  loop {
+    now = await Window.next_frame()
+    sharpness = fit(canvas)
+
+    // A hidden tab gets no frames, so a long gap counts as a short one.
+    play.advance(min(now - last_frame, 100.0) / 1000.0)
+    last_frame = now
+    scene.paint(pen, play.toy, play.view, sharpness)
+  }
+}
+
+// Gives the canvas as many pixels as it covers, up to twice the page's, and returns that ratio.
+fn fit(canvas: HTMLCanvasElement) -> F64 {
+  stage = spot(F64(max(canvas.client_width, 1)), F64(max(canvas.client_height, 1)))
+  play.resize(stage)
+  sharpness = min(window.device_pixel_ratio, 2.0)
+  pixels = (stage * sharpness).map(F64.floor)
+  (width, height) = (pixels.x.to_int_clamped(), pixels.y.to_int_clamped())
+
+  // Setting a size wipes the canvas and its pen, even if it's the same size.
+  if canvas.width != width { canvas.width = width }
+  if canvas.height != height { canvas.height = height }
+  sharpness
+}

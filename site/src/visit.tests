@@ -1,0 +1,24 @@
+// What the page's tests share.
+import test_tabs { BrowserTab, css, open_blank_tab, wait }
+
+// The cord moves just the same at a low frame rate, and the tests have less to paint.
+pub fn open() -> BrowserTab {
+  tab = open_blank_tab()
+  tab.set_frame_rate(10)
+  tab.visit("/")
+  wait(300ms)
+  tab
+}
+
+pub fn total(tab: BrowserTab) -> Text { tab.texts(css(".total"))[0] }
+
+// The figures for twist, braids and reversed coils.
+pub fn shares(tab: BrowserTab) -> List<Text> { tab.texts(css(".figure")) }
+
+pub fn tenths(figure: Str) -> Int {
+  figure.replace("−", "-").replace(".", "").to_int() else panic("{figure} isn't a figure")
+}
+
+pub fn click_times(tab: BrowserTab, target: Str, times: Int) {
+  for _ in 0..times { tab.click(target) }
+}
