@@ -30,6 +30,8 @@ h1, h2, p { margin: 0 }
 
 .stage { grid-area: stage; position: relative; overflow: hidden; background: #1a5458 }
 .stage canvas { position: absolute; inset: 0; width: 100%; height: 100%; touch-action: none }
+.stage .can-grab { cursor: grab }
+.stage .dragging { cursor: grabbing }
 
 .controls {
   grid-area: controls;

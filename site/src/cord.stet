@@ -41,6 +41,8 @@ pub type Cord {
   pub readonly finger: Finger = :away,
   // Where the spiral will give way. It's somewhere else for each pull.
   weak_spot: Piece = piece_count / 2,
+  // A cord that a finger has smoothed won't kink again until it's twirled, or pulled afresh.
+  is_smoothed: Bool = false,
   ticks: Int = 0,
 }
 
@@ -53,6 +55,11 @@ pub fn Cord.is_held(self) -> Bool { @winding.grip != :hanging }
 
 // Where the middle of the receiver is.
 pub fn Cord.receiver(self) -> Spot { @rod.path.place(rod.grip).xy() }
+
+pub fn Cord.is_on_receiver(self, tip: Spot, reach_of_tip: F64) -> Bool {
+  body = bodies.receiver(@rod.path.place(rod.plug), @rod.path.place(rod.grip))
+  body.way_out(Vector.of(tip, 0.0), reach_of_tip) is not none
+}
 
 pub fn Cord.tilt(self) -> F64 {
   rod.tilt(@rod.path.place(rod.plug), @rod.path.place(rod.grip))
@@ -89,7 +96,11 @@ pub fn Cord.carry_to(edit self, place: Spot) {
   @goal = allowed(place)
 }
 
-pub fn Cord.twirl(edit self, hand: Hand) { @winding.twirl(hand) }
+pub fn Cord.twirl(edit self, hand: Hand) {
+  @winding.twirl(hand)
+  @is_smoothed = false
+}
+
 pub fn Cord.let_go(edit self) { @winding.let_go() }
 
 // The finger that would come down here, where it can take what's within reach.
@@ -149,15 +160,17 @@ fn Cord.rewind_spiral(edit self) {
   if @finger.kink() is not none {
     @finger.push(@rod.path, edit @winding)
     if @finger is :chasing(_, _) { @finger.push(@rod.path, edit @winding) }
+    @is_smoothed = true
     return
   }
 
   if @ticks % 5 != 0 { return }
-  if @is_nearly_straight() {
-    kinking.give_way(edit @winding, @weak_spot)
-  } else {
+  if not @is_nearly_straight() {
     @weak_spot = piece_count / 4 + (@weak_spot + 53) % (piece_count / 2)
+    @is_smoothed = false
     kinking.spring_back(edit @winding)
+  } else if not @is_smoothed {
+    kinking.give_way(edit @winding, @weak_spot)
   }
 }
 

@@ -57,3 +57,15 @@ test "a hanging receiver doesn't get rid of kinks, until they're shooed off" {
 }
 
 test "there's nothing to shoo on a cord with no kinks" { expect shooing(Winding()) == :away }
+
+test "kinks that are chased off a straight cord stay off, until it's twirled again" {
+  var cord = kinked()
+  cord.carry_to(spot(3000.0, 0.0))
+  cord.run(2 * second)
+  cord.shoo_a_kink()
+  cord.run(4 * second)
+  expect cord.is_nearly_straight() and cord.winding.spiral.kinks().is_empty()
+  cord.twirl(:left)
+  cord.run(second)
+  expect cord.winding.spiral.kinks().size == 2
+}

@@ -1,12 +1,27 @@
-// The page's state: the cord, and the view of it.
+// The page's state: the cord, the view of it, and the pointers that have hold of it.
 import ./camera { Camera }
 import ./cord { Cord, at_ease, reach, together }
 import ./geometry { Spot, spot }
 import ./rod { tick_seconds }
 import ./spiral { Hand }
+import ./winding { one_turn }
 
 pub var toy = played_with()
 pub var view = Camera(Cord(), spot(960.0, 720.0))
+
+// A pointer that's down, and where it is on the stage. The view can move under a pointer that's
+// still, so this is turned into a place afresh for each frame.
+data Drag { id: Int, pixel: Spot, offset: Spot = spot(0.0, 0.0) }
+
+// On a touch screen, one finger can carry the receiver while another plays with the cord.
+var carrying: Drag? = none
+var touching: Drag? = none
+
+// Where a mouse is resting on the stage.
+var hovering: Spot? = none
+
+// How far the wheel has turned toward the next twirl.
+var wheel_travel = 0.0
 
 // Time that has passed, but doesn't yet make a whole tick.
 var seconds_owed = 0.0
@@ -14,6 +29,9 @@ var seconds_owed = 0.0
 pub live tally = @toy.winding.tally()
 pub live kinks = @toy.winding.spiral.kinks()
 pub live is_held = @toy.is_held()
+
+pub live is_dragging = @carrying is not none or @touching is not none
+pub live can_grab = @hovering is some(pixel) and (is_on_receiver(pixel) or is_on_cord(pixel))
 
 // The page opens on a cord that someone has been twirling for a few seconds.
 fn played_with() -> Cord {
@@ -25,28 +43,100 @@ fn played_with() -> Cord {
 }
 
 pub fn advance(seconds: F64) {
+  if @carrying is some(drag) { @toy.carry_to(@view.to_world(drag.pixel) + drag.offset) }
+  if @touching is some(drag) { @toy.move_finger(@view.to_world(drag.pixel)) }
   @seconds_owed += seconds
   ticks = (@seconds_owed / tick_seconds).floor()
   @seconds_owed -= ticks * tick_seconds
   @toy.run(ticks.to_int_clamped())
-  @view.follow(@toy, seconds, false)
+  @view.follow(@toy, seconds, @is_dragging)
 }
 
 pub fn resize(stage: Spot) {
   if stage != @view.stage { @view = Camera(@toy, stage) }
 }
 
+// The pointer
+
+// A fingertip covers the same number of pixels however far the view has pulled back.
+fn fingertip() -> F64 { 12.0 + 18.0 / @view.zoom }
+
+fn is_on_receiver(pixel: Spot) -> Bool { @toy.is_on_receiver(@view.to_world(pixel), fingertip()) }
+fn is_on_cord(pixel: Spot) -> Bool { @toy.finger_at(@view.to_world(pixel), fingertip()) != :away }
+
+pub fn press(id: Int, pixel: Spot) {
+  place = @view.to_world(pixel)
+
+  // A kink that's right beside the receiver has to be reachable too.
+  is_on_kink = @toy.finger_at(place, fingertip()).kink() is not none
+  if is_on_receiver(pixel) and not is_on_kink {
+    if @carrying is not none { return }
+    @carrying = Drag { id, pixel, offset: @toy.receiver() - place }
+    @toy.carry_to(@toy.receiver())
+  } else if is_on_cord(pixel) and @touching is none {
+    @touching = Drag { id, pixel }
+    @toy.touch(place, fingertip())
+  }
+}
+
+pub fn move(id: Int, pixel: Spot) {
+  @hovering = pixel
+  if edit @carrying is some(drag) and drag.id == id { drag.pixel = pixel }
+  if edit @touching is some(drag) and drag.id == id { drag.pixel = pixel }
+}
+
+// Letting go of the pointer doesn't drop the receiver. The hand goes on to where it was sent.
+pub fn release(id: Int) {
+  if @carrying is some(drag) and drag.id == id {
+    @toy.carry_to(@view.to_world(drag.pixel) + drag.offset)
+    @carrying = none
+  }
+
+  if @touching?.id == id {
+    @toy.lift_finger()
+    @touching = none
+  }
+}
+
+// A notch of a wheel is one twirl, and a trackpad's small steps add up to one. Twirls aren't saved
+// up, so that the receiver stops soon after the wheel does.
+pub fn turn_wheel(travel: F64) {
+  @wheel_travel += travel
+  if @wheel_travel.abs() < 90.0 { return }
+  if @toy.winding.lag().abs() < 2 * one_turn {
+    twirl(if @wheel_travel > 0.0 { :right } else { :left })
+  }
+
+  @wheel_travel = 0.0
+}
+
+// The buttons. One that needs the receiver or the finger takes it from the pointer.
+
 pub fn twirl(hand: Hand) { @toy.twirl(hand) }
-pub fn bring_together() { @toy.carry_to(together) }
-pub fn shoo_a_kink() { @toy.shoo_a_kink() }
+pub fn bring_together() { send_hand(together) }
 
 // The pull is toward the far corner of the stage, where there's the most room.
 pub fn pull_straight() {
-  @toy.carry_to(spot(@view.stage.x, 0.6 * @view.stage.y).normalize_or_zero() * reach)
+  send_hand(spot(@view.stage.x, 0.6 * @view.stage.y).normalize_or_zero() * reach)
+}
+
+fn send_hand(place: Spot) {
+  @carrying = none
+  @toy.carry_to(place)
 }
 
 pub fn hang_or_pick_up() {
+  @carrying = none
   if @toy.is_held() { @toy.let_go() } else { @toy.carry_to(at_ease) }
 }
 
-pub fn new_cord() { @toy = Cord() }
+pub fn shoo_a_kink() {
+  @touching = none
+  @toy.shoo_a_kink()
+}
+
+pub fn new_cord() {
+  @carrying = none
+  @touching = none
+  @toy = Cord()
+}

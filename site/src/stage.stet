@@ -9,6 +9,18 @@ pub view Stage() {
   <canvas
     role="img"
     aria-label="A wall phone, its coiled cord and its receiver"
+    class.can-grab={play.can_grab}
+    class.dragging={play.is_dragging}
+    on.pointerdown={if event.button == 0 { play.press(event.id, spot(event.x, event.y)) }}
+    on.pointermove={play.move(event.id, spot(event.x, event.y))}
+    on.pointerup={play.release(event.id)}
+    on.pointercancel={play.release(event.id)}
+    on.wheel={
+      // With Ctrl held, the wheel zooms the page.
+      if event.ctrl { return }
+      event.prevent_default()
+      play.turn_wheel(event.dy)
+    }
     on.mount={await animate(element)}
   ></canvas>
 }

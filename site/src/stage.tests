@@ -1,0 +1,138 @@
+import test_tabs { BrowserTab, css, open_blank_tab, wait }
+
+import ./camera { Camera }
+import ./cord { Cord, reach, together }
+import ./finger
+import ./geometry { Spot }
+import ./visit { open, shares, total }
+
+with test_tabs
+
+const canvas = css("canvas")
+
+fn stage_of(tab: BrowserTab) -> Spot {
+  box = tab.bounding_box(canvas)
+  spot(box.width, box.height)
+}
+
+// A cord that has settled with its receiver here. It tells a test where things are on the page.
+fn twin(receiver: Spot) -> Cord {
+  var settled = Cord()
+  settled.carry_to(receiver)
+  settled.run(1000)
+  settled
+}
+
+// Where the receiver is when the page opens.
+fn receiver_pixel(tab: BrowserTab) -> Spot {
+  Camera(twin(together), stage_of(tab)).to_stage(together)
+}
+
+fn point(tab: BrowserTab, pixel: Spot) { tab.point_at(canvas, pixel.x, pixel.y) }
+
+// Pulls the page's cord straight, and returns where on the stage each of its beads then is.
+fn pull_straight(tab: BrowserTab) -> List<Spot> {
+  tab.click("Pull straight")
+  wait(5s)
+  stage = stage_of(tab)
+  pulled = twin(spot(stage.x, 0.6 * stage.y).normalize_or_zero() * reach)
+  camera = Camera(pulled, stage)
+  List.filled_by(961, bead => camera.to_stage(finger.place_of(pulled.rod.path, bead)))
+}
+
+fn first_kink(tab: BrowserTab) -> Int {
+  tab.attribute(css(".strip circle:first-of-type"), "cx")?.to_int() else panic("there's no kink")
+}
+
+test "dragging the receiver to the edge of the stage pulls the cord straight, and it stays held" {
+  tab = open()
+  point(tab, receiver_pixel(tab))
+  expect tab.is_visible(css("canvas.can-grab"))
+  tab.pointer_down()
+  point(tab, spot(stage_of(tab).x - 20.0, 400.0))
+  wait(5s)
+  tab.pointer_up()
+  expect shares(tab) == ["0.0", "0.0", "−6.0"] and tab.is_visible("Fixed while held")
+  expect not tab.is_visible(css("canvas.dragging"))
+}
+
+test "dragging the bare wall does nothing" {
+  tab = open()
+  point(tab, spot(60.0, 500.0))
+  expect not tab.is_visible(css("canvas.can-grab"))
+  tab.pointer_down()
+  point(tab, spot(900.0, 400.0))
+  wait(3s)
+  expect visit.tenths(shares(tab)[1]) < -30 and not tab.is_visible(css("canvas.dragging"))
+}
+
+test "a kink can be dragged along the cord, and then off its end" {
+  tab = open()
+  pixels = pull_straight(tab)
+  point(tab, pixels[first_kink(tab)])
+  tab.pointer_down()
+  point(tab, pixels[120])
+  wait(2s)
+  expect (first_kink(tab) - 120).abs() < 15 and shares(tab)[2] == "−6.0"
+  point(tab, pixels[0] - spot(40.0, 40.0))
+  wait(2s)
+  expect tab.is_visible("No kinks") and total(tab) == "−6"
+}
+
+test "a notch of the wheel is one twirl, and small steps add up to one" {
+  tab = open()
+  tab.scroll_by(canvas, 0.0, 120.0)
+  wait(1s)
+  expect total(tab) == "−5"
+  for _ in 0..5 { tab.scroll_by(canvas, 0.0, -20.0) }
+  wait(1s)
+  expect total(tab) == "−6"
+}
+
+fn open_on_touch_screen() -> BrowserTab {
+  tab = open_blank_tab()
+  tab.add_touch_screen()
+  tab.set_frame_rate(10)
+  tab.visit("/")
+  wait(300ms)
+  tab
+}
+
+test "a second finger doesn't take the receiver from the first, and an interruption ends the drag" {
+  tab = open_on_touch_screen()
+  start = receiver_pixel(tab)
+  tab.finger_down(canvas, start.x, start.y)
+  tab.finger_down(canvas, start.x, start.y + 30.0, finger: 2)
+  tab.finger_move(canvas, 920.0, 400.0, finger: 2)
+  wait(2s)
+  tab.finger_up(finger: 2)
+  expect visit.tenths(shares(tab)[1]) < -30 and tab.is_visible(css("canvas.dragging"))
+  tab.cancel_touch()
+  expect not tab.is_visible(css("canvas.dragging")) and total(tab) == "−6"
+}
+
+test "a receiver that's dropped during a drag isn't picked up again by that drag" {
+  tab = open()
+  start = receiver_pixel(tab)
+  point(tab, start)
+  tab.pointer_down()
+  tab.press_in("Let it hang", "enter")
+  point(tab, start + spot(50.0, 0.0))
+  wait(500ms)
+  tab.pointer_up()
+  expect tab.is_visible("Free to spin")
+}
+
+test "a hanging receiver can be picked up by hand" {
+  tab = open()
+  tab.click("Let it hang")
+  wait(10s)
+  var hanging = Cord()
+  hanging.let_go()
+  hanging.run(2000)
+  point(tab, Camera(hanging, stage_of(tab)).to_stage(hanging.receiver()))
+  tab.pointer_down()
+  tab.pointer_up()
+  wait(1s)
+  expect total(tab) == "0" and tab.is_visible("Fixed while held")
+}
