@@ -56,9 +56,12 @@ pub fn Cord.is_held(self) -> Bool { @winding.grip != :hanging }
 // Where the middle of the receiver is.
 pub fn Cord.receiver(self) -> Spot { @rod.path.place(rod.grip).xy() }
 
+// The hand that's holding the receiver counts as part of it.
 pub fn Cord.is_on_receiver(self, tip: Spot, reach_of_tip: F64) -> Bool {
   body = bodies.receiver(@rod.path.place(rod.plug), @rod.path.place(rod.grip))
+  palm = @receiver() + spot(@tilt().cos(), @tilt().sin()) * 70.0
   body.way_out(Vector.of(tip, 0.0), reach_of_tip) is not none
+    or (@is_held() and (tip - palm).length() < 55.0)
 }
 
 pub fn Cord.tilt(self) -> F64 {

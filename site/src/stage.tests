@@ -1,4 +1,4 @@
-import test_tabs { BrowserTab, css, open_blank_tab, wait }
+import test_tabs { BrowserTab, TestColor, css, open_blank_tab, wait }
 
 import ./camera { Camera }
 import ./cord { Cord, reach, together }
@@ -135,4 +135,35 @@ test "a hanging receiver can be picked up by hand" {
   tab.pointer_up()
   wait(1s)
   expect total(tab) == "0" and tab.is_visible("Fixed while held")
+}
+
+// The colors across the cord at this pixel, where it runs from the upper left to the lower right.
+fn colors_across(tab: BrowserTab, pixel: Spot) -> List<TestColor> {
+  List.filled_by(9, i => tab.color_at(canvas, pixel.x, pixel.y + F64(i - 4) * 1.5))
+}
+
+fn is_red(color: TestColor) -> Bool { color.r > 150 and color.g < 110 }
+fn is_gold(color: TestColor) -> Bool { color.r > 150 and color.g > 120 and color.b < 100 }
+fn is_cream(color: TestColor) -> Bool { color.r > 190 and color.g > 190 and color.b > 170 }
+
+// A ring's radius is about 11 pixels when the cord is pulled straight.
+fn is_ringed(tab: BrowserTab, pixel: Spot) -> Bool {
+  colors_across(tab, pixel + spot(0.0, 11.0)).any(is_cream)
+    and colors_across(tab, pixel - spot(0.0, 11.0)).any(is_cream)
+}
+
+test "the picture is gold between the kinks and red elsewhere, and has rings only at the kinks" {
+  tab = open()
+  pixels = pull_straight(tab)
+  kink = first_kink(tab)
+  expect colors_across(tab, pixels[kink + 18]).any(is_gold)
+  expect is_ringed(tab, pixels[kink]) and is_ringed(tab, pixels[kink + 36])
+  for bead in [kink - 90, kink + 130] {
+    expect colors_across(tab, pixels[bead]).any(is_red)
+    expect not colors_across(tab, pixels[bead]).any(is_gold) and not is_ringed(tab, pixels[bead])
+  }
+
+  tab.click("Chase a kink")
+  wait(6s)
+  expect not is_ringed(tab, pixels[kink])
 }

@@ -6,21 +6,46 @@ import ../cord { Cord }
 import ../geometry { spot }
 import ../wire
 import ./coils
+import ./hands
+import ./marks
 import ./pen { Pen }
 import ./receiver
 import ./room
 
 // `sharpness` is how many of the canvas's pixels there are to one of the page's.
 pub fn paint(pen: Pen, cord: Cord, camera: Camera, sharpness: F64) {
-  (origin, scale) = (camera.to_stage(spot(0.0, 0.0)) * sharpness, camera.zoom * sharpness)
-  pen.set_transform(scale, 0, 0, scale, origin.x, origin.y)
+  pen.set_transform(sharpness, 0, 0, sharpness, 0, 0)
   pen.line_join = :round
   beads = wire.beads(cord)
 
-  room.paint_wall(pen, camera)
-  coils.paint_shadow(pen, beads)
-  receiver.paint_shadow(pen, cord)
-  room.paint_phone(pen)
-  coils.paint(pen, beads, cord.winding.spiral)
-  receiver.paint(pen, cord)
+  through(pen, camera, () => {
+    room.paint_wall(pen, camera)
+    coils.paint_shadow(pen, beads)
+    receiver.paint_shadow(pen, cord)
+    room.paint_phone(pen)
+    hands.paint_arm(pen, cord)
+    coils.paint(pen, beads, cord.winding.spiral)
+    receiver.paint(pen, cord)
+    hands.paint_grasp(pen, cord)
+    hands.paint_finger(pen, cord)
+  })
+
+  marks.paint_rings(pen, cord, camera)
+  marks.paint_labels(pen, cord, camera)
+  if marks.loupe_for(cord, camera) is some(loupe) {
+    pen.save()
+    loupe.open(pen)
+    through(pen, loupe.camera, () => coils.paint(pen, beads, cord.winding.spiral))
+    marks.paint_rings(pen, cord, loupe.camera)
+    pen.restore()
+  }
+}
+
+// Paints in the scene's own units, as this camera sees them.
+fn through(pen: Pen, camera: Camera, painting: fn()) {
+  origin = camera.to_stage(spot(0.0, 0.0))
+  pen.save()
+  pen.transform(camera.zoom, 0, 0, camera.zoom, origin.x, origin.y)
+  painting()
+  pen.restore()
 }

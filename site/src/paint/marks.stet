@@ -1,0 +1,78 @@
+// What's painted over the scene to explain it. These are sized in pixels, whatever the zoom.
+import browser
+import math { tau }
+
+import ../camera { Camera }
+import ../cord { Cord }
+import ../finger { place_of }
+import ../geometry { Spot, spot }
+import ../kinking
+import ../spiral { piece_count }
+import ./pen { Pen, bar, disc, outline }
+
+const cream = "#f6ecd4"
+
+// The direction straight out from the cord at this bead, on its upper or its right side.
+fn outward(cord: Cord, bead: Int) -> Spot {
+  along = place_of(cord.rod.path, min(bead + 24, piece_count))
+    - place_of(cord.rod.path, max(bead - 24, 0))
+  side = along.normalize_or_zero().perpendicular()
+  if side.x - side.y >= 0.0 { side } else { -side }
+}
+
+fn ring_radius(camera: Camera) -> F64 { 5.0 + 15.0 * camera.zoom }
+
+pub fn paint_rings(pen: Pen, cord: Cord, camera: Camera) {
+  for kink in cord.winding.spiral.kinks() {
+    at = camera.to_stage(place_of(cord.rod.path, kink))
+    pen.begin_path()
+    pen.arc(at.x, at.y, ring_radius(camera), 0, tau)
+    outline(pen, 2.0, cream)
+  }
+}
+
+// Names each kink, on alternate sides so that a pair's labels don't collide.
+pub fn paint_labels(pen: Pen, cord: Cord, camera: Camera) {
+  pen.font = "italic bold 14px Georgia, serif"
+  pen.text_align = :center
+  pen.text_baseline = :middle
+  for i, kink in cord.winding.spiral.kinks() {
+    side = outward(cord, kink) * if i % 2 == 0 { -1.0 } else { 1.0 }
+    away = spot(ring_radius(camera) + 20.0, ring_radius(camera) + 12.0)
+    at = camera.to_stage(place_of(cord.rod.path, kink)) + side.times(away)
+    pen.line_width = 4
+    pen.stroke_style = "#10353d"
+    pen.stroke_text("kink", at.x, at.y)
+    pen.fill_style = cream
+    pen.fill_text("kink", at.x, at.y)
+  }
+}
+
+// A magnifying glass, which shows a kink when the view has pulled too far back to make it out.
+pub data Loupe { center: Spot, radius: F64, subject: Spot, camera: Camera }
+
+pub fn loupe_for(cord: Cord, camera: Camera) -> Loupe? {
+  radius = min(100.0, 0.17 * min(camera.stage.x, camera.stage.y))
+  zoom = radius / 88.0
+  if zoom < 2.0 * camera.zoom { return none }
+
+  kink = cord.finger.kink() else try cord.winding.spiral.kinks().first()
+  stretch = kinking.reversed_beside(cord.winding, kink)
+  bead = if stretch.size() <= 48 { (stretch.from + stretch.to) / 2 } else { kink }
+  place = place_of(cord.rod.path, bead)
+
+  margin = spot(radius + 10.0, radius + 10.0)
+  subject = camera.to_stage(place)
+  center = (subject + outward(cord, bead) * (radius + 64.0)).max(margin).min(camera.stage - margin)
+  closer = Camera { ..camera, zoom, center: place - (center - camera.stage / 2.0) / zoom }
+  Loupe { center, radius, subject, camera: closer }
+}
+
+// Paints the empty glass, and clips the pen to it.
+pub fn Loupe.open(self, pen: Pen) {
+  near = @subject + (@center - @subject).normalize_or_zero() * 14.0
+  bar(pen, (near.x, near.y), (@center.x, @center.y), 1.0, "rgb(246 236 212 / 0.5)")
+  disc(pen, @center.x, @center.y, @radius + 3.0, cream)
+  disc(pen, @center.x, @center.y, @radius, "#0f3139")
+  pen.clip()
+}
