@@ -16,7 +16,12 @@ body { background: var(--night) }
 
 main {
   display: grid;
-  grid-template: "stage masthead" auto "stage side" minmax(0, 1fr) "controls side" auto / minmax(0, 1fr) 21rem;
+  grid-template:
+    "stage masthead" auto
+    "stage side" minmax(0, 1fr)
+    "advice side" auto
+    "controls side" auto
+    / minmax(0, 1fr) 21rem;
   height: 100dvh;
   background: var(--night);
   color: var(--cream);
@@ -70,7 +75,11 @@ aside footer button { color: var(--dim) }
 }
 
 @media (max-width: 820px) {
-  main { grid-template: "masthead" auto "stage" max(62svh, 16rem) "controls" auto "side" auto / minmax(0, 1fr); height: auto }
+  main {
+    grid-template: "masthead" "stage" max(60svh, 14rem) "advice" "controls" "side" / minmax(0, 1fr);
+    height: auto;
+  }
+
   .masthead { padding: 0.6rem 0.75rem }
   .masthead h1 { font-size: 1.35rem }
   .masthead p { margin: 0; font-size: 0.85rem }

@@ -2,6 +2,7 @@ import icons { Icon }
 
 import ./controls { Controls }
 import ./ledger { Ledger }
+import ./notepad { Advice, Bubble, Notepad, Timer }
 import ./play
 import ./stage { Stage }
 
@@ -11,10 +12,16 @@ view Page() {
       <h1>"On Hold With a Cord"</h1>
       <p>"Neither of you is going to speak first."</p>
     </header>
-    <div class="stage"><Stage/></div>
+    <div class="stage">
+      <Stage/>
+      <Timer/>
+      <Bubble/>
+    </div>
+    <Advice/>
     <Controls/>
     <aside>
       <Ledger/>
+      <Notepad/>
       <footer>
         <button class="ghost small" on.click={play.new_cord()}>
           <Icon name={icons.sparkles}/>

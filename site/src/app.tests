@@ -47,6 +47,7 @@ test "the strip rings both ends of the three reversed coils, and their bar is a 
   tab = open()
   tab.click("Pull straight")
   wait(4s)
+  expect tab.texts(css(".strip p")) == ["2 kinks", "3 coils reversed"]
   (from, to) = (tab.attribute(css("line.left"), "x1"), tab.attribute(css("line.left"), "x2"))
   expect (to?.to_int() else 0) - (from?.to_int() else 0) == 36
   expect tab.attribute(css(".strip circle:first-of-type"), "cx") == from

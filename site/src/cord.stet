@@ -56,6 +56,8 @@ pub fn Cord.is_held(self) -> Bool { @winding.grip != :hanging }
 // Where the middle of the receiver is.
 pub fn Cord.receiver(self) -> Spot { @rod.path.place(rod.grip).xy() }
 
+pub fn Cord.earpiece(self) -> Spot { @rod.path.place(rod.plug).xy().mix(@receiver(), 1.66) }
+
 // The hand that's holding the receiver counts as part of it.
 pub fn Cord.is_on_receiver(self, tip: Spot, reach_of_tip: F64) -> Bool {
   body = bodies.receiver(@rod.path.place(rod.plug), @rod.path.place(rod.grip))

@@ -76,7 +76,7 @@ pub fn Finger.push(edit self, path: Path, edit winding: Winding) {
   kinks = winding.spiral.kinks()
   self = match (self, [moved, other].first_where(at => kinks.has(at))) {
     (:chasing(_, tip), some(next)) => :chasing(next, tip)
-    (:shooing(_, _), some(next)) if moved != kink => :shooing(next, way)
+    (:shooing(_, _), some(next)) => :shooing(next, way)
     else => :away
   }
 }

@@ -1,10 +1,10 @@
 .ledger { padding: 0.9rem 1rem; border-radius: 0.6rem; background: var(--dusk) }
 
 header { display: flex; align-items: center; justify-content: space-between }
-h2 { font-size: 1.15rem }
+h2 { font-size: 1.1rem; white-space: nowrap }
 
 .grip { display: flex; align-items: center; gap: 0.3rem; color: var(--dim); font-size: 0.8rem }
-.total { font-size: 2.4rem; font-weight: 700; line-height: 1 }
+.total { font-size: 2.1rem; font-weight: 700; line-height: 1 }
 .total, .figure { font-variant-numeric: tabular-nums }
 
 dl { display: grid; grid-template-columns: 1fr; gap: 0.3rem; margin: 0.75rem 0 }
@@ -25,12 +25,14 @@ dt, dd { margin: 0; color: inherit }
 
 .strip {
   display: grid;
-  grid-template-columns: 4.2rem 1fr;
-  align-items: center;
+  grid-template-columns: 1fr auto;
+  gap: 0.25rem;
   padding-top: 0.6rem;
   border-top: 1px solid #27535a;
 }
 
-line { stroke: var(--cord); stroke-width: 20 }
+.coils { color: var(--gold) }
+.strip svg { grid-column: 1 / -1; width: 100% }
+line { stroke: var(--cord); stroke-width: 18 }
 line.left { stroke: var(--gold) }
 circle { fill: none; stroke: var(--cream); stroke-width: 6 }

@@ -2,7 +2,7 @@
 import icons { Icon }
 
 import ./play
-import ./spiral { piece_count }
+import ./spiral { piece_count, pieces_per_coil }
 
 // A number of tenths, with its sign.
 fn signed(tenths: Int) -> Text {
@@ -61,11 +61,15 @@ view Share(name: Str, tenths: Int, ...div) {
 // The cord laid out from the phone to the receiver, to show kinks that a braid has hidden.
 view Strip() {
   live stretches = play.toy.winding.spiral.stretches()
+  live reversed_coils = play.toy.winding.spiral.left_count() / pieces_per_coil
 
   <div class="strip">
     <p>
       {if play.kinks.is_empty() { "No kinks" } else { play.kinks.size.with_noun("kink", "kinks") }}
     </p>
+    if @reversed_coils > 0 {
+      <p class="coils">"{@reversed_coils.with_noun("coil", "coils")} reversed"</p>
+    }
     <svg viewBox="-20 -20 {piece_count + 40} 40" aria-hidden="true">
       for i, stretch in @stretches key i {
         <line class={stretch.hand.name} x1={stretch.from} x2={stretch.to}/>

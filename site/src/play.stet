@@ -1,4 +1,5 @@
-// The page's state: the cord, the view of it, and the pointers that have hold of it.
+// The page's state: the cord, the view of it, the call, and the pointers that are down.
+import ./call { Call }
 import ./camera { Camera }
 import ./cord { Cord, at_ease, reach, together }
 import ./geometry { Spot, spot }
@@ -8,6 +9,7 @@ import ./winding { one_turn }
 
 pub var toy = played_with()
 pub var view = Camera(Cord(), spot(960.0, 720.0))
+var on_hold = Call()
 
 // A pointer that's down, and where it is on the stage. The view can move under a pointer that's
 // still, so this is turned into a place afresh for each frame.
@@ -30,6 +32,16 @@ pub live tally = @toy.winding.tally()
 pub live kinks = @toy.winding.spiral.kinks()
 pub live is_held = @toy.is_held()
 
+pub live done = @on_hold.done
+pub live next = @on_hold.next()
+pub live heard = @on_hold.heard()
+pub live advice = @on_hold.advice(@toy)
+pub live seconds_on_hold = @on_hold.seconds.floor().to_int_clamped()
+
+// Where on the stage the call's words come from: above the earpiece, or beside it if it's hanging.
+pub live earpiece =
+  @view.to_stage(@toy.earpiece() + if @is_held { spot(0.0, -48.0) } else { spot(52.0, 0.0) })
+
 pub live is_dragging = @carrying is not none or @touching is not none
 pub live can_grab = @hovering is some(pixel) and (is_on_receiver(pixel) or is_on_cord(pixel))
 
@@ -49,6 +61,7 @@ pub fn advance(seconds: F64) {
   ticks = (@seconds_owed / tick_seconds).floor()
   @seconds_owed -= ticks * tick_seconds
   @toy.run(ticks.to_int_clamped())
+  @on_hold.watch(@toy, seconds)
   @view.follow(@toy, seconds, @is_dragging)
 }
 
@@ -139,4 +152,5 @@ pub fn new_cord() {
   @carrying = none
   @touching = none
   @toy = Cord()
+  @on_hold.change_cord()
 }

@@ -1,0 +1,111 @@
+// The call itself: a list of things to do with the cord while you wait, and what little comes down
+// the line as each gets done.
+import ./cord { Cord }
+import ./spiral { pieces_per_coil }
+import ./winding { most_strain, one_turn }
+
+pub table Pastime | title: Str                    | overheard: Str {
+  kink            | "Pull it until it kinks"      | "(A chair creaks.)"
+  chase           | "Chase the kinks off the end" | "(A breath is drawn, and thought better of.)"
+  dangle          | "Dangle it until it unwinds"  | "(Far away, a kettle boils.)"
+  braid           | "Wind a braid to the right"   | "(Somebody very nearly coughs.)"
+  reverse_coils   | "Reverse ten coils"           | "(There’s a cord being twirled at that end, too.)"
+  tidy            | "Then make it as good as new" | "“So—” you both say."
+}
+
+const last_words: List<Text> = ["“Sorry. You first.”", "“No, you.”"]
+const seconds_per_line = 4.0
+
+pub type Call {
+  pub readonly seconds: F64 = 0.0,
+  pub readonly done: List<Pastime> = [],
+  // The first line is being heard now, and has been for this long.
+  lines: List<Text> = [],
+  line_seconds: F64 = 0.0,
+  history: History = History {},
+}
+
+// What has been done to this cord. A new one starts afresh, so swapping cords ticks nothing off.
+data History { chased_at: F64? = none, is_unwinding: Bool = false, was_spoiled: Bool = false }
+
+pub fn Call.new() -> Call { Call {} }
+pub fn Call.change_cord(edit self) { @history = History {} }
+pub fn Call.heard(self) -> Text? { @lines.first() }
+pub fn Call.next(self) -> Pastime? { Pastime.all.first_where(pastime => not @done.has(pastime)) }
+
+pub fn Call.watch(edit self, cord: Cord, seconds: F64) {
+  @seconds += seconds
+  @listen(seconds)
+  @remember(cord)
+  for pastime in Pastime.all {
+    if @done.has(pastime) or not @is_achieved(pastime, cord) { continue }
+    @done.push(pastime)
+    @lines.push(pastime.overheard)
+    if pastime == :tidy { @lines.extend(last_words) }
+  }
+}
+
+fn Call.listen(edit self, seconds: F64) {
+  if @lines.is_empty() { return }
+  @line_seconds += seconds
+  if @line_seconds >= seconds_per_line {
+    _ = @lines.remove(0)
+    @line_seconds = 0.0
+  }
+}
+
+fn Call.remember(edit self, cord: Cord) {
+  is_strained = cord.winding.strain().abs() >= 2 * one_turn
+  if cord.finger.kink() is not none { @history.chased_at = @seconds }
+  @history.is_unwinding = not cord.is_held() and (@history.is_unwinding or is_strained)
+  if is_strained or reversed_pieces(cord) > 0 { @history.was_spoiled = true }
+}
+
+fn reversed_pieces(cord: Cord) -> Int { cord.winding.spiral.left_count() }
+
+fn Call.is_achieved(self, pastime: Pastime, cord: Cord) -> Bool {
+  match pastime {
+    :kink => not cord.winding.spiral.kinks().is_empty()
+    :chase =>
+      reversed_pieces(cord) == 0 and @history.chased_at is some(then) and @seconds - then < 1.0
+    :dangle => @history.is_unwinding and cord.winding.strain().abs() < one_turn / 3
+    :braid => cord.winding.tally().braids >= 30
+    :reverse_coils => reversed_pieces(cord) >= 10 * pieces_per_coil
+    :tidy => @next() == :tidy and @history.was_spoiled and is_as_new(cord)
+  }
+}
+
+fn is_as_new(cord: Cord) -> Bool { cord.winding.is_held_at(0) and reversed_pieces(cord) == 0 }
+
+// What to do next, from wherever the cord has got to.
+pub fn Call.advice(self, cord: Cord) -> Str {
+  has_kinks = not cord.winding.spiral.kinks().is_empty()
+  if has_kinks and cord.is_held() and cord.winding.strain().abs() >= most_strain {
+    return "The cord can’t take any more twist. Let it hang for a while."
+  }
+
+  match @next() else return "They’re still there. So is the cord." {
+    :chase if has_kinks => "Drag a ringed kink along the cord, and right off one end."
+    :kink | :chase => advice_on_kinking(cord)
+    :dangle if @history.is_unwinding => "Watch the receiver spin the twist away."
+    :dangle if cord.winding.strain().abs() >= 2 * one_turn => "Now let it hang."
+    :dangle if cord.is_held() => "Twirl a few turns in, and then let it hang."
+    :dangle | :braid if not cord.is_held() => "Pick the receiver up."
+    :dangle | :braid => "Bring the ends together, and twirl right until Braids reaches +3."
+    :reverse_coils => "Pull it straight, and keep twirling left. Each coil takes two turns."
+    :tidy if has_kinks => "Let it hang, and chase every kink off the end."
+    :tidy if reversed_pieces(cord) > 0 => "It’s all reversed! Pull it straight, and twirl right."
+    :tidy if @history.was_spoiled => "Get the turns back to 0, with the receiver in your hand."
+    :tidy => "A new cord is cheating. Spoil this one first."
+  }
+}
+
+fn advice_on_kinking(cord: Cord) -> Str {
+  if not cord.is_nearly_straight() {
+    "Drag the receiver far away, until the cord is nearly straight."
+  } else if cord.winding.strain() > one_turn / 2 {
+    "It won’t kink while it’s twisted to the right. Twirl left."
+  } else {
+    "Hold it there, and give it a twirl to the left."
+  }
+}

@@ -1,0 +1,69 @@
+import ./cord { reach, together }
+import ./geometry { spot }
+
+fn pass(edit call: Call, edit cord: Cord, seconds: Int) {
+  for _ in 0..10 * seconds {
+    cord.run(24)
+    call.watch(cord, 0.1)
+  }
+}
+
+fn twirl(edit cord: Cord, turns: Int) {
+  for _ in 0..turns.abs() {
+    cord.twirl(if turns > 0 { :right } else { :left })
+  }
+}
+
+test "a cord that's twisted to the right won't kink, and the advice says why" {
+  var call = Call(), cord = Cord()
+  twirl(edit cord, 2)
+  cord.carry_to(spot(reach, 0.0))
+  pass(edit call, edit cord, 3)
+  expect call.done.is_empty() and call.advice(cord).contains("twisted to the right")
+  twirl(edit cord, -2)
+  pass(edit call, edit cord, 2)
+  expect call.done == [:kink] and call.heard() == "(A chair creaks.)"
+  pass(edit call, edit cord, 4)
+  expect call.heard() is none
+}
+
+test "kinks that are twirled away, or thrown out with their cord, weren't chased" {
+  var call = Call(), cord = Cord()
+  cord.carry_to(spot(reach, 0.0))
+  pass(edit call, edit cord, 3)
+  if each(true, false) {
+    twirl(edit cord, 6)
+  } else {
+    cord.shoo_a_kink()
+    call.watch(cord, 0.1)
+    cord = Cord()
+    call.change_cord()
+  }
+
+  pass(edit call, edit cord, 3)
+  expect cord.winding.spiral.kinks().is_empty() and call.done == [:kink]
+}
+
+test "dangling counts only if there was twist, and it's left to unwind" {
+  var call = Call(), cord = Cord()
+  cord.let_go()
+  pass(edit call, edit cord, 1)
+  cord.carry_to(together)
+  twirl(edit cord, -4)
+  pass(edit call, edit cord, 2)
+  cord.let_go()
+  call.watch(cord, 0.1)
+  cord.carry_to(together)
+  twirl(edit cord, 4)
+  pass(edit call, edit cord, 3)
+  expect cord.winding.is_held_at(0) and call.done.is_empty()
+}
+
+test "a braid to the left isn't a braid to the right" {
+  var call = Call(), cord = Cord()
+  turns = each(-7, 7)
+  cord.carry_to(together)
+  twirl(edit cord, turns)
+  pass(edit call, edit cord, 6)
+  expect call.done.has(:braid) == (turns > 0)
+}

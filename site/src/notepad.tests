@@ -1,0 +1,58 @@
+import test_tabs { BrowserTab, becomes_true, css, role, wait }
+
+import ./visit { click_times, open, shares, total }
+
+with test_tabs
+
+fn ticked(tab: BrowserTab) -> List<Text> { tab.texts(css(".done")) }
+fn advice(tab: BrowserTab) -> Text { tab.texts(css(".advice"))[0] }
+
+fn is_heard(tab: BrowserTab, line: Str) -> Bool {
+  becomes_true(9s, () => tab.texts(css(".bubble")) == [line])
+}
+
+test "following the advice ticks off the whole notepad, and somebody finally speaks" {
+  set_time_limit(120s)
+  tab = open()
+  expect ticked(tab).is_empty() and advice(tab).starts_with("Drag the receiver far away")
+  tab.click("Pull straight")
+  expect is_heard(tab, "(A chair creaks.)") and ticked(tab) == ["Pull it until it kinks"]
+  wait(2s)
+
+  expect advice(tab).starts_with("Drag a ringed kink")
+  tab.click("Chase a kink")
+  expect becomes_true(5s, () => advice(tab) == "Now let it hang.") and ticked(tab).size == 2
+  tab.click("Let it hang")
+  expect becomes_true(12s, () => advice(tab) == "Pick the receiver up.") and ticked(tab).size == 3
+
+  tab.click("Ends together")
+  click_times(tab, "Twirl right", 6)
+  expect becomes_true(9s, () => ticked(tab).size == 4) and visit.tenths(shares(tab)[1]) >= 30
+
+  tab.click("Pull straight")
+  for _ in 0..4 {
+    expect ticked(tab).size == 4
+    click_times(tab, "Twirl left", 7)
+    wait(3s)
+  }
+
+  expect ticked(tab).size == 5 and advice(tab).starts_with("Let it hang, and chase")
+  tab.click("Let it hang")
+  tab.click("Chase a kink")
+  expect becomes_true(15s, () => tab.is_visible("No kinks"))
+  wait(12s)
+  expect ticked(tab).size == 5
+  tab.click("Pick it up")
+  expect is_heard(tab, "“So—” you both say.") and total(tab) == "0" and ticked(tab).size == 6
+  expect is_heard(tab, "“No, you.”") and is_heard(tab, "…")
+}
+
+test "the timer counts the call, and a new cord keeps it and the notepad" {
+  tab = open()
+  tab.click("Pull straight")
+  wait(4s)
+  tab.click("New cord")
+  wait(1s)
+  expect tab.texts(role(:timer)) == ["On hold 0:05"]
+  expect ticked(tab) == ["Pull it until it kinks"] and tab.is_visible("No kinks")
+}
