@@ -63,15 +63,39 @@ aside {
   display: flex;
   flex-direction: column;
   gap: 1rem;
-  padding: 0 1.25rem 1rem;
+  padding: 0 1.25rem;
   overflow-y: auto;
 }
 
-aside footer { display: flex; justify-content: space-between; margin-top: auto }
+.gestures { color: var(--dim); font-size: 0.9rem }
+
+aside footer {
+  position: sticky;
+  bottom: 0;
+  display: flex;
+  justify-content: space-between;
+  margin: auto -0.5rem 0;
+  padding: 0.4rem 0 0.75rem;
+  background: var(--night);
+}
+
 aside footer button { color: var(--dim) }
+
+.help { width: min(38rem, 100% - 1.5rem); max-width: none; --border: #2f6067; background: var(--dusk); color: var(--cream) }
+.help h2 { outline: none; font: italic 700 1.5rem var(--font-heading) }
+.help p, .help kbd { color: inherit }
+.help p { margin: 0.75rem 0 }
+.help li + li { margin-top: 0.3rem }
+.help b { color: var(--gold) }
+.help .shortcuts { display: block; columns: 14rem; column-gap: 2rem }
 
 @media (max-width: 1150px) {
   .controls button { flex-direction: column; gap: 0.1rem; height: 3.25rem; font-size: 0.8rem }
+}
+
+@media (max-height: 740px) {
+  .masthead { padding-block: 0.6rem }
+  aside { gap: 0.6rem }
 }
 
 @media (max-width: 820px) {
@@ -85,5 +109,6 @@ aside footer button { color: var(--dim) }
   .masthead p { margin: 0; font-size: 0.85rem }
   .controls { grid-template-columns: repeat(3, 1fr) }
   .controls button { flex-direction: row; gap: 0.35rem; height: 2.75rem; padding: 0 0.2rem }
-  aside { padding: 0 0.75rem 1rem; overflow: visible }
+  aside { padding: 0 0.75rem; overflow: visible }
+  aside footer { position: static }
 }

@@ -66,6 +66,10 @@ li {
 
 .bubble.leftward { border-radius: 1rem 1rem 0.1rem 1rem; translate: -100% -100% }
 
+@media (max-height: 740px) {
+  li { padding: 0.12rem 0 }
+}
+
 @media (max-width: 820px) {
   .advice { display: grid; place-items: center; min-height: 2.9rem; padding-top: 0.4rem; font-size: 0.92rem; line-height: 1.25 }
   .bubble { font-size: 0.9rem }

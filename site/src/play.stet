@@ -123,7 +123,7 @@ pub fn turn_wheel(travel: F64) {
   @wheel_travel = 0.0
 }
 
-// The buttons. One that needs the receiver or the finger takes it from the pointer.
+// The buttons and keys. One that needs the receiver or the finger takes it from the pointer.
 
 pub fn twirl(hand: Hand) { @toy.twirl(hand) }
 pub fn bring_together() { send_hand(together) }
@@ -132,6 +132,8 @@ pub fn bring_together() { send_hand(together) }
 pub fn pull_straight() {
   send_hand(spot(@view.stage.x, 0.6 * @view.stage.y).normalize_or_zero() * reach)
 }
+
+pub fn nudge(step: Spot) { send_hand((if @is_held { @toy.goal } else { @toy.receiver() }) + step) }
 
 fn send_hand(place: Spot) {
   @carrying = none

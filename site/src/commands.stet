@@ -1,0 +1,32 @@
+// What the keyboard can do. The help dialog lists the same commands.
+import widgets/shortcuts { Command }
+
+import ./geometry { spot }
+import ./play
+
+pub type Action = twirl_left | twirl_right | pull | together | chase | hang | nudge(right: Int, down: Int)
+
+pub const all: List<Command<Action>> = [
+  Command { id: :twirl_left, label: "Twirl left", keys: "a" },
+  Command { id: :twirl_right, label: "Twirl right", keys: "d" },
+  Command { id: :pull, label: "Pull straight", keys: "s" },
+  Command { id: :together, label: "Ends together", keys: "e" },
+  Command { id: :chase, label: "Chase a kink", keys: "c" },
+  Command { id: :hang, label: "Let it hang, or pick it up", keys: "h" },
+  Command { id: :nudge(-1, 0), label: "Carry it left", keys: "left" },
+  Command { id: :nudge(1, 0), label: "Carry it right", keys: "right" },
+  Command { id: :nudge(0, -1), label: "Carry it up", keys: "up" },
+  Command { id: :nudge(0, 1), label: "Carry it down", keys: "down" },
+]
+
+pub fn run(action: Action) {
+  match action {
+    :twirl_left => play.twirl(:left)
+    :twirl_right => play.twirl(:right)
+    :pull => play.pull_straight()
+    :together => play.bring_together()
+    :chase => play.shoo_a_kink()
+    :hang => play.hang_or_pick_up()
+    :nudge(right, down) => play.nudge(spot(F64(right), F64(down)) * 70.0)
+  }
+}
