@@ -4,7 +4,14 @@ import widgets/shortcuts { Command }
 import ./geometry { spot }
 import ./play
 
-pub type Action = twirl_left | twirl_right | pull | together | chase | hang | nudge(right: Int, down: Int)
+pub type Action =
+  | twirl_left
+  | twirl_right
+  | pull
+  | together
+  | chase
+  | hang
+  | nudge(right: Int, down: Int)
 
 pub const all: List<Command<Action>> = [
   Command { id: :twirl_left, label: "Twirl left", keys: "a" },

@@ -4,6 +4,7 @@ import ./elastic { coil_pitch }
 import ./finger { Finger }
 import ./geometry { Spot, Vector, limited, spot, vector }
 import ./kinking
+import ./path { never_passes_through }
 import ./rod { Load, Rod, tick_seconds }
 import ./spiral { Hand, Piece, coil_count, piece_count, pieces_per_coil }
 import ./winding { Winding, one_turn }
@@ -44,6 +45,13 @@ pub type Cord {
   // A cord that a finger has smoothed won't kink again until it's twirled, or pulled afresh.
   is_smoothed: Bool = false,
   ticks: Int = 0,
+}
+
+// If the receiver was being held at some number of turns, it still is.
+spec fn keeps_turns(before: Winding, after: Winding) -> Bool {
+  every turns: Int {
+    if before.is_held_at(turns) { after.is_held_at(turns) }
+  }
 }
 
 pub fn Cord.new() -> Cord { Cord { rod: Rod(), winding: Winding() } }
@@ -88,9 +96,7 @@ fn allowed(wanted: Spot) -> Spot {
 
 // Sends the hand somewhere. If the receiver is hanging, the hand picks it up first.
 pub fn Cord.carry_to(edit self, place: Spot) {
-  claim every turns: Int {
-    if (old @winding).is_held_at(turns) { @winding.is_held_at(turns) }
-  }
+  claim keeps_turns(old @winding, @winding)
 
   if not @is_held() {
     @winding.pick_up()
@@ -124,9 +130,10 @@ pub fn Cord.shoo_a_kink(edit self) { @finger = finger.shooing(@winding) }
 pub fn Cord.tick(edit self) {
   // While both ends are held, the turns in the cord stay fixed, however it coils.
   claim @winding.grip == old @winding.grip
-  claim every turns: Int {
-    if (old @winding).is_held_at(turns) { @winding.is_held_at(turns) }
-  }
+  claim keeps_turns(old @winding, @winding)
+
+  // The cord never passes through itself.
+  claim @rod.path == old @rod.path or never_passes_through(old @rod.path.points, @rod.path.points)
 
   torque = elastic.torque(in_turns(@winding.twist))
   @move_hand()
@@ -188,5 +195,7 @@ fn Cord.openings(self) -> List<F64> {
 }
 
 pub fn Cord.run(edit self, ticks: Int) {
+  claim keeps_turns(old @winding, @winding)
+
   for _ in 0..ticks { @tick() }
 }

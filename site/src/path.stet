@@ -24,7 +24,8 @@ pub fn gap(first: Int, second: Int) -> Gap {
 pub type Path { pub readonly points: List<Point> }
   claim @points.size == link_count + 1
 
-fn sweep(before: [Point], after: [Point], link: Int) -> Sweep {
+// The rule says for itself which points make a link, so that it can't share a slip with the code.
+spec fn journey(before: [Point], after: [Point], link: Int) -> Sweep {
   Sweep {
     before: Link { from: before[link], to: before[link + 1] },
     after: Link { from: after[link], to: after[link + 1] },
@@ -35,7 +36,7 @@ fn sweep(before: [Point], after: [Point], link: Int) -> Sweep {
 pub spec fn never_passes_through(before: [Point], after: [Point]) -> Bool {
   every second in 2..link_count {
     every first in 0..second - 1 {
-      stay_apart(sweep(before, after, first), sweep(before, after, second), gap(first, second))
+      stay_apart(journey(before, after, first), journey(before, after, second), gap(first, second))
     }
   }
 }
@@ -71,7 +72,8 @@ fn clashes(before: [Point], after: [Point]) -> List<Int> {
   require before.size == link_count + 1, after.size == link_count + 1
   claim if result.is_empty() { never_passes_through(before, after) }
 
-  sweeps = List.filled_by(link_count, link => sweep(before, after, link))
+  sweeps =
+    List.filled_by(link_count, i => Sweep { before: link_at(before, i), after: link_at(after, i) })
   var at_fault = List<Int>()
   for second in 2..link_count {
     for first in 0..second - 1 {
@@ -83,6 +85,8 @@ fn clashes(before: [Point], after: [Point]) -> List<Int> {
 
   at_fault
 }
+
+fn link_at(points: [Point], link: Int) -> Link { Link { from: points[link], to: points[link + 1] } }
 
 // Most links are far apart, and for those a rough guess at the direction is good enough.
 fn can_pass(first: Sweep, second: Sweep, least: Gap) -> Bool {

@@ -133,7 +133,9 @@ pub fn pull_straight() {
   send_hand(spot(@view.stage.x, 0.6 * @view.stage.y).normalize_or_zero() * reach)
 }
 
-pub fn nudge(step: Spot) { send_hand((if @is_held { @toy.goal } else { @toy.receiver() }) + step) }
+pub fn nudge(step: Spot) {
+  send_hand((if @is_held { @toy.goal } else { @toy.receiver() }) + step)
+}
 
 fn send_hand(place: Spot) {
   @carrying = none

@@ -5,7 +5,7 @@ import ./bodies { phone, plug_to_grip }
 import ./contact { Contact, cord_radius }
 import ./elastic { coil_pitch }
 import ./geometry { Vector, limited, share_nearest, vector }
-import ./path { Path, link_count }
+import ./path { Path, link_count, never_passes_through }
 import ./spiral { coil_count }
 
 pub const tick_seconds = 1.0 / 240.0
@@ -58,7 +58,7 @@ pub fn Rod.new() -> Rod {
 }
 
 pub fn Rod.tick(edit self, load: Load) {
-  claim @path == old @path or path.never_passes_through(old @path.points, @path.points)
+  claim @path == old @path or never_passes_through(old @path.points, @path.points)
 
   before = copy @places
   contacts = contact.find(@places)
@@ -74,7 +74,7 @@ pub fn Rod.tick(edit self, load: Load) {
 // Links that would go through each other are stopped dead, and the rest may still move. If that
 // only makes more trouble, the whole rod waits.
 fn Rod.move_path(edit self, before: [Vector]) {
-  claim @path == old @path or path.never_passes_through(old @path.points, @path.points)
+  claim @path == old @path or never_passes_through(old @path.points, @path.points)
 
   for _ in 0..6 {
     at_fault = @path.move_to(@places)

@@ -107,7 +107,10 @@ pub fn Winding.let_go(edit self) {
 // The hand takes the receiver at the nearest whole turn.
 pub fn Winding.pick_up(edit self) {
   claim @grip is :held(_) and @turned == old @turned
-  claim if old @grip == :hanging { @lag().abs() <= one_turn / 2 } else { @grip == old @grip }
+  claim @grip == old @grip or old @grip == :hanging
+  claim if old @grip == :hanging and @grip is :held(turns) {
+    (turns * one_turn - @turned).abs() <= one_turn / 2
+  }
 
   if @grip == :hanging { @grip = :held((@turned + one_turn / 2).floor_div(one_turn)) }
 }
@@ -122,7 +125,7 @@ fn tenths(amount: Int) -> Int { (amount + one_tenth / 2).floor_div(one_tenth) }
 pub fn Winding.tally(self) -> Tally {
   // The figures add up exactly, though each is rounded.
   claim result.total == result.twist + result.braids + result.reversed
-  claim if @grip is :held(turns) and @lag() == 0 { result.total == 10 * turns }
+  claim if @grip is :held(turns) and @is_held_at(turns) { result.total == 10 * turns }
   claim (result.total * one_tenth - @turned).abs() <= one_tenth / 2
   claim (result.braids * one_tenth - @writhe).abs() <= one_tenth / 2
   claim (result.twist * one_tenth - @twist).abs() <= 3 * one_tenth / 2
