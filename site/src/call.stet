@@ -84,6 +84,10 @@ pub fn Call.advice(self, cord: Cord) -> Str {
     return "The cord can’t take any more twist. Let it hang for a while."
   }
 
+  if not has_kinks and reversed_pieces(cord) > 0 {
+    return "You’ve reversed the whole cord! To start it back, pull it straight and twirl right."
+  }
+
   match @next() else return "They’re still there. So is the cord." {
     :chase if has_kinks => "Drag a ringed kink along the cord, and right off one end."
     :kink | :chase => advice_on_kinking(cord)
@@ -94,7 +98,6 @@ pub fn Call.advice(self, cord: Cord) -> Str {
     :dangle | :braid => "Bring the ends together, and twirl right until Braids reaches +3."
     :reverse_coils => "Pull it straight, and keep twirling left. Each coil takes two turns."
     :tidy if has_kinks => "Let it hang, and chase every kink off the end."
-    :tidy if reversed_pieces(cord) > 0 => "It’s all reversed! Pull it straight, and twirl right."
     :tidy if @history.was_spoiled => "Get the turns back to 0, with the receiver in your hand."
     :tidy => "A new cord is cheating. Spoil this one first."
   }

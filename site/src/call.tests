@@ -1,4 +1,5 @@
 import ./cord { reach, together }
+import ./finger
 import ./geometry { spot }
 
 fn pass(edit call: Call, edit cord: Cord, seconds: Int) {
@@ -66,4 +67,25 @@ test "a braid to the left isn't a braid to the right" {
   twirl(edit cord, turns)
   pass(edit call, edit cord, 6)
   expect call.done.has(:braid) == (turns > 0)
+}
+
+test "a lone kink can reverse the whole of a hanging cord, and the advice gets it back" {
+  set_time_limit(60s)
+  var cord = Cord()
+  cord.carry_to(spot(reach, 0.0))
+  cord.run(720)
+  cord.let_go()
+
+  // One kink goes off the top, and the other is then taken all the way down.
+  cord.touch(finger.place_of(cord.rod.path, cord.winding.spiral.kinks()[0]), 5.0)
+  cord.move_finger(spot(0.0, -300.0))
+  while cord.winding.spiral.kinks().size == 2 { cord.tick() }
+  cord.move_finger(spot(0.0, 3000.0))
+  cord.run(60 * 240)
+  expect cord.winding.spiral.left_count() == 960 and Call().advice(cord).contains("whole cord")
+
+  cord.carry_to(spot(reach, 0.0))
+  twirl(edit cord, 7)
+  cord.run(1200)
+  expect cord.winding.spiral.kinks().size == 1
 }

@@ -55,3 +55,12 @@ test "a pull leaves kinks only if it's nearly straight, and they stay when the c
   expect cord.winding.spiral.kinks().size == 2
   expect cord.winding.tally().reversed == -60 and cord.winding.is_held_at(-6)
 }
+
+test "the hand finds its way round the corner of the phone, and back" {
+  var cord = Cord()
+  for place in [together, spot(-200.0, 260.0), together] {
+    cord.carry_to(place)
+    cord.run(2 * second)
+    expect (cord.receiver() - place).length() < 5.0
+  }
+}
