@@ -50,7 +50,9 @@ test "following the advice ticks off the whole notepad, and somebody finally spe
 test "the timer counts the call, and a new cord keeps it and the notepad" {
   tab = open()
   tab.click("Pull straight")
-  wait(4s)
+  wait(3700ms)
+  tab.click("Chase a kink")
+  wait(300ms)
   tab.click("New cord")
   wait(1s)
   expect tab.texts(role(:timer)) == ["On hold 0:05"]

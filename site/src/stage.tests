@@ -46,7 +46,9 @@ fn first_kink(tab: BrowserTab) -> Int {
 
 test "dragging the receiver to the edge of the stage pulls the cord straight, and it stays held" {
   tab = open()
-  point(tab, receiver_pixel(tab))
+  palm = receiver_pixel(tab) + spot(52.0, 12.0)
+  expect is_skin(tab.color_at(canvas, palm.x, palm.y))
+  point(tab, palm)
   expect tab.is_visible(css("canvas.can-grab"))
   tab.pointer_down()
   point(tab, spot(stage_of(tab).x - 20.0, 400.0))
@@ -130,7 +132,12 @@ test "a hanging receiver can be picked up by hand" {
   var hanging = Cord()
   hanging.let_go()
   hanging.run(2000)
-  point(tab, Camera(hanging, stage_of(tab)).to_stage(hanging.receiver()))
+  camera = Camera(hanging, stage_of(tab))
+
+  // The receiver is upside down, so a hand would be on its left.
+  palm = camera.to_stage(hanging.receiver() - spot(62.0, 0.0))
+  expect not is_skin(tab.color_at(canvas, palm.x, palm.y))
+  point(tab, camera.to_stage(hanging.receiver()))
   tab.pointer_down()
   tab.pointer_up()
   wait(1s)
@@ -166,4 +173,20 @@ test "the picture is gold between the kinks and red elsewhere, and has rings onl
   tab.click("Chase a kink")
   wait(6s)
   expect not is_ringed(tab, pixels[kink])
+}
+
+fn is_skin(color: TestColor) -> Bool { color.r == 201 and color.g == 141 and color.b == 98 }
+
+test "a finger drags the cord aside, and leaves it when the pointer lets go" {
+  tab = open()
+  pixels = pull_straight(tab)
+  middle = pixels[120]
+  point(tab, middle)
+  tab.pointer_down()
+  point(tab, middle + spot(0.0, 120.0))
+  wait(1s)
+  expect not colors_across(tab, middle).any(is_red)
+  tab.pointer_up()
+  wait(5s)
+  expect colors_across(tab, middle).any(is_red) and total(tab) == "−6"
 }
