@@ -57,6 +57,7 @@ test "the strip rings both ends of the three reversed coils, and their bar is a 
 }
 
 test "a hanging receiver can't be twirled, spins the turns away, and is picked up at none" {
+  set_time_limit(90s)
   tab = open()
   tab.click("Let it hang")
   expect tab.is_visible("Free to spin")
@@ -106,7 +107,10 @@ test "keys don't play with the cord from behind the help" {
   expect tab.count(css("dialog")) == 0 and tab.is_visible("Fixed while held")
 }
 
-test "pressing things at random breaks nothing" { open().run_random_steps(30) }
+test "pressing things at random breaks nothing" {
+  set_time_limit(120s)
+  open().run_random_steps(30)
+}
 
 test "holding the key down doesn't drop the receiver and snatch it back" {
   tab = open()

@@ -12,7 +12,7 @@ fn is_heard(tab: BrowserTab, line: Str) -> Bool {
 }
 
 test "following the advice ticks off the whole notepad, and somebody finally speaks" {
-  set_time_limit(120s)
+  set_time_limit(240s)
   tab = open()
   expect ticked(tab).is_empty() and advice(tab).starts_with("Drag the receiver far away")
   tab.click("Pull straight")

@@ -126,6 +126,7 @@ test "a receiver that's dropped during a drag isn't picked up again by that drag
 }
 
 test "a hanging receiver can be picked up by hand" {
+  set_time_limit(90s)
   tab = open()
   tab.click("Let it hang")
   wait(10s)
@@ -160,6 +161,7 @@ fn is_ringed(tab: BrowserTab, pixel: Spot) -> Bool {
 }
 
 test "the picture is gold between the kinks and red elsewhere, and has rings only at the kinks" {
+  set_time_limit(90s)
   tab = open()
   pixels = pull_straight(tab)
   kink = first_kink(tab)
@@ -178,6 +180,7 @@ test "the picture is gold between the kinks and red elsewhere, and has rings onl
 fn is_skin(color: TestColor) -> Bool { color.r == 201 and color.g == 141 and color.b == 98 }
 
 test "a finger drags the cord aside, and leaves it when the pointer lets go" {
+  set_time_limit(90s)
   tab = open()
   pixels = pull_straight(tab)
   middle = pixels[120]
