@@ -112,3 +112,8 @@ aside footer button { color: var(--dim) }
   aside { padding: 0 0.75rem; overflow: visible }
   aside footer { position: static }
 }
+
+@media (max-width: 400px) {
+  .controls { gap: 0.35rem; padding-inline: 0.5rem }
+  .controls button { font-size: 0.75rem }
+}
