@@ -120,7 +120,6 @@ proof fn length_is_at_least_height(v: Vector, up: Vector, least: Int) {
   spec (x, y, z) = (v.y * up.z - v.z * up.y, v.z * up.x - v.x * up.z, v.x * up.y - v.y * up.x)
   prove dot(v, v) * dot(up, up) == dot(v, up) * dot(v, up) + x * x + y * y + z * z
   prove dot(v, up) * dot(v, up) >= least * least * unit * unit
-  prove dot(v, v) * dot(up, up) <= dot(v, v) * unit * unit
 }
 
 proof fn all_of_it_is_below(low: Link, high: Link, gap: Gap, up: Direction, probe: Probe) {
