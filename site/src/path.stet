@@ -76,7 +76,23 @@ fn clashes(before: [Point], after: [Point]) -> List<Int> {
     List.filled_by(link_count, i => Sweep { before: link_at(before, i), after: link_at(after, i) })
   var at_fault = List<Int>()
   for second in 2..link_count {
+    // The prover can find these two by itself, but it takes a long search.
+    invariant if at_fault.is_empty() {
+      every later in 2..second {
+        every earlier in 0..later - 1 {
+          stay_apart(sweeps[earlier], sweeps[later], gap(earlier, later))
+        }
+      }
+    }
+
+    spec was_clear = at_fault.is_empty()
     for first in 0..second - 1 {
+      invariant if at_fault.is_empty() {
+        was_clear and every earlier in 0..first {
+          stay_apart(sweeps[earlier], sweeps[second], gap(earlier, second))
+        }
+      }
+
       if not can_pass(sweeps[first], sweeps[second], gap(first, second)) {
         at_fault.extend([first, second])
       }
