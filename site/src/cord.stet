@@ -46,15 +46,38 @@ pub type Cord {
   is_smoothed: Bool = false,
   ticks: Int = 0,
 }
+  // While both ends are held, the turns in the cord stay fixed, however it coils.
+  claim every method except [twirl, let_go] { keeps_turns(old @winding, @winding) }
 
-// If the receiver was being held at some number of turns, it still is.
-spec fn keeps_turns(before: Winding, after: Winding) -> Bool {
-  every turns: Int {
-    if before.is_held_at(turns) { after.is_held_at(turns) }
+// If the hand was holding the receiver at some number of turns, it still is. A receiver that had
+// come to rest there hasn't turned, and one that was still catching up is no further off.
+pub spec fn keeps_turns(before: Winding, after: Winding) -> Bool {
+  if before.grip is :held(turns) {
+    after.grip == :held(turns)
+      and min(before.turned, turns * one_turn) <= after.turned
+      and after.turned <= max(before.turned, turns * one_turn)
+      and (not before.is_held_at(turns) or after.is_held_at(turns))
+  } else {
+    true
   }
 }
 
-pub fn Cord.new() -> Cord { Cord { rod: Rod(), winding: Winding() } }
+// The hand has gone round by just one turn this way, or not at all if the cord couldn't take it.
+pub spec fn is_twirled(before: Winding, after: Winding, hand: Hand) -> Bool {
+  if before.can_twirl(hand) and before.grip is :held(turns) {
+    after.grip is :held(now)
+      and now == turns + (if hand == :right { 1 } else { -1 })
+      and after.turned == before.turned
+  } else {
+    identical(after, before)
+  }
+}
+
+pub fn Cord.new() -> Cord {
+  claim result.winding.is_held_at(0)
+
+  Cord { rod: Rod(), winding: Winding() }
+}
 
 pub fn in_turns(amount: Int) -> F64 { F64(amount) / F64(one_turn) }
 fn from_turns(turns: F64) -> Int { (turns * F64(one_turn)).round().to_int_clamped() }
@@ -96,7 +119,10 @@ fn allowed(wanted: Spot) -> Spot {
 
 // Sends the hand somewhere. If the receiver is hanging, the hand picks it up first.
 pub fn Cord.carry_to(edit self, place: Spot) {
-  claim keeps_turns(old @winding, @winding)
+  claim @is_held() and @winding.turned == old @winding.turned
+  claim if not old @is_held() and @winding.grip is :held(turns) {
+    (turns * one_turn - @winding.turned).abs() <= one_turn / 2
+  }
 
   if not @is_held() {
     @winding.pick_up()
@@ -108,11 +134,17 @@ pub fn Cord.carry_to(edit self, place: Spot) {
 }
 
 pub fn Cord.twirl(edit self, hand: Hand) {
+  claim is_twirled(old @winding, @winding, hand)
+
   @winding.twirl(hand)
   @is_smoothed = false
 }
 
-pub fn Cord.let_go(edit self) { @winding.let_go() }
+pub fn Cord.let_go(edit self) {
+  claim not @is_held() and @winding.turned == old @winding.turned
+
+  @winding.let_go()
+}
 
 // The finger that would come down here, where it can take what's within reach.
 pub fn Cord.finger_at(self, tip: Spot, reach_of_tip: F64) -> Finger {
@@ -128,9 +160,7 @@ pub fn Cord.lift_finger(edit self) { @finger = :away }
 pub fn Cord.shoo_a_kink(edit self) { @finger = finger.shooing(@winding) }
 
 pub fn Cord.tick(edit self) {
-  // While both ends are held, the turns in the cord stay fixed, however it coils.
   claim @winding.grip == old @winding.grip
-  claim keeps_turns(old @winding, @winding)
 
   // The cord never passes through itself.
   claim @rod.path == old @rod.path or never_passes_through(old @rod.path.points, @rod.path.points)
@@ -195,7 +225,7 @@ fn Cord.openings(self) -> List<F64> {
 }
 
 pub fn Cord.run(edit self, ticks: Int) {
-  claim keeps_turns(old @winding, @winding)
+  claim @winding.grip == old @winding.grip
 
   for _ in 0..ticks { @tick() }
 }

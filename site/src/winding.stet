@@ -33,6 +33,8 @@ pub fn Winding.new() -> Winding {
 
 // Whether the receiver is held, and has come to rest at this many turns.
 pub fn Winding.is_held_at(self, turns: Int) -> Bool {
+  claim result == (@grip == :held(turns) and @turned == turns * one_turn)
+
   @grip == :held(turns) and @turned % one_turn == 0 and @turned / one_turn == turns
 }
 
@@ -60,6 +62,14 @@ pub fn Winding.wind(edit self, piece: Piece, hand: Hand) {
 
 // Whether the cord can take one more turn this way, on top of those that are on their way in.
 pub fn Winding.can_twirl(self, hand: Hand) -> Bool {
+  // A twirl is refused only if the receiver is hanging, or if it would pass the twelfth turn.
+  claim if @grip is :held(turns) {
+    wanted = turns * one_turn + @spiral.left_count() * per_reversed_piece
+    result == ((if hand == :right { wanted } else { -wanted }) <= 11 * one_turn)
+  } else {
+    not result
+  }
+
   :held(turns) = @grip else return false
   strain = @strain() + turns * one_turn - @turned
   if hand == :right { strain + one_turn <= most_strain } else { strain - one_turn >= -most_strain }
