@@ -2,12 +2,26 @@ import icons { Icon }
 import widgets/shortcuts
 
 import ./commands
-import ./controls { Controls }
+import ./controls { Controls, NewCordButton }
+import ./cord { Cord }
 import ./help { Help }
 import ./ledger { Ledger }
 import ./notepad { Advice, Bubble, Notepad, Timer }
 import ./play
 import ./stage { Stage }
+
+// There are three ways to change the turns in a held cord, and no other handler or task may use
+// them. A twirl comes only from the wheel, a twirl button or a key.
+claim never uses Cord.twirl except [play.twirl, play.played_with]
+claim never uses play.twirl except [play.turn_wheel, controls.TwirlButton, commands.run]
+
+// The receiver is dropped only by its button or a key.
+claim never uses Cord.let_go except [play.hang_or_pick_up]
+claim never uses play.hang_or_pick_up except [controls.HangButton, commands.run]
+
+// The cord is swapped only by its button.
+claim never uses Cord.new except [play.new_cord, play.played_with]
+claim never uses play.new_cord except [controls.NewCordButton]
 
 view Page() {
   var keys = shortcuts.Listener()
@@ -43,10 +57,7 @@ view Page() {
           <Icon name={icons.circle_question_mark}/>
           "How it works"
         </button>
-        <button class="ghost small" on.click={play.new_cord()}>
-          <Icon name={icons.sparkles}/>
-          "New cord"
-        </button>
+        <NewCordButton/>
       </footer>
     </aside>
     if @shows_help { <Help on.close={@shows_help = false}/> }

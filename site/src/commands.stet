@@ -27,6 +27,13 @@ pub const all: List<Command<Action>> = [
 ]
 
 pub fn run(action: Action) {
+  claim before play.twirl(hand) {
+    action == if hand == :left { :twirl_left } else { :twirl_right }
+  }
+
+  claim play.twirl.calls.size <= 1
+  claim before play.hang_or_pick_up() { action == :hang }
+
   match action {
     :twirl_left => play.twirl(:left)
     :twirl_right => play.twirl(:right)

@@ -2,17 +2,12 @@
 import icons { Icon }
 
 import ./play
+import ./spiral { Hand }
 
 pub view Controls() {
   <div class="controls" role="group" aria-label="Play with the cord">
-    <button disabled={not play.toy.winding.can_twirl(:left)} on.click={play.twirl(:left)}>
-      <Icon name={icons.rotate_ccw}/>
-      "Twirl left"
-    </button>
-    <button disabled={not play.toy.winding.can_twirl(:right)} on.click={play.twirl(:right)}>
-      <Icon name={icons.rotate_cw}/>
-      "Twirl right"
-    </button>
+    <TwirlButton hand={:left}/>
+    <TwirlButton hand={:right}/>
     <button on.click={play.pull_straight()}>
       <Icon name={icons.unfold_horizontal}/>
       "Pull straight"
@@ -25,9 +20,30 @@ pub view Controls() {
       <Icon name={icons.pointer}/>
       "Chase a kink"
     </button>
-    <button on.click={play.hang_or_pick_up()}>
-      <Icon name={if play.is_held { icons.arrow_down_to_line } else { icons.hand }}/>
-      if play.is_held { "Let it hang" } else { "Pick it up" }
-    </button>
+    <HangButton/>
   </div>
+}
+
+// Each button that can change the turns is a view of its own, so that app.stet's claims can name
+// it.
+
+view TwirlButton(hand: Hand) {
+  <button disabled={not play.toy.winding.can_twirl(hand)} on.click={play.twirl(hand)}>
+    <Icon name={if hand == :left { icons.rotate_ccw } else { icons.rotate_cw }}/>
+    "Twirl {hand.name}"
+  </button>
+}
+
+view HangButton() {
+  <button on.click={play.hang_or_pick_up()}>
+    <Icon name={if play.is_held { icons.arrow_down_to_line } else { icons.hand }}/>
+    if play.is_held { "Let it hang" } else { "Pick it up" }
+  </button>
+}
+
+pub view NewCordButton() {
+  <button class="ghost small" on.click={play.new_cord()}>
+    <Icon name={icons.sparkles}/>
+    "New cord"
+  </button>
 }

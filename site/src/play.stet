@@ -1,14 +1,14 @@
 // The page's state: the cord, the view of it, the call, and the pointers that are down.
 import ./call { Call }
 import ./camera { Camera }
-import ./cord { Cord, at_ease, reach, together }
+import ./cord { Cord, at_ease, is_twirled, keeps_turns, reach, together }
 import ./geometry { Spot, spot }
 import ./rod { tick_seconds }
 import ./spiral { Hand }
 import ./winding { one_turn }
 
 pub var toy = played_with()
-pub var view = Camera(Cord(), spot(960.0, 720.0))
+pub var view = Camera(@toy, spot(960.0, 720.0))
 var on_hold = Call()
 
 // A pointer that's down, and where it is on the stage. The view can move under a pointer that's
@@ -54,7 +54,11 @@ fn played_with() -> Cord {
   fresh
 }
 
+// Only this file can change the cord, and each function that does so says what becomes of its
+// turns. app.stet says who may call the ones that don't keep them.
 pub fn advance(seconds: F64) {
+  claim keeps_turns(old @toy.winding, @toy.winding)
+
   if @carrying is some(drag) { @toy.carry_to(@view.to_world(drag.pixel) + drag.offset) }
   if @touching is some(drag) { @toy.move_finger(@view.to_world(drag.pixel)) }
   @seconds_owed += seconds
@@ -78,6 +82,8 @@ fn is_on_receiver(pixel: Spot) -> Bool { @toy.is_on_receiver(@view.to_world(pixe
 fn is_on_cord(pixel: Spot) -> Bool { @toy.finger_at(@view.to_world(pixel), fingertip()) != :away }
 
 pub fn press(id: Int, pixel: Spot) {
+  claim keeps_turns(old @toy.winding, @toy.winding)
+
   place = @view.to_world(pixel)
 
   // A kink that's right beside the receiver has to be reachable too.
@@ -100,6 +106,8 @@ pub fn move(id: Int, pixel: Spot) {
 
 // Letting go of the pointer doesn't drop the receiver. The hand goes on to where it was sent.
 pub fn release(id: Int) {
+  claim keeps_turns(old @toy.winding, @toy.winding)
+
   if @carrying is some(drag) and drag.id == id {
     @toy.carry_to(@view.to_world(drag.pixel) + drag.offset)
     @carrying = none
@@ -114,6 +122,9 @@ pub fn release(id: Int) {
 // A notch of a wheel is one twirl, and a trackpad's small steps add up to one. Twirls aren't saved
 // up, so that the receiver stops soon after the wheel does.
 pub fn turn_wheel(travel: F64) {
+  claim keeps_turns(old @toy.winding, @toy.winding)
+    or any hand: Hand { is_twirled(old @toy.winding, @toy.winding, hand) }
+
   @wheel_travel += travel
   if @wheel_travel.abs() < 90.0 { return }
   if @toy.winding.lag().abs() < 2 * one_turn {
@@ -125,7 +136,12 @@ pub fn turn_wheel(travel: F64) {
 
 // The buttons and keys. One that needs the receiver or the finger takes it from the pointer.
 
-pub fn twirl(hand: Hand) { @toy.twirl(hand) }
+pub fn twirl(hand: Hand) {
+  claim is_twirled(old @toy.winding, @toy.winding, hand)
+
+  @toy.twirl(hand)
+}
+
 pub fn bring_together() { send_hand(together) }
 
 // The pull is toward the far corner of the stage, where there's the most room.
@@ -138,21 +154,29 @@ pub fn nudge(step: Spot) {
 }
 
 fn send_hand(place: Spot) {
+  claim keeps_turns(old @toy.winding, @toy.winding)
+
   @carrying = none
   @toy.carry_to(place)
 }
 
 pub fn hang_or_pick_up() {
+  claim @toy.is_held() != old @toy.is_held() and @toy.winding.turned == old @toy.winding.turned
+
   @carrying = none
   if @toy.is_held() { @toy.let_go() } else { @toy.carry_to(at_ease) }
 }
 
 pub fn shoo_a_kink() {
+  claim keeps_turns(old @toy.winding, @toy.winding)
+
   @touching = none
   @toy.shoo_a_kink()
 }
 
 pub fn new_cord() {
+  claim @toy.winding.is_held_at(0)
+
   @carrying = none
   @touching = none
   @toy = Cord()

@@ -113,6 +113,41 @@ test "a second finger doesn't take the receiver from the first, and an interrupt
   expect not tab.is_visible(css("canvas.dragging")) and total(tab) == "−6"
 }
 
+type Ending = cord_first | receiver_first | interrupted
+
+test "one finger carries the receiver while another has the cord, and the turns never move" {
+  set_time_limit(90s)
+  tab = open_on_touch_screen()
+  ending = each(Ending.cord_first, :receiver_first, :interrupted)
+  start = receiver_pixel(tab)
+  by_the_socket = Camera(twin(together), stage_of(tab)).to_stage(spot(5.0, 25.0))
+  always(
+    () => total(tab) == "−6" and tab.is_visible("Fixed while held"),
+    () => {
+      tab.finger_down(canvas, start.x, start.y)
+      tab.finger_down(canvas, by_the_socket.x, by_the_socket.y, finger: 2)
+      tab.finger_move(canvas, start.x + 150.0, start.y)
+      tab.finger_move(canvas, by_the_socket.x - 60.0, by_the_socket.y + 80.0, finger: 2)
+      wait(500ms)
+      if ending == :interrupted {
+        tab.cancel_touch()
+      } else {
+        (first, last) = if ending == :cord_first { (2, 1) } else { (1, 2) }
+        tab.finger_up(finger: first)
+        wait(300ms)
+
+        // Whichever finger is left has hold of something.
+        expect tab.is_visible(css("canvas.dragging"))
+        tab.finger_up(finger: last)
+      }
+
+      wait(500ms)
+    },
+  )
+
+  expect not tab.is_visible(css("canvas.dragging"))
+}
+
 test "a receiver that's dropped during a drag isn't picked up again by that drag" {
   tab = open()
   start = receiver_pixel(tab)
