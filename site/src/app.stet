@@ -7,6 +7,7 @@ import ./cord { Cord }
 import ./help { Help }
 import ./ledger { Ledger }
 import ./notepad { Advice, Bubble, Notepad, Timer }
+import ./path
 import ./play
 import ./stage { Stage }
 
@@ -22,6 +23,10 @@ claim never uses play.hang_or_pick_up except [controls.HangButton, commands.run]
 // The cord is swapped only by its button.
 claim never uses Cord.new except [play.new_cord, play.played_with]
 claim never uses play.new_cord except [controls.NewCordButton]
+
+// A path is laid afresh only for a new cord. After that, only a frame's passing time moves it.
+claim never uses path.Path.through except [Cord.new]
+claim never uses Cord.tick except [play.advance, play.played_with]
 
 view Page() {
   var keys = shortcuts.Listener()

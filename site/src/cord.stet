@@ -4,7 +4,7 @@ import ./elastic { coil_pitch }
 import ./finger { Finger }
 import ./geometry { Spot, Vector, limited, spot, vector }
 import ./kinking
-import ./path { never_passes_through }
+import ./path { Path, is_safe_step }
 import ./rod { Load, Rod, tick_seconds }
 import ./spiral { Hand, Piece, coil_count, piece_count, pieces_per_coil }
 import ./winding { Winding, one_turn }
@@ -48,6 +48,8 @@ pub type Cord {
 }
   // While both ends are held, the turns in the cord stay fixed, however it coils.
   claim every method except [twirl, let_go] { keeps_turns(old @winding, @winding) }
+  // Only the passing of time moves the cord.
+  claim every method except [tick, run] { @rod.path == old @rod.path }
 
 // If the hand was holding the receiver at some number of turns, it still is. A receiver that had
 // come to rest there hasn't turned, and one that was still catching up is no further off.
@@ -163,7 +165,7 @@ pub fn Cord.tick(edit self) {
   claim @winding.grip == old @winding.grip
 
   // The cord never passes through itself.
-  claim @rod.path == old @rod.path or never_passes_through(old @rod.path.points, @rod.path.points)
+  claim is_safe_step(old @rod.path, @rod.path)
 
   torque = elastic.torque(in_turns(@winding.twist))
   @move_hand()
@@ -224,8 +226,26 @@ fn Cord.openings(self) -> List<F64> {
   )
 }
 
+// The path is where the latest tick left it, or where it began if there hasn't been one.
+spec fn is_as_ticked(now: Path, began: Path) -> Bool {
+  if Cord.tick called {
+    last Cord.tick(end) returned _ and now == end.rod.path
+  } else {
+    now == began
+  }
+}
+
 pub fn Cord.run(edit self, ticks: Int) {
   claim @winding.grip == old @winding.grip
 
-  for _ in 0..ticks { @tick() }
+  // Each tick starts where the last one ended, so the cord gets to the end by safe steps alone.
+  claim Cord.tick.calls.size == max(ticks, 0)
+  claim before Cord.tick(start) { is_as_ticked(start.rod.path, old @rod.path) }
+  claim is_as_ticked(@rod.path, old @rod.path)
+
+  for _ in 0..ticks {
+    invariant is_as_ticked(@rod.path, old @rod.path)
+
+    @tick()
+  }
 }

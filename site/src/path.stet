@@ -23,6 +23,7 @@ pub fn gap(first: Int, second: Int) -> Gap {
 
 pub type Path { pub readonly points: List<Point> }
   claim @points.size == link_count + 1
+  claim every method { is_safe_step(old self, self) }
 
 // The rule says for itself which points make a link, so that it can't share a slip with the code.
 spec fn journey(before: [Point], after: [Point], link: Int) -> Sweep {
@@ -39,6 +40,10 @@ pub spec fn never_passes_through(before: [Point], after: [Point]) -> Bool {
       stay_apart(journey(before, after, first), journey(before, after, second), gap(first, second))
     }
   }
+}
+
+pub spec fn is_safe_step(from: Path, to: Path) -> Bool {
+  to == from or never_passes_through(from.points, to.points)
 }
 
 // This is none if the places are too crowded to start from.

@@ -59,6 +59,12 @@ fn played_with() -> Cord {
 pub fn advance(seconds: F64) {
   claim keeps_turns(old @toy.winding, @toy.winding)
 
+  // The cord moves by one run of ticks, from where the last frame left it to where this one shows
+  // it.
+  claim Cord.run.calls.size == 1
+  claim before Cord.run(start, _) { start.rod.path == old @toy.rod.path }
+  claim every Cord.run(end, _) returned _ { end.rod.path == @toy.rod.path }
+
   if @carrying is some(drag) { @toy.carry_to(@view.to_world(drag.pixel) + drag.offset) }
   if @touching is some(drag) { @toy.move_finger(@view.to_world(drag.pixel)) }
   @seconds_owed += seconds

@@ -5,7 +5,7 @@ import ./bodies { phone, plug_to_grip }
 import ./contact { Contact, cord_radius }
 import ./elastic { coil_pitch }
 import ./geometry { Vector, limited, share_nearest, vector }
-import ./path { Path, link_count, never_passes_through }
+import ./path { Path, is_safe_step, link_count }
 import ./spiral { coil_count }
 
 pub const tick_seconds = 1.0 / 240.0
@@ -38,6 +38,7 @@ pub data Load {
 }
 
 pub type Rod { pub readonly path: Path, places: List<Vector>, velocities: List<Vector> }
+  claim every method { is_safe_step(old @path, @path) }
 
 // A rod that hangs in a half circle from the phone, and comes up to the receiver.
 pub fn Rod.new() -> Rod {
@@ -58,8 +59,6 @@ pub fn Rod.new() -> Rod {
 }
 
 pub fn Rod.tick(edit self, load: Load) {
-  claim @path == old @path or never_passes_through(old @path.points, @path.points)
-
   before = copy @places
   contacts = contact.find(@places)
   var forces = List.filled(link_count + 1, vector(0.0, 0.0))
@@ -74,8 +73,6 @@ pub fn Rod.tick(edit self, load: Load) {
 // Links that would go through each other are stopped dead, and the rest may still move. If that
 // only makes more trouble, the whole rod waits.
 fn Rod.move_path(edit self, before: [Vector]) {
-  claim @path == old @path or never_passes_through(old @path.points, @path.points)
-
   for _ in 0..6 {
     at_fault = @path.move_to(@places)
     if at_fault.is_empty() { return }
