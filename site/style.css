@@ -47,12 +47,16 @@ h1, h2, p { margin: 0 }
 }
 
 .controls button {
-  height: 2.75rem;
-  padding: 0 0.5rem;
+  height: auto;
+  min-height: 2.75rem;
+  padding: 0.25rem 0.5rem;
   border: 0;
   background: #1d4d54;
   color: var(--cream);
   font-weight: 600;
+  /* A label that couldn't wrap would push the last button under the side panel. */
+  white-space: normal;
+  line-height: 1.1;
   touch-action: manipulation;
 }
 
@@ -90,7 +94,7 @@ aside footer button { color: var(--dim) }
 .help .shortcuts { display: block; columns: 14rem; column-gap: 2rem }
 
 @media (max-width: 1150px) {
-  .controls button { flex-direction: column; gap: 0.1rem; height: 3.25rem; font-size: 0.8rem }
+  .controls button { flex-direction: column; gap: 0.1rem; min-height: 3.25rem; padding-inline: 0.2rem; font-size: 0.8rem }
 }
 
 @media (max-height: 740px) {
@@ -108,9 +112,17 @@ aside footer button { color: var(--dim) }
   .masthead h1 { font-size: 1.35rem }
   .masthead p { margin: 0; font-size: 0.85rem }
   .controls { grid-template-columns: repeat(3, 1fr) }
-  .controls button { flex-direction: row; gap: 0.35rem; height: 2.75rem; padding: 0 0.2rem }
+  .controls button { flex-direction: row; gap: 0.35rem; min-height: 2.75rem }
   aside { padding: 0 0.75rem; overflow: visible }
   aside footer { position: static }
+}
+
+/* A small phone on its side has the height for only one row of buttons. */
+@media (min-width: 480px) and (max-width: 820px) and (max-height: 560px) {
+  main { grid-template-rows: auto max(100svh - 10.5rem, 8rem) }
+  .masthead p { display: none }
+  .controls { grid-template-columns: repeat(6, 1fr); padding-block: 0.4rem }
+  .controls button { flex-direction: column; gap: 0.1rem }
 }
 
 @media (max-width: 400px) {

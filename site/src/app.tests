@@ -1,4 +1,4 @@
-import test_tabs { css, wait }
+import test_tabs { BoundingBox, BrowserTab, css, wait }
 
 import ./visit { click_times, open, shares, tenths, total }
 
@@ -74,6 +74,52 @@ test "the page fits a phone" {
   expect not tab.overflows_horizontally(css("html"))
   controls = tab.bounding_box(css(".controls"))
   expect controls.y + controls.height <= 740.0
+}
+
+fn is_inside(inner: BoundingBox, outer: BoundingBox) -> Bool {
+  outer.x <= inner.x
+    and outer.y <= inner.y
+    and inner.x + inner.width <= outer.x + outer.width
+    and inner.y + inner.height <= outer.y + outer.height
+}
+
+fn expect_buttons_to_fit(tab: BrowserTab, width: Int, height: Int) {
+  tab.resize(width, height)
+  window = BoundingBox { x: 0.0, y: 0.0, width: F64(width), height: F64(height) }
+  others = tab.bounding_boxes(css(".masthead, .stage, .advice, aside"))
+  buttons = tab.bounding_boxes(css(".controls button"))
+  expect buttons.size == 6
+  for i, button in buttons {
+    expect is_inside(button, window)
+    expect not others.any(other => other.overlaps(button))
+    expect not buttons[..i].any(other => other.overlaps(button))
+    expect button.width >= 44.0 and button.height >= 44.0
+  }
+
+  expect not tab.overflows_horizontally(css("html, .controls, .controls button, .ledger"))
+}
+
+test "every button is in sight, whole and uncovered, on phones and tablets either way up" {
+  set_time_limit(120s)
+  tab = open()
+  for (short, long) in [
+    (320, 568), (360, 740), (375, 667), (390, 844), (412, 915), (768, 1024), (834, 1194),
+  ] {
+    expect_buttons_to_fit(tab, short, long)
+    expect_buttons_to_fit(tab, long, short)
+  }
+}
+
+test "every button is in sight, whole and uncovered, as a window is made wider" {
+  set_time_limit(120s)
+  tab = open()
+  for width in 320..=1400 by 20 { expect_buttons_to_fit(tab, width, 700) }
+
+  // The layout changes just past each of these.
+  for width in [400, 820, 1150] {
+    expect_buttons_to_fit(tab, width, 700)
+    expect_buttons_to_fit(tab, width + 1, 700)
+  }
 }
 
 test "the keys do what the buttons do" {
