@@ -7,6 +7,7 @@ import ./cord { Cord }
 import ./help { Help }
 import ./ledger { Ledger }
 import ./notepad { Advice, Bubble, Notepad, Timer }
+import ./paint/marks
 import ./path
 import ./play
 import ./stage { Stage }
@@ -27,6 +28,10 @@ claim never uses play.new_cord except [controls.NewCordButton]
 // A path is laid afresh only for a new cord. After that, only a frame's passing time moves it.
 claim never uses path.Path.through except [Cord.new]
 claim never uses Cord.tick except [play.advance, play.played_with]
+
+// Rings and labels are painted only by the functions that claim to put them at kinks.
+claim never uses marks.paint_ring except [marks.paint_rings]
+claim never uses marks.paint_label except [marks.paint_labels]
 
 view Page() {
   var keys = shortcuts.Listener()

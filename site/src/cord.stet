@@ -48,6 +48,8 @@ pub type Cord {
 }
   // While both ends are held, the turns in the cord stay fixed, however it coils.
   claim every method except [twirl, let_go] { keeps_turns(old @winding, @winding) }
+  // A finger that's on a kink is on a real one, and so is the magnifying glass that follows it.
+  claim if @finger.kink() is some(kink) { @winding.spiral.changes_hand_at(kink) }
   // Only the passing of time moves the cord.
   claim every method except [tick, run] { @rod.path == old @rod.path }
 

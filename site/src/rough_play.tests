@@ -32,6 +32,13 @@ fn fidget(edit cord: Cord, edit dice: random.Rng) {
 fn check_picture(cord: Cord) {
   beads = wire.beads(cord)
   expect measure.changes_of_hand(beads) == cord.winding.spiral.kinks()
+
+  // A ring is centered by `place_of`, which has to be well within its radius of the drawn wire's
+  // middle.
+  expect every at, bead in beads {
+    (finger.place_of(cord.rod.path, at) - bead.center.xy()).length() < 5.0
+  }
+
   expect measure.closest_pass(beads) > 2.0
   if cord.winding.grip is :held(turns) and cord.winding.is_held_at(turns) {
     expect measure.linking_number(cord) == F64(coil_count + turns)

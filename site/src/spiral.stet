@@ -36,6 +36,11 @@ pub fn Spiral.wind(edit self, piece: Piece, hand: Hand) {
   @hands[piece] = hand
 }
 
+// A left-handed stretch meets a right-handed one at this bead.
+pub spec fn Spiral.changes_hand_at(self, bead: Int) -> Bool {
+  0 < bead < piece_count and @hands[bead - 1] != @hands[bead]
+}
+
 // Each kink is given as the piece that follows it.
 pub fn Spiral.kinks(self) -> List<Int> {
   // A kink is marked only where a left-handed stretch meets a right-handed one.

@@ -1,10 +1,11 @@
-import test_tabs { BrowserTab, TestColor, css, open_blank_tab, wait }
+import test_tabs { BrowserTab, TestColor, becomes_true, css, open_blank_tab, wait }
 
 import ./camera { Camera }
 import ./cord { Cord, reach, together }
 import ./finger
 import ./geometry { Spot }
-import ./visit { open, shares, total }
+import ./paint/marks
+import ./visit { click_times, open, shares, total }
 
 with test_tabs
 
@@ -34,10 +35,17 @@ fn point(tab: BrowserTab, pixel: Spot) { tab.point_at(canvas, pixel.x, pixel.y) 
 fn pull_straight(tab: BrowserTab) -> List<Spot> {
   tab.click("Pull straight")
   wait(5s)
+  pixels_of(tab, pulled_twin(tab))
+}
+
+fn pulled_twin(tab: BrowserTab) -> Cord {
   stage = stage_of(tab)
-  pulled = twin(spot(stage.x, 0.6 * stage.y).normalize_or_zero() * reach)
-  camera = Camera(pulled, stage)
-  List.filled_by(961, bead => camera.to_stage(finger.place_of(pulled.rod.path, bead)))
+  twin(spot(stage.x, 0.6 * stage.y).normalize_or_zero() * reach)
+}
+
+fn pixels_of(tab: BrowserTab, settled: Cord) -> List<Spot> {
+  camera = Camera(settled, stage_of(tab))
+  List.filled_by(961, bead => camera.to_stage(finger.place_of(settled.rod.path, bead)))
 }
 
 fn first_kink(tab: BrowserTab) -> Int {
@@ -190,9 +198,11 @@ fn is_gold(color: TestColor) -> Bool { color.r > 150 and color.g > 120 and color
 fn is_cream(color: TestColor) -> Bool { color.r > 190 and color.g > 190 and color.b > 170 }
 
 // A ring's radius is about 11 pixels when the cord is pulled straight.
-fn is_ringed(tab: BrowserTab, pixel: Spot) -> Bool {
-  colors_across(tab, pixel + spot(0.0, 11.0)).any(is_cream)
-    and colors_across(tab, pixel - spot(0.0, 11.0)).any(is_cream)
+fn is_ringed(tab: BrowserTab, pixel: Spot, radius: F64 = 11.0) -> Bool {
+  // Its line may cover only one pixel fully, so none can be skipped.
+  [radius, -radius].all(down => any i in -6..=6 {
+    is_cream(tab.color_at(canvas, pixel.x, pixel.y + down + F64(i)))
+  })
 }
 
 test "the picture is gold between the kinks and red elsewhere, and has rings only at the kinks" {
@@ -210,6 +220,116 @@ test "the picture is gold between the kinks and red elsewhere, and has rings onl
   tab.click("Chase a kink")
   wait(6s)
   expect not is_ringed(tab, pixels[kink])
+}
+
+// Whether there's writing just outside a ring here, on either side of the cord.
+fn is_labeled(tab: BrowserTab, pixel: Spot, across: Spot) -> Bool {
+  [across, -across].any(side => {
+    middle = pixel + side.times(spot(31.0, 23.0))
+    any i in -6..6 {
+      is_cream(tab.color_at(canvas, middle.x + F64(i), middle.y + 1.0))
+    }
+  })
+}
+
+// Looks at each kink, at its mirror image along the cord, and at the cord's ends. Kinks open the
+// coils out, so the twin needs its own in the same places.
+fn expect_marks_only_at(tab: BrowserTab, kinks: [Int], settled: Cord) {
+  expect tab.count(css(".strip circle")) == kinks.size
+  pixels = pixels_of(tab, settled)
+  across = (pixels[960] - pixels[0]).normalize_or_zero().perpendicular()
+  for bead in kinks + kinks.map(kink => 960 - kink) + [0, 960] {
+    expect is_ringed(tab, pixels[bead]) == kinks.has(bead)
+    expect is_labeled(tab, pixels[bead], across) == kinks.has(bead)
+  }
+
+  loupe =
+    marks.loupe_for(settled, Camera(settled, stage_of(tab))) else panic("the view is far back")
+  for kink in settled.winding.spiral.kinks() {
+    magnified = loupe.camera.to_stage(finger.place_of(settled.rod.path, kink))
+    expect is_ringed(tab, magnified, radius: 22.0)
+  }
+}
+
+fn twirl_left(edit settled: Cord, turns: Int) {
+  for _ in 0..turns { settled.twirl(:left) }
+  settled.run(1200)
+}
+
+fn take_kink(edit settled: Cord, index: Int) {
+  settled.touch(finger.place_of(settled.rod.path, settled.winding.spiral.kinks()[index]), 5.0)
+}
+
+fn leave_kink_at(edit settled: Cord, bead: Int) {
+  for _ in 0..480 {
+    settled.move_finger(finger.place_of(settled.rod.path, bead))
+    settled.tick()
+  }
+
+  settled.lift_finger()
+  settled.run(480)
+}
+
+test "a stretch that runs off either end is gold to that end, and is marked only at its one kink" {
+  set_time_limit(120s)
+  (leader, end, stop) = each((0, 0, 130), (1, 960, 830))
+  tab = open()
+  pixels = pull_straight(tab)
+
+  // Nine reversed coils are too many to go off the end between two frames.
+  click_times(tab, "Twirl left", 12)
+  wait(5s)
+  point(tab, pixels[first_kink(tab) + 108 * leader])
+  tab.pointer_down()
+  point(tab, pixels[end].mix(pixels[stop], -0.3))
+  expect becomes_true(3s, () => tab.is_visible("1 kink"))
+  point(tab, pixels[stop])
+  wait(1s)
+  tab.pointer_up()
+  wait(2s)
+
+  var settled = pulled_twin(tab)
+  for turns in [9, 9] { twirl_left(edit settled, turns) }
+  take_kink(edit settled, leader)
+  settled.move_finger(
+    finger.place_of(settled.rod.path, end).mix(finger.place_of(settled.rod.path, stop), -0.3)
+  )
+  while settled.winding.spiral.kinks().size == 2 { settled.tick() }
+  leave_kink_at(edit settled, stop)
+
+  kink = first_kink(tab)
+  expect (kink - stop).abs() < 10
+  expect_marks_only_at(tab, [kink], settled)
+  reversed = colors_across(tab, pixels[(end + kink) / 2])
+  expect reversed.any(is_gold) and not reversed.any(is_red)
+  expect colors_across(tab, pixels[480]).any(is_red)
+    and not colors_across(tab, pixels[480]).any(is_gold)
+}
+
+test "the marks follow a pair of kinks that's chased up the cord, and stay with it as it hangs" {
+  set_time_limit(120s)
+  tab = open()
+  pixels = pull_straight(tab)
+  point(tab, pixels[first_kink(tab)])
+  tab.pointer_down()
+  point(tab, pixels[200])
+  wait(2s)
+  tab.pointer_up()
+  wait(1s)
+  kinks = [first_kink(tab), first_kink(tab) + 36]
+
+  var settled = pulled_twin(tab)
+  twirl_left(edit settled, 6)
+  take_kink(edit settled, 0)
+  leave_kink_at(edit settled, 200)
+  expect (kinks[0] - 200).abs() < 15
+  expect_marks_only_at(tab, kinks, settled)
+
+  tab.click("Let it hang")
+  wait(10s)
+  settled.let_go()
+  settled.run(2400)
+  expect_marks_only_at(tab, kinks, settled)
 }
 
 fn is_skin(color: TestColor) -> Bool { color.r == 201 and color.g == 141 and color.b == 98 }

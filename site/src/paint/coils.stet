@@ -2,7 +2,7 @@
 import browser
 
 import ../geometry { Vector, ramp }
-import ../spiral { Hand, Spiral, coil_count, pieces_per_coil }
+import ../spiral { Hand, Spiral, coil_count, piece_count, pieces_per_coil }
 import ../wire { Bead, thickness }
 import ./pen { Pen, outline, red, shadow }
 
@@ -17,6 +17,11 @@ fn is_near(beads: [Bead], piece: Int) -> Bool {
 }
 
 fn arcs_of(beads: [Bead], kinks: [Int]) -> List<Arc> {
+  claim every arc in result {
+    0 <= arc.first < arc.last < beads.size
+      and every at in arc.first + 1..arc.last { not kinks.has(at) }
+  }
+
   var arcs = List<Arc>(), first = 0
   for last in 1..beads.size {
     side = is_near(beads, first)
@@ -53,6 +58,11 @@ pub fn paint_shadow(pen: Pen, beads: [Bead]) {
 }
 
 pub fn paint(pen: Pen, beads: [Bead], spiral: Spiral) {
+  // Each piece is tinted by its own hand, so red meets gold only at a kink.
+  claim before paint_arc(_, _, arc, hand, _) {
+    every piece in arc.first..min(arc.last, piece_count) { spiral.hands[piece] == hand }
+  }
+
   shades = shade_of_coils(beads)
   for arc in arcs_of(beads, spiral.kinks()) {
     piece = (arc.first + arc.last) / 2

@@ -22,30 +22,62 @@ fn outward(cord: Cord, bead: Int) -> Spot {
 
 fn ring_radius(camera: Camera) -> F64 { 5.0 + 15.0 * camera.zoom }
 
-pub fn paint_rings(pen: Pen, cord: Cord, camera: Camera) {
-  for kink in cord.winding.spiral.kinks() {
-    at = camera.to_stage(place_of(cord.rod.path, kink))
-    pen.begin_path()
-    pen.arc(at.x, at.y, ring_radius(camera), 0, tau)
-    outline(pen, 2.0, cream)
+spec fn shows_bead(pixel: Spot, cord: Cord, camera: Camera, bead: Int) -> Bool {
+  identical(pixel, camera.to_stage(place_of(cord.rod.path, bead)))
+}
+
+// This pixel shows a place where a left-handed stretch meets a right-handed one.
+spec fn shows_a_kink(pixel: Spot, cord: Cord, camera: Camera) -> Bool {
+  any bead in 0..=piece_count {
+    cord.winding.spiral.changes_hand_at(bead) and shows_bead(pixel, cord, camera, bead)
   }
+}
+
+pub fn paint_rings(pen: Pen, cord: Cord, camera: Camera) {
+  claim before paint_ring(_, center, _) { shows_a_kink(center, cord, camera) }
+  claim every bead in 0..=piece_count {
+    if cord.winding.spiral.changes_hand_at(bead) {
+      any paint_ring(_, center, _) returned _ { shows_bead(center, cord, camera, bead) }
+    }
+  }
+
+  for kink in cord.winding.spiral.kinks() {
+    paint_ring(pen, camera.to_stage(place_of(cord.rod.path, kink)), ring_radius(camera))
+  }
+}
+
+fn paint_ring(pen: Pen, center: Spot, radius: F64) {
+  pen.begin_path()
+  pen.arc(center.x, center.y, radius, 0, tau)
+  outline(pen, 2.0, cream)
 }
 
 // Names each kink, on alternate sides so that a pair's labels don't collide.
 pub fn paint_labels(pen: Pen, cord: Cord, camera: Camera) {
+  claim before paint_label(_, ring, _, _) { shows_a_kink(ring, cord, camera) }
+  claim every bead in 0..=piece_count {
+    if cord.winding.spiral.changes_hand_at(bead) {
+      any paint_label(_, ring, _, _) returned _ { shows_bead(ring, cord, camera, bead) }
+    }
+  }
+
+  for i, kink in cord.winding.spiral.kinks() {
+    side = outward(cord, kink) * if i % 2 == 0 { -1.0 } else { 1.0 }
+    paint_label(pen, camera.to_stage(place_of(cord.rod.path, kink)), ring_radius(camera), side)
+  }
+}
+
+// Writes just outside the ring that has this center, in the direction of `side`.
+fn paint_label(pen: Pen, ring: Spot, radius: F64, side: Spot) {
+  at = ring + side.times(spot(radius + 20.0, radius + 12.0))
   pen.font = "italic bold 14px Georgia, serif"
   pen.text_align = :center
   pen.text_baseline = :middle
-  for i, kink in cord.winding.spiral.kinks() {
-    side = outward(cord, kink) * if i % 2 == 0 { -1.0 } else { 1.0 }
-    away = spot(ring_radius(camera) + 20.0, ring_radius(camera) + 12.0)
-    at = camera.to_stage(place_of(cord.rod.path, kink)) + side.times(away)
-    pen.line_width = 4
-    pen.stroke_style = "#10353d"
-    pen.stroke_text("kink", at.x, at.y)
-    pen.fill_style = cream
-    pen.fill_text("kink", at.x, at.y)
-  }
+  pen.line_width = 4
+  pen.stroke_style = "#10353d"
+  pen.stroke_text("kink", at.x, at.y)
+  pen.fill_style = cream
+  pen.fill_text("kink", at.x, at.y)
 }
 
 // A magnifying glass, which shows a kink when the view has pulled too far back to make it out.
