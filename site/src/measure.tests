@@ -44,16 +44,78 @@ pub fn linking_number(cord: Cord) -> F64 {
   F64(crossings) / 2.0
 }
 
-// The least distance between two beads that are more than half a coil apart along the wire.
-pub fn closest_pass(beads: [Bead]) -> F64 {
-  var least = F64.infinity()
-  for i in 7..beads.size {
-    for j in 0..i - 6 {
-      least = min(least, (beads[i].place - beads[j].place).length_squared())
+// A ball that holds some of the wire, all through a move.
+data Ball { center: Vector, radius: F64 }
+
+fn balls(before: [Bead], after: [Bead], pieces: Int) -> List<Ball> {
+  List.filled_by((before.size - 1) / pieces, i => {
+    (from, to) = (i * pieces, (i + 1) * pieces)
+    center = before[from].place.mix(after[to].place, 0.5)
+    var squared = 0.0
+    for at in from..=to {
+      squared = max(squared, (before[at].place - center).length_squared())
+      squared = max(squared, (after[at].place - center).length_squared())
+    }
+
+    Ball { center, radius: squared.sqrt() }
+  })
+}
+
+fn Ball.is_within(self, other: Ball, distance: F64) -> Bool {
+  reach = @radius + other.radius + distance
+  (@center - other.center).length_squared() < reach * reach
+}
+
+// The ends of one piece, and then of another.
+type Pair = [Vector; 4]
+
+fn pair(beads: [Bead], first: Int, second: Int) -> Pair {
+  [beads[first].place, beads[first + 1].place, beads[second].place, beads[second + 1].place]
+}
+
+// Looks halfway through the move. If the pieces could have been too near at some other moment, it
+// looks into each half.
+fn comes_within(before: Pair, after: Pair, distance: F64) -> Bool {
+  var middle = before, drift = 0.0
+  for i in 0..4 { middle[i] = before[i].mix(after[i], 0.5) }
+  for (i, j) in [(0, 2), (0, 3), (1, 2), (1, 3)] {
+    drift = max(drift, ((after[j] - after[i]) - (middle[j] - middle[i])).length())
+  }
+
+  apart = geometry.approach(middle[0], middle[1], middle[2], middle[3]).between.length()
+  if apart < distance { return true }
+  if apart - drift >= distance or drift < 0.001 { return false }
+  comes_within(before, middle, distance) or comes_within(middle, after, distance)
+}
+
+// Two pieces that are at least this far apart along the wire, and come within `distance` of each
+// other. That's at any point of their lines, and at any moment of a straight move from `before` to
+// `after`.
+pub fn near_miss(before: [Bead], after: [Bead], pieces_apart: Int, distance: F64) -> (Int, Int)? {
+  (coils, pieces) = (balls(before, after, 12), balls(before, after, 1))
+  for later, coil in coils {
+    for earlier in 0..=later - pieces_apart / 12 {
+      if not coil.is_within(coils[earlier], distance) { continue }
+      for first in 12 * earlier..12 * earlier + 12 {
+        if not coil.is_within(pieces[first], distance) { continue }
+        for second in max(12 * later, first + pieces_apart)..12 * later + 12 {
+          if pieces[first].is_within(pieces[second], distance)
+              and comes_within(pair(before, first, second), pair(after, first, second), distance) {
+            return (first, second)
+          }
+        }
+      }
     }
   }
 
-  least.sqrt()
+  none
+}
+
+// Strands that are six coils apart along the cord keep the wire's whole thickness between their
+// lines. Nearer ones may overlap, but their lines don't meet.
+pub fn expect_clear(beads: [Bead]) {
+  expect near_miss(beads, beads, 6 * 12, 7.0) is none
+  expect near_miss(beads, beads, 6, 2.0) is none
 }
 
 // Whether the wire goes round the middle as a right-handed screw does, from this bead to the next.
@@ -70,4 +132,22 @@ pub fn changes_of_hand(beads: [Bead]) -> List<Int> {
   }
 
   changes
+}
+
+// A flat loop of 24 pieces, whose second piece crosses its last but one, this far in front of it.
+fn crossed_loop(depth: F64) -> List<Bead> {
+  List.filled_by(25, i => {
+    t = (F64(i) - 12.0) / 10.5
+    place =
+      geometry.vector(200.0 * (t * t * t - t), 200.0 * t * t, if i < 12 { 0.0 } else { depth })
+    Bead { place, center: place }
+  })
+}
+
+test "a near miss is seen between beads, and between two shapes that are both clear" {
+  (near, behind, ahead) = (crossed_loop(6.0), crossed_loop(30.0), crossed_loop(-50.0))
+  expect near_miss(near, near, 12, 6.1) == (1, 22) and near_miss(near, near, 12, 5.9) is none
+  expect near_miss(near, near, 22, 6.1) is none
+  expect near_miss(behind, near, 12, 5.9) is none
+  expect near_miss(ahead, ahead, 12, 7.0) is none and near_miss(behind, ahead, 12, 0.1) == (1, 22)
 }

@@ -39,7 +39,7 @@ fn check_picture(cord: Cord) {
     (finger.place_of(cord.rod.path, at) - bead.center.xy()).length() < 5.0
   }
 
-  expect measure.closest_pass(beads) > 2.0
+  measure.expect_clear(beads)
   if cord.winding.grip is :held(turns) and cord.winding.is_held_at(turns) {
     expect measure.linking_number(cord) == F64(coil_count + turns)
   }
@@ -65,4 +65,21 @@ test "rough play breaks no rule, and leaves nothing that can't be undone" {
 
   expect cord.winding.spiral.kinks().is_empty()
   expect cord.winding.tally().total.abs() <= 2 and cord.receiver().y > 1100.0
+}
+
+// In the session with seed 64, a kink was pressed into another strand for a few ticks.
+test "the wire keeps clear at every tick of rough play, and doesn't cross itself between two" {
+  set_time_limit(240s)
+  var cord = Cord(), dice = random.new(each(4, 64)), before = wire.beads(cord)
+  for _ in 0..10 {
+    fidget(edit cord, edit dice)
+    for _ in 0..20 + dice.below(2 * second) {
+      cord.tick()
+      beads = wire.beads(cord)
+      measure.expect_clear(beads)
+      expect measure.near_miss(before, beads, 6, 2.0) is none
+      expect measure.changes_of_hand(beads) == cord.winding.spiral.kinks()
+      before = beads
+    }
+  }
 }

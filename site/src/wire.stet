@@ -3,9 +3,10 @@ import math { tau }
 
 import ./cord { Cord, in_turns }
 import ./elastic { Edge }
-import ./geometry { Vector, ramp }
+import ./geometry { Vector, approach, ramp }
 import ./rod { plug, socket }
 import ./spiral { Spiral, piece_count, pieces_per_coil }
+import ./winding { Winding }
 
 pub const thickness = 7.0
 const coil_radius = 10.0
@@ -16,12 +17,16 @@ pub data Bead { place: Vector, center: Vector }
 
 // There's a bead at each end of each piece.
 pub fn beads(cord: Cord) -> List<Bead> {
-  places = cord.rod.path.places()
+  wound_round(cord.rod.path.places(), cord.winding, cord.stretch())
+}
+
+fn wound_round(places: [Vector], winding: Winding, stretch: F64) -> List<Bead> {
   edges = elastic.edges(places)
   normals = elastic.normals(edges)
-  turns = turns_along(cord.winding.spiral, in_turns(cord.winding.twist))
-  kinkiness = cord.winding.spiral.kinkiness()
-  pulled_radius = coil_radius * (1.0 - 0.66 * ramp(cord.stretch(), 1.15, 2.4))
+  turns = turns_along(winding.spiral, in_turns(winding.twist))
+  kinkiness = winding.spiral.kinkiness()
+  pulled_radius = coil_radius * (1.0 - 0.66 * ramp(stretch, 1.15, 2.4))
+  rooms = room_at_nodes(places, edges)
 
   frames = List.filled_by(
     piece_count + 1,
@@ -34,13 +39,49 @@ pub fn beads(cord: Cord) -> List<Bead> {
     outward = frame.normal * angle.cos() + frame.along.cross(frame.normal) * angle.sin()
 
     // A kink can't be pulled flat, and so stands out from the coils round it.
-    radius = pulled_radius + (kink_radius - pulled_radius) * kinkiness[bead]
+    free_radius = pulled_radius + (kink_radius - pulled_radius) * kinkiness[bead]
+
+    // Where two strands press together, both give a little, so that their wires don't overlap.
+    radius = min(free_radius, room_at_bead(places, rooms, bead, frame.center))
 
     // The spiral narrows at each end, where it goes into its plug.
     taper = 0.1 + 0.9 * ramp(F64(min(bead, piece_count - bead)), 2.0, 14.0)
     offset = squashed(outward * (radius * taper), curvature_at(frames, bead))
     Bead { place: frame.center + offset, center: frame.center }
   })
+}
+
+// Links that are this many apart along the cord belong to different strands.
+const strand_links = 6
+
+// No wire needs more room than this.
+const ample_room = kink_radius + 4.0
+
+// How far from the path the line of the wire may go, at each node. Two links of different strands
+// each get half of what's left between them once the wire's thickness is taken out.
+fn room_at_nodes(places: [Vector], edges: [Edge]) -> List<F64> {
+  var rooms = List.filled(places.size, ample_room)
+  for second in socket + strand_links..plug {
+    for first in socket..=second - strand_links {
+      within = 2.0 * ample_room + thickness + edges[first].length + edges[second].length
+      if (places[second] - places[first]).length_squared() > within * within { continue }
+      near = approach(places[first], places[first + 1], places[second], places[second + 1])
+      room = (near.between.length() - thickness) / 2.0
+      for node in [first, first + 1, second, second + 1] { rooms[node] = min(rooms[node], room) }
+    }
+  }
+
+  rooms
+}
+
+// The coils are wound round a line that cuts the path's corners, and that uses up some of the room.
+fn room_at_bead(places: [Vector], rooms: [F64], bead: Int, center: Vector) -> F64 {
+  (node, share) =
+    (socket + bead / pieces_per_coil, F64(bead % pieces_per_coil) / F64(pieces_per_coil))
+  room = rooms[node] * (1.0 - share) + rooms[node + 1] * share
+
+  // A coil with no radius would have no hand.
+  max(room - (center - places[node].mix(places[node + 1], share)).length(), 1.0)
 }
 
 // Points to the inside of a bend, and is longer the sharper the bend is.

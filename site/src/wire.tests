@@ -1,6 +1,6 @@
 import ./cord { together }
 import ./measure
-import ./winding
+import ./path { Path, link_count }
 
 test "a new cord is 80 right-handed coils, from the socket to the plug" {
   wire = beads(Cord())
@@ -23,7 +23,7 @@ test "the turns that were put in can be counted in the picture as it braids" {
     cord.run(50)
     wire = beads(cord)
     expect measure.linking_number(cord) == F64(80 + turns)
-    expect measure.closest_pass(wire) > 2.0
+    measure.expect_clear(wire)
   }
 }
 
@@ -42,10 +42,44 @@ test "the wire changes its hand at each kink and nowhere else, and keeps its tur
 }
 
 test "even a sliver of a reversed stretch is drawn reversed, however twisted the cord is" {
-  var twisted = winding.Winding()
+  var twisted = Winding()
   for piece in 435..435 + each(1, 3, 20) { twisted.wind(piece, :left) }
   turns = turns_along(twisted.spiral, each(-16.0, 0.0, 16.0))
   for piece, hand in twisted.spiral.hands {
     expect (turns[piece + 1] > turns[piece]) == (hand == :right)
   }
+}
+
+// A loop that crosses itself at about the 10th coil and the 70th, with this much between the
+// strands.
+fn crossed(depth: F64) -> List<Vector> {
+  places = List.filled_by(link_count + 1, i => {
+    t = (F64(i) - 41.0) / 30.0
+    geometry.vector(200.0 * (t * t * t - t), -200.0 * t * t, depth * t / 2.0)
+  })
+
+  (Path.through(places) else panic("it's too crowded")).places()
+}
+
+type Shift = Int where -12 <= it <= 12
+
+test "two kinks don't overlap, even where their strands are as near as the path allows" (
+  first: Shift,
+  second: Shift,
+  twist: u16,
+) {
+  var pressed = Winding()
+  for piece in 120 + first..150 { pressed.wind(piece, :left) }
+  for piece in 810..840 + second { pressed.wind(piece, :left) }
+  pressed.writhe_to(2 * Int(twist))
+  wire = wound_round(crossed(20.7), pressed, 1.0)
+  measure.expect_clear(wire)
+  expect measure.changes_of_hand(wire) == pressed.spiral.kinks()
+}
+
+test "coils give only where another strand presses on them, and no more than they have to" {
+  radii =
+    wound_round(crossed(20.7), Winding(), 1.0).map(bead => (bead.place - bead.center).length())
+  expect 6.0 < radii[120] < 7.0 and 6.0 < radii[840] < 7.0
+  expect radii[20..60].all(radius => radius > 9.9) and radii[200..760].all(radius => radius > 9.5)
 }
