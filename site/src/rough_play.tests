@@ -67,11 +67,12 @@ test "rough play breaks no rule, and leaves nothing that can't be undone" {
   expect cord.winding.tally().total.abs() <= 2 and cord.receiver().y > 1100.0
 }
 
-// In the session with seed 64, a kink was pressed into another strand for a few ticks.
+// With seed 64, a kink is pressed into another strand for a few ticks. With 7, 24, 102, 167 and
+// 251, a bend is crushed for a tick or two.
 test "the wire keeps clear at every tick of rough play, and doesn't cross itself between two" {
   set_time_limit(240s)
-  var cord = Cord(), dice = random.new(each(4, 64)), before = wire.beads(cord)
-  for _ in 0..10 {
+  var cord = Cord(), dice = random.new(each(4, 7, 24, 64, 102, 167, 251)), before = wire.beads(cord)
+  for _ in 0..40 {
     fidget(edit cord, edit dice)
     for _ in 0..20 + dice.below(2 * second) {
       cord.tick()

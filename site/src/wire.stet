@@ -46,7 +46,7 @@ fn wound_round(places: [Vector], winding: Winding, stretch: F64) -> List<Bead> {
 
     // The spiral narrows at each end, where it goes into its plug.
     taper = 0.1 + 0.9 * ramp(F64(min(bead, piece_count - bead)), 2.0, 14.0)
-    offset = squashed(outward * (radius * taper), curvature_at(frames, bead))
+    offset = squashed(outward * (radius * taper), frames, bead)
     Bead { place: frame.center + offset, center: frame.center }
   })
 }
@@ -91,8 +91,17 @@ fn curvature_at(frames: [Frame], bead: Int) -> Vector {
 }
 
 // Coils crowd together on the inside of a bend, and would meet at its center. So they flatten.
-fn squashed(offset: Vector, curvature: Vector) -> Vector {
-  crowding = max(offset.dot(curvature), 0.0) / 0.55
+fn squashed(offset: Vector, frames: [Frame], bead: Int) -> Vector {
+  var toward_center = max(offset.dot(curvature_at(frames, bead)), 0.0)
+
+  // A crushed cord bends unevenly, so this also tries the bend that leads to each coil nearby.
+  for coils in [-3, -2, -1, 1, 2, 3] {
+    other = frames.get(bead + coils * pieces_per_coil) else continue
+    chord = other.center - frames[bead].center
+    toward_center = max(toward_center, 2.0 * offset.dot(chord) / chord.length_squared())
+  }
+
+  crowding = toward_center / 0.55
   offset / (1.0 + crowding.powi(4)).sqrt().sqrt()
 }
 

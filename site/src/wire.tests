@@ -83,3 +83,22 @@ test "coils give only where another strand presses on them, and no more than the
   expect 6.0 < radii[120] < 7.0 and 6.0 < radii[840] < 7.0
   expect radii[20..60].all(radius => radius > 9.9) and radii[200..760].all(radius => radius > 9.5)
 }
+
+// A hairpin that a finger has crushed, as it was for a tick of rough play. It bends unevenly.
+fn crushed() -> List<Vector> {
+  bends = [41.0, 1.0, 42.0, 44.0, 5.0, 41.0]
+  var places: List<Vector> = [geometry.vector(0.0, 0.0)], heading = 0.0
+  for link in 0..link_count {
+    heading += (bends.get(link - 40) else 0.0) * tau / 360.0
+    length = if 39 <= link < 47 { 8.0 } else { 11.0 }
+    places.push(places[link] + geometry.vector(heading.cos(), heading.sin()) * length)
+  }
+
+  places
+}
+
+test "the coils inside a crushed bend don't meet, however they're turned" {
+  var twisted = Winding()
+  twisted.writhe_to(each(-24..=24) * 10_000)
+  measure.expect_clear(wound_round(crushed(), twisted, 1.0))
+}
