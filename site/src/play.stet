@@ -54,13 +54,12 @@ fn played_with() -> Cord {
   fresh
 }
 
-// Only this file can change the cord, and each function that does so says what becomes of its
-// turns. app.stet says who may call the ones that don't keep them.
+// Only this file can change the cord, and each of its pub functions says what becomes of the turns.
+// app.stet says who may call the ones that don't keep them.
 pub fn advance(seconds: F64) {
   claim keeps_turns(old @toy.winding, @toy.winding)
 
-  // The cord moves by one run of ticks, from where the last frame left it to where this one shows
-  // it.
+  // One run of ticks takes the cord from the last frame's shape to this one's.
   claim Cord.run.calls.size == 1
   claim before Cord.run(start, _) { start.rod.path == old @toy.rod.path }
   claim every Cord.run(end, _) returned _ { end.rod.path == @toy.rod.path }
@@ -76,6 +75,8 @@ pub fn advance(seconds: F64) {
 }
 
 pub fn resize(stage: Spot) {
+  claim keeps_turns(old @toy.winding, @toy.winding)
+
   if stage != @view.stage { @view = Camera(@toy, stage) }
 }
 
@@ -105,6 +106,8 @@ pub fn press(id: Int, pixel: Spot) {
 }
 
 pub fn move(id: Int, pixel: Spot) {
+  claim keeps_turns(old @toy.winding, @toy.winding)
+
   @hovering = pixel
   if edit @carrying is some(drag) and drag.id == id { drag.pixel = pixel }
   if edit @touching is some(drag) and drag.id == id { drag.pixel = pixel }
@@ -148,20 +151,26 @@ pub fn twirl(hand: Hand) {
   @toy.twirl(hand)
 }
 
-pub fn bring_together() { send_hand(together) }
+pub fn bring_together() {
+  claim keeps_turns(old @toy.winding, @toy.winding)
+
+  send_hand(together)
+}
 
 // The pull is toward the far corner of the stage, where there's the most room.
 pub fn pull_straight() {
+  claim keeps_turns(old @toy.winding, @toy.winding)
+
   send_hand(spot(@view.stage.x, 0.6 * @view.stage.y).normalize_or_zero() * reach)
 }
 
 pub fn nudge(step: Spot) {
+  claim keeps_turns(old @toy.winding, @toy.winding)
+
   send_hand((if @is_held { @toy.goal } else { @toy.receiver() }) + step)
 }
 
 fn send_hand(place: Spot) {
-  claim keeps_turns(old @toy.winding, @toy.winding)
-
   @carrying = none
   @toy.carry_to(place)
 }
