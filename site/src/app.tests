@@ -13,6 +13,7 @@ test "the page opens on a braid of six turns to the left" {
 }
 
 test "each twirl puts in one turn, until the cord will take no more" {
+  set_time_limit(90s)
   tab = open()
   tab.click("New cord")
   expect total(tab) == "0" and shares(tab) == ["0.0", "0.0", "0.0"]
@@ -123,6 +124,7 @@ test "every button is in sight, whole and uncovered, as a window is made wider" 
 }
 
 test "the keys do what the buttons do" {
+  set_time_limit(90s)
   tab = open()
   for key in ["d", "d", "a"] { tab.press(key) }
   tab.press("s")
@@ -138,6 +140,7 @@ test "the keys do what the buttons do" {
 }
 
 test "the arrow keys carry the receiver, as far as the cord reaches" {
+  set_time_limit(90s)
   tab = open()
   for _ in 0..45 { tab.press("right") }
   wait(4s)

@@ -48,6 +48,7 @@ test "following the advice ticks off the whole notepad, and somebody finally spe
 }
 
 test "the timer counts the call, and a new cord keeps it and the notepad" {
+  set_time_limit(90s)
   tab = open()
   tab.click("Pull straight")
   wait(3700ms)

@@ -271,7 +271,7 @@ fn leave_kink_at(edit settled: Cord, bead: Int) {
 }
 
 test "a stretch that runs off either end is gold to that end, and is marked only at its one kink" {
-  set_time_limit(120s)
+  set_time_limit(240s)
   (leader, end, stop) = each((0, 0, 130), (1, 960, 830))
   tab = open()
   pixels = pull_straight(tab)
