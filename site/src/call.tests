@@ -60,6 +60,18 @@ test "dangling counts only if there was twist, and it's left to unwind" {
   expect cord.winding.is_held_at(0) and call.done.is_empty()
 }
 
+test "a cord that's let hang as soon as the advice says so counts as dangled" {
+  var call = Call { done: [:kink, :chase] }, cord = Cord()
+  twirl(edit cord, each(-2, 2))
+  pass(edit call, edit cord, 2)
+  expect call.advice(cord) == "Now let it hang."
+  cord.let_go()
+  pass(edit call, edit cord, 1)
+  expect call.advice(cord) == "Watch the receiver spin the twist away."
+  pass(edit call, edit cord, 6)
+  expect call.done == [:kink, :chase, :dangle]
+}
+
 test "a braid to the left isn't a braid to the right" {
   var call = Call(), cord = Cord()
   turns = each(-7, 7)
