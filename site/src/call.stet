@@ -26,7 +26,12 @@ pub type Call {
 }
 
 // What has been done to this cord. A new one starts afresh, so swapping cords ticks nothing off.
-data History { chased_at: F64? = none, is_unwinding: Bool = false, was_spoiled: Bool = false }
+data History {
+  chased_at: F64? = none,
+  // The cord was strained when it was last in the hand, or has been since.
+  is_wound_up: Bool = false,
+  was_spoiled: Bool = false,
+}
 
 pub fn Call.new() -> Call { Call {} }
 pub fn Call.change_cord(edit self) { @history = History {} }
@@ -55,12 +60,14 @@ fn Call.listen(edit self, seconds: F64) {
 }
 
 fn Call.remember(edit self, cord: Cord) {
-  is_strained = cord.winding.strain().abs() >= 2 * one_turn
   if cord.finger.kink() is not none { @history.chased_at = @seconds }
-  @history.is_unwinding = not cord.is_held() and (@history.is_unwinding or is_strained)
-  if is_strained or reversed_pieces(cord) > 0 { @history.was_spoiled = true }
+  @history.is_wound_up = is_strained(cord) or @is_unwinding(cord)
+  if is_strained(cord) or reversed_pieces(cord) > 0 { @history.was_spoiled = true }
 }
 
+fn Call.is_unwinding(self, cord: Cord) -> Bool { @history.is_wound_up and not cord.is_held() }
+
+fn is_strained(cord: Cord) -> Bool { cord.winding.strain().abs() >= 2 * one_turn }
 fn reversed_pieces(cord: Cord) -> Int { cord.winding.spiral.left_count() }
 
 fn Call.is_achieved(self, pastime: Pastime, cord: Cord) -> Bool {
@@ -68,7 +75,7 @@ fn Call.is_achieved(self, pastime: Pastime, cord: Cord) -> Bool {
     :kink => not cord.winding.spiral.kinks().is_empty()
     :chase =>
       reversed_pieces(cord) == 0 and @history.chased_at is some(then) and @seconds - then < 1.0
-    :dangle => @history.is_unwinding and cord.winding.strain().abs() < one_turn / 3
+    :dangle => @is_unwinding(cord) and cord.winding.strain().abs() < one_turn / 3
     :braid => cord.winding.tally().braids >= 30
     :reverse_coils => reversed_pieces(cord) >= 10 * pieces_per_coil
     :tidy => @next() == :tidy and @history.was_spoiled and is_as_new(cord)
@@ -91,8 +98,8 @@ pub fn Call.advice(self, cord: Cord) -> Str {
   match @next() else return "They’re still there. So is the cord." {
     :chase if has_kinks => "Drag a ringed kink along the cord, and right off one end."
     :kink | :chase => advice_on_kinking(cord)
-    :dangle if @history.is_unwinding => "Watch the receiver spin the twist away."
-    :dangle if cord.winding.strain().abs() >= 2 * one_turn => "Now let it hang."
+    :dangle if @is_unwinding(cord) => "Watch the receiver spin the twist away."
+    :dangle if is_strained(cord) => "Now let it hang."
     :dangle if cord.is_held() => "Twirl a few turns in, and then let it hang."
     :dangle | :braid if not cord.is_held() => "Pick the receiver up."
     :dangle | :braid => "Bring the ends together, and twirl right until Braids reaches +3."
