@@ -81,6 +81,26 @@ test "a braid to the left isn't a braid to the right" {
   expect call.done.has(:braid) == (turns > 0)
 }
 
+test "a straight cord that's been smoothed and can't be twirled left has to be pulled afresh" {
+  var call = Call { done: [:kink, :chase, :dangle, :braid] }, cord = Cord()
+  twirl(edit cord, -12)
+  cord.carry_to(spot(reach, 0.0))
+  pass(edit call, edit cord, 6)
+  cord.shoo_a_kink()
+  pass(edit call, edit cord, 5)
+  expect cord.winding.spiral.kinks().is_empty() and not cord.winding.can_twirl(:left)
+  expect call.advice(cord)
+    == "It won’t kink again until it’s had some slack. Bring the ends together."
+
+  for place in [together, spot(reach, 0.0)] {
+    cord.carry_to(place)
+    pass(edit call, edit cord, 3)
+    expect call.advice(cord).starts_with("Pull it straight, and keep twirling left.")
+  }
+
+  expect cord.winding.spiral.kinks().size == 2 and cord.winding.can_twirl(:left)
+}
+
 test "a lone kink can reverse the whole of a hanging cord, and the advice gets it back" {
   set_time_limit(60s)
   var cord = Cord()
