@@ -85,3 +85,24 @@ test "whatever a player has done in between, following the advice gets each past
 
   expect player.call.next() is none
 }
+
+test "following the advice gets each pastime done, from any pose of a cord that's twirled to its limit" {
+  set_time_limit(120s)
+  hand = each(Hand.left, :right)
+  pose: List<Move> = each([:together], [:pull], [:pull, :chase], [:pull, :hang])
+  var player = Player {}
+  for pastime in Pastime.all {
+    var strayed = copy player
+    strayed.make(:pick_up)
+    while strayed.cord.winding.can_twirl(hand) { strayed.make(:twirl(hand)) }
+    for move in pose {
+      strayed.make(move)
+      strayed.wait(300)
+    }
+
+    strayed.follow_advice(pastime, 30)
+    player.follow_advice(pastime, 30)
+  }
+
+  expect player.call.next() is none
+}
