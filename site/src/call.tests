@@ -101,6 +101,24 @@ test "a straight cord that's been smoothed and can't be twirled left has to be p
   expect cord.winding.spiral.kinks().size == 2 and cord.winding.can_twirl(:left)
 }
 
+test "a cord that's too twisted for its kink to be chased off is left hanging until it has gone" {
+  var call = Call { done: [:kink, :chase, :dangle, :braid] }, cord = Cord()
+  cord.carry_to(spot(reach, 0.0))
+  for turns in [-8, -8] {
+    twirl(edit cord, turns)
+    pass(edit call, edit cord, 4)
+  }
+
+  cord.shoo_a_kink()
+  pass(edit call, edit cord, 4)
+  expect call.advice(cord) == "The cord can’t take any more twist. Let it hang for a while."
+  cord.let_go()
+  while not cord.winding.spiral.kinks().is_empty() {
+    expect call.advice(cord) == "Watch the receiver spin the twist away."
+    pass(edit call, edit cord, 1)
+  }
+}
+
 test "a lone kink can reverse the whole of a hanging cord, and the advice gets it back" {
   set_time_limit(60s)
   var cord = Cord()
