@@ -14,6 +14,7 @@ fn moves_for(advice: Str) -> List<Move> {
     "Drag the receiver far away, until the cord is nearly straight." => [:pull]
     "It won’t kink while it’s twisted to the right. Twirl left." => [:twirl(:left)]
     "Hold it there, and give it a twirl to the left." => [:twirl(:left)]
+    "It won’t kink again until it’s had some slack. Bring the ends together." => [:together]
     "Drag a ringed kink along the cord, and right off one end." => [:chase]
     "Twirl a few turns in, and then let it hang." => [:twirl(:right)]
     "Now let it hang." => [:hang]

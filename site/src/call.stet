@@ -84,12 +84,18 @@ fn Call.is_achieved(self, pastime: Pastime, cord: Cord) -> Bool {
 
 fn is_as_new(cord: Cord) -> Bool { cord.winding.is_held_at(0) and reversed_pieces(cord) == 0 }
 
+const watch_it_spin = "Watch the receiver spin the twist away."
+
 // What to do next, from wherever the cord has got to.
 pub fn Call.advice(self, cord: Cord) -> Str {
   has_kinks = not cord.winding.spiral.kinks().is_empty()
-  if has_kinks and cord.is_held() and cord.winding.strain().abs() >= most_strain {
+  strain = cord.winding.strain().abs()
+  if has_kinks and cord.is_held() and strain >= most_strain {
     return "The cord can’t take any more twist. Let it hang for a while."
   }
+
+  // Picked up any sooner, it would soon be at its limit again.
+  if has_kinks and not cord.is_held() and strain >= most_strain / 2 { return watch_it_spin }
 
   if not has_kinks and reversed_pieces(cord) > 0 {
     return "You’ve reversed the whole cord! To start it back, pull it straight and twirl right."
@@ -97,8 +103,10 @@ pub fn Call.advice(self, cord: Cord) -> Str {
 
   match @next() else return "They’re still there. So is the cord." {
     :chase if has_kinks => "Drag a ringed kink along the cord, and right off one end."
+    :kink | :chase | :reverse_coils if needs_slack(cord) =>
+      "It won’t kink again until it’s had some slack. Bring the ends together."
     :kink | :chase => advice_on_kinking(cord)
-    :dangle if @is_unwinding(cord) => "Watch the receiver spin the twist away."
+    :dangle if @is_unwinding(cord) => watch_it_spin
     :dangle if is_strained(cord) => "Now let it hang."
     :dangle if cord.is_held() => "Twirl a few turns in, and then let it hang."
     :dangle | :braid if not cord.is_held() => "Pick the receiver up."
@@ -108,6 +116,11 @@ pub fn Call.advice(self, cord: Cord) -> Str {
     :tidy if @history.was_spoiled => "Get the turns back to 0, with the receiver in your hand."
     :tidy => "A new cord is cheating. Spoil this one first."
   }
+}
+
+// A smoothed cord kinks again when it's twirled or pulled afresh, and this one can't be twirled.
+fn needs_slack(cord: Cord) -> Bool {
+  cord.is_smoothed and cord.is_nearly_straight() and not cord.winding.can_twirl(:left)
 }
 
 fn advice_on_kinking(cord: Cord) -> Str {

@@ -43,7 +43,7 @@ pub type Cord {
   // Where the spiral will give way. It's somewhere else for each pull.
   weak_spot: Piece = piece_count / 2,
   // A cord that a finger has smoothed won't kink again until it's twirled, or pulled afresh.
-  is_smoothed: Bool = false,
+  pub readonly is_smoothed: Bool = false,
   ticks: Int = 0,
 }
   // While both ends are held, the turns in the cord stay fixed, however it coils.
