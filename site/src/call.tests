@@ -1,6 +1,7 @@
 import ./cord { reach, together }
 import ./finger
 import ./geometry { spot }
+import ./tangles
 
 fn pass(edit call: Call, edit cord: Cord, seconds: Int) {
   for _ in 0..10 * seconds {
@@ -117,6 +118,28 @@ test "a cord that's too twisted for its kink to be chased off is left hanging un
     expect call.advice(cord) == "Watch the receiver spin the twist away."
     pass(edit call, edit cord, 1)
   }
+}
+
+test "a cord that's wound round the receiver won't braid, and the advice gets it free" {
+  var call = Call { done: [:kink, :chase, :dangle] }, cord = Cord()
+  tangles.swing(edit cord, 3)
+  cord.carry_to(together)
+  twirl(edit cord, 12)
+  pass(edit call, edit cord, 6)
+  expect cord.winding.tally().braids < 30 and not cord.winding.can_twirl(:right)
+  expect call.advice(cord) == "The cord is wound round the receiver. Let it hang to free it."
+  cord.let_go()
+  pass(edit call, edit cord, 5)
+  expect call.advice(cord) == "Pick the receiver up."
+}
+
+test "a cord that's wound round the phone can't be pulled straight, and the advice says why" {
+  var call = Call { done: [:kink, :chase, :dangle, :braid] }, cord = Cord()
+  tangles.lift_over_phone(edit cord, each(-3, 3))
+  cord.carry_to(spot(reach, 0.0))
+  pass(edit call, edit cord, 4)
+  expect not cord.is_nearly_straight()
+  expect call.advice(cord) == "The cord is wound round the phone. Drag it back, or take a new cord."
 }
 
 test "a lone kink can reverse the whole of a hanging cord, and the advice gets it back" {
