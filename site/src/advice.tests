@@ -5,8 +5,18 @@ import ./call { Call, Pastime }
 import ./cord { Cord, at_ease, reach, together }
 import ./geometry { spot }
 import ./spiral { Hand }
+import ./tangles
 
-type Move = twirl(Hand) | twirl_toward_zero | pull | together | chase | hang | pick_up
+type Move =
+  | twirl(Hand)
+  | twirl_toward_zero
+  | pull
+  | together
+  | chase
+  | hang
+  | pick_up
+  | swing(laps: Int)
+  | lift_over_phone(laps: Int)
 
 // What a line of advice asks for, in the order that it asks.
 fn moves_for(advice: Str) -> List<Move> {
@@ -49,6 +59,8 @@ fn Player.make(edit self, move: Move) {
     :chase => if not @cord.winding.spiral.kinks().is_empty() { @cord.shoo_a_kink() }
     :hang => @cord.let_go()
     :pick_up => if not @cord.is_held() { @cord.carry_to(at_ease) }
+    :swing(laps) => tangles.swing(edit @cord, laps)
+    :lift_over_phone(laps) => tangles.lift_over_phone(edit @cord, laps)
   }
 }
 
@@ -87,23 +99,36 @@ test "whatever a player has done in between, following the advice gets each past
   expect player.call.next() is none
 }
 
-test "following the advice gets each pastime done, from any pose of a cord that's twirled to its limit" {
-  set_time_limit(120s)
-  hand = each(Hand.left, :right)
-  pose: List<Move> = each([:together], [:pull], [:pull, :chase], [:pull, :hang])
+// Before each pastime, a copy of the player strays, and has to find the way back.
+fn expect_a_way_back(stray: fn(edit Player)) {
   var player = Player {}
   for pastime in Pastime.all {
     var strayed = copy player
-    strayed.make(:pick_up)
-    while strayed.cord.winding.can_twirl(hand) { strayed.make(:twirl(hand)) }
-    for move in pose {
-      strayed.make(move)
-      strayed.wait(300)
-    }
-
+    stray(edit strayed)
     strayed.follow_advice(pastime, 30)
     player.follow_advice(pastime, 30)
   }
 
   expect player.call.next() is none
+}
+
+test "following the advice gets each pastime done, from any pose of a cord that's twirled to its limit" {
+  set_time_limit(120s)
+  hand = each(Hand.left, :right)
+  pose: List<Move> = each([:together], [:pull], [:pull, :chase], [:pull, :hang])
+  expect_a_way_back((edit player) => {
+    player.make(:pick_up)
+    while player.cord.winding.can_twirl(hand) { player.make(:twirl(hand)) }
+    for move in pose {
+      player.make(move)
+      player.wait(300)
+    }
+  })
+}
+
+test "following the advice gets each pastime done, however the cord has been whirled about" {
+  set_time_limit(120s)
+  laps = each(-3, -1, 1, 3)
+  whirl = each(Move.swing(laps), :lift_over_phone(laps))
+  expect_a_way_back((edit player) => player.make(whirl))
 }
