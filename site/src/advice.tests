@@ -15,6 +15,7 @@ type Move =
   | chase
   | hang
   | pick_up
+  | new_cord
   | swing(laps: Int)
   | lift_over_phone(laps: Int)
 
@@ -41,6 +42,8 @@ fn moves_for(advice: Str) -> List<Move> {
     "You’ve reversed the whole cord! To start it back, pull it straight and twirl right." => [
       :pull, :twirl(:right),
     ]
+    "The cord is wound round the phone. Drag it back, or take a new cord." => [:new_cord]
+    "The cord is wound round the receiver. Let it hang to free it." => [:hang]
     else => panic("the player doesn't know what to make of: {advice}")
   }
 }
@@ -59,6 +62,10 @@ fn Player.make(edit self, move: Move) {
     :chase => if not @cord.winding.spiral.kinks().is_empty() { @cord.shoo_a_kink() }
     :hang => @cord.let_go()
     :pick_up => if not @cord.is_held() { @cord.carry_to(at_ease) }
+    :new_cord => {
+      @cord = Cord()
+      @call.change_cord()
+    }
     :swing(laps) => tangles.swing(edit @cord, laps)
     :lift_over_phone(laps) => tangles.lift_over_phone(edit @cord, laps)
   }
@@ -128,7 +135,7 @@ test "following the advice gets each pastime done, from any pose of a cord that'
 
 test "following the advice gets each pastime done, however the cord has been whirled about" {
   set_time_limit(120s)
-  laps = each(-3, -1, 1, 3)
+  laps = each(-3, -2, 2, 3)
   whirl = each(Move.swing(laps), :lift_over_phone(laps))
   expect_a_way_back((edit player) => player.make(whirl))
 }

@@ -103,6 +103,10 @@ pub fn Call.advice(self, cord: Cord) -> Str {
 
   match @next() else return "They’re still there. So is the cord." {
     :chase if has_kinks => "Drag a ringed kink along the cord, and right off one end."
+    :kink | :chase | :braid | :reverse_coils if cord.is_wound_round_phone() =>
+      "The cord is wound round the phone. Drag it back, or take a new cord."
+    :braid if cord.is_wound_round_receiver() =>
+      "The cord is wound round the receiver. Let it hang to free it."
     :kink | :chase | :reverse_coils if needs_slack(cord) =>
       "It won’t kink again until it’s had some slack. Bring the ends together."
     :kink | :chase => advice_on_kinking(cord)

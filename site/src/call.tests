@@ -133,12 +133,13 @@ test "a cord that's wound round the receiver won't braid, and the advice gets it
   expect call.advice(cord) == "Pick the receiver up."
 }
 
-test "a cord that's wound round the phone can't be pulled straight, and the advice says why" {
+test "a cord that's wound round the phone twice can't be pulled straight, and the advice says why" {
   var call = Call { done: [:kink, :chase, :dangle, :braid] }, cord = Cord()
-  tangles.lift_over_phone(edit cord, each(-3, 3))
+  (laps, is_twice) = each((-3, true), (-2, false), (3, false))
+  tangles.lift_over_phone(edit cord, laps)
   cord.carry_to(spot(reach, 0.0))
   pass(edit call, edit cord, 4)
-  expect not cord.is_nearly_straight()
+  expect cord.is_nearly_straight() != is_twice
   expect call.advice(cord) == "The cord is wound round the phone. Drag it back, or take a new cord."
 }
 

@@ -1,5 +1,7 @@
 // The whole toy, a tick at a time: the rod that moves, and the ledger of its turns.
-import ./bodies { plug_to_grip }
+import math { tau }
+
+import ./bodies { phone, plug_to_grip }
 import ./elastic { coil_pitch }
 import ./finger { Finger }
 import ./geometry { Spot, Vector, limited, spot, vector }
@@ -109,6 +111,20 @@ pub fn Cord.tilt(self) -> F64 {
 pub fn Cord.stretch(self) -> F64 { @rod.path.place(rod.plug).length() / rest_length }
 
 pub fn Cord.is_nearly_straight(self) -> Bool { @stretch() >= nearly_straight }
+
+pub fn Cord.is_wound_round_phone(self) -> Bool { @goes_round(phone.from.mix(phone.to, 0.5).xy()) }
+pub fn Cord.is_wound_round_receiver(self) -> Bool { @goes_round(@receiver()) }
+
+// As seen from the front. A free cord may go halfway round, to get to a plug on the far side.
+fn Cord.goes_round(self, center: Spot) -> Bool {
+  spokes = @rod.path.places()[rod.socket..=rod.plug].map(place => place.xy() - center)
+  var angle = 0.0
+  for i in 1..spokes.size {
+    angle += spokes[i - 1].cross(spokes[i]).atan2(spokes[i - 1].dot(spokes[i]))
+  }
+
+  angle.abs() > 0.6 * tau
+}
 
 // The hand stays in reach of the socket, and below the phone or to the right of it.
 fn allowed(wanted: Spot) -> Spot {

@@ -1,3 +1,5 @@
+import ./tangles
+
 const second = 240
 
 fn braided(turns: Int) -> Cord {
@@ -62,5 +64,30 @@ test "the hand finds its way round the corner of the phone, and back" {
     cord.carry_to(place)
     cord.run(2 * second)
     expect (cord.receiver() - place).length() < 5.0
+  }
+}
+
+test "a cord isn't wound round anything just by being carried to the far corners" {
+  var cord = braided(each(-12, 0, 12))
+  for place in [
+    spot(165.0, -300.0),
+    spot(reach, -300.0),
+    spot(-200.0, reach),
+    spot(-200.0, 260.0),
+    together,
+  ] {
+    cord.carry_to(place)
+    cord.run(2 * second)
+    expect not cord.is_wound_round_phone() and not cord.is_wound_round_receiver()
+  }
+}
+
+test "a cord that's lifted over the phone can be dragged back" {
+  var cord = Cord()
+  way = each(-2, 2)
+  for (laps, is_wound) in [(way, true), (-way, false)] {
+    tangles.lift_over_phone(edit cord, laps)
+    cord.run(4 * second)
+    expect cord.is_wound_round_phone() == is_wound
   }
 }
