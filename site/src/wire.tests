@@ -1,6 +1,7 @@
 import ./cord { together }
 import ./measure
 import ./path { Path, link_count }
+import ./tangles
 
 test "a new cord is 80 right-handed coils, from the socket to the plug" {
   wire = beads(Cord())
@@ -39,6 +40,17 @@ test "the wire changes its hand at each kink and nowhere else, and keeps its tur
     expect measure.changes_of_hand(wire) == cord.winding.spiral.kinks()
     expect measure.linking_number(cord) == 72.0
   }
+}
+
+test "a cord that's wound tight round the receiver keeps its turns when a kink is left on the bend" {
+  var cord = Cord()
+  tangles.swing(edit cord, 3)
+  cord.carry_to(geometry.spot(3000.0, 0.0))
+  cord.run(1200)
+  tangles.leave_kink_at(edit cord, 772)
+  cord.run(480)
+  expect cord.winding.is_held_at(0) and measure.linking_number(cord) == 80.0
+  expect cord.is_wound_round_receiver()
 }
 
 test "even a sliver of a reversed stretch is drawn reversed, however twisted the cord is" {
