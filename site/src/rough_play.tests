@@ -1,11 +1,14 @@
 // Plays with the cord at random, far more roughly than a person would, and measures the picture.
 import random
 
-import ./cord { Cord }
+import ./bodies
+import ./cord { Cord, reach }
 import ./finger
 import ./geometry { Spot, spot }
 import ./measure
+import ./rod { grip, plug, socket }
 import ./spiral { coil_count, piece_count }
+import ./tangles
 import ./wire
 
 const second = 240
@@ -81,6 +84,48 @@ test "the wire keeps clear at every tick of rough play, and doesn't cross itself
       expect measure.near_miss(before, beads, 6, 2.0) is none
       expect measure.changes_of_hand(beads) == cord.winding.spiral.kinks()
       before = beads
+    }
+  }
+}
+
+// As seen from the front, the whole line of the cord is outside both bodies, apart from the coils
+// that are plugged into them. So it can't have got from one side of a body to the other.
+fn expect_outside_bodies(cord: Cord) {
+  places = cord.rod.path.places().map(place => geometry.vector(place.x, place.y))
+  receiver = bodies.receiver(places[plug], places[grip])
+  for body in [bodies.phone, receiver] {
+    expect every link in socket + 3..plug - 3 {
+      geometry.approach(places[link], places[link + 1], body.from, body.to).between.length()
+        > 0.75 * body.radius
+    }
+  }
+}
+
+test "a cord that's wound tight round either body stays outside it, wherever its kinks are left" {
+  set_time_limit(120s)
+  var cord = Cord()
+  cord.carry_to(spot(reach, 0.0))
+  cord.run(3 * second)
+  laps = each(-4, 3, 5)
+  if each(true, false) {
+    tangles.swing(edit cord, laps)
+  } else {
+    tangles.lift_over_phone(edit cord, laps)
+  }
+
+  cord.carry_to(spot(reach, 0.0))
+  cord.run(4 * second)
+  for end in [36, piece_count - 12] {
+    var chased = copy cord
+    start = chased.winding.spiral.kinks().last() else panic("a pull leaves kinks")
+    for step in 1..=30 {
+      tangles.leave_kink_at(edit chased, start + (end - start) * step / 30)
+      for _ in 0..second / 2 {
+        chased.tick()
+        expect_outside_bodies(chased)
+      }
+
+      check_picture(chased)
     }
   }
 }
