@@ -1,10 +1,10 @@
 // The cord's motion. Forces propose where each node goes next, and the path decides if it may.
 import math { pi }
 
-import ./bodies { phone, plug_to_grip }
+import ./bodies { Body, phone, plug_to_grip }
 import ./contact { Contact, cord_radius }
 import ./elastic { coil_pitch }
-import ./geometry { Vector, limited, share_nearest, vector }
+import ./geometry { Vector, limited, ramp, share_nearest, vector }
 import ./path { Path, is_safe_step, link_count }
 import ./spiral { coil_count }
 
@@ -144,6 +144,8 @@ fn Rod.spring_back(self, load: Load, edit forces: List<Vector>) {
 // The first few coils at each end are plugged into a body, and so can't keep away from it.
 const plugged_coils = 3
 
+const long_link = 3.0 * coil_pitch
+
 fn Rod.bump_into_bodies(self, edit forces: List<Vector>) {
   receiver = bodies.receiver(@places[plug], @places[grip])
   for node in socket + plugged_coils..=plug {
@@ -158,10 +160,27 @@ fn Rod.bump_into_bodies(self, edit forces: List<Vector>) {
     @push_receiver(@places[node], -out * contact.stiffness, edit forces)
   }
 
+  for link in socket + plugged_coils..plug - plugged_coils {
+    @bump_long_link(link, receiver, edit forces)
+  }
+
   for end in [receiver.from, @places[grip], receiver.to] {
     out = phone.way_out(end, receiver.radius) else continue
     @push_receiver(end, out * contact.stiffness, edit forces)
   }
+}
+
+// A link that's been pulled very long could straddle a body, with a node on each side, and cut
+// through it like a cheese wire. So the middle of such a link is pushed out too.
+fn Rod.bump_long_link(self, link: Int, receiver: Body, edit forces: List<Vector>) {
+  (from, to) = (@places[link], @places[link + 1])
+  if (to - from).length_squared() <= long_link * long_link { return }
+  middle = from.mix(to, 0.5)
+  stiffness = contact.stiffness * ramp((to - from).length(), long_link, long_link + coil_pitch)
+  from_phone = (phone.way_out(middle, cord_radius) else vector(0.0, 0.0)) * stiffness
+  from_receiver = (receiver.way_out(middle, cord_radius) else vector(0.0, 0.0)) * stiffness
+  for node in link..=link + 1 { forces[node] += (from_phone + from_receiver) / 2.0 }
+  @push_receiver(middle, -from_receiver, edit forces)
 }
 
 // Shares a force between the receiver's two nodes, as a lever would.
