@@ -91,3 +91,16 @@ test "a cord that's lifted over the phone can be dragged back" {
     expect cord.is_wound_round_phone() == is_wound
   }
 }
+
+test "a cord whose ends are flung together while they're hooked round each other doesn't jam" {
+  var cord = Cord()
+  cord.carry_to(together)
+  cord.run(2 * second)
+  tangles.swing(edit cord, -6)
+  cord.carry_to(together)
+  cord.run(3 * second)
+  expect (cord.receiver() - together).length() < 5.0
+  cord.let_go()
+  cord.run(6 * second)
+  expect cord.receiver().y > 1100.0
+}
