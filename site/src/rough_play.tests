@@ -2,7 +2,7 @@
 import random
 
 import ./bodies
-import ./cord { Cord, reach }
+import ./cord { Cord, reach, together }
 import ./finger
 import ./geometry { Spot, spot }
 import ./measure
@@ -127,5 +127,30 @@ test "a cord that's wound tight round either body stays outside it, wherever its
 
       check_picture(chased)
     }
+  }
+}
+
+test "wherever in its swing the receiver is flung at the phone, it gets there and comes away again" {
+  set_time_limit(120s)
+  var swung = Cord()
+  swung.carry_to(together)
+  swung.run(2 * second)
+  tangles.swing(edit swung, each(-6, -5, -4, 4))
+  twirls = each(0, 2, 8)
+  for _ in 0..8 {
+    var flung = copy swung
+    for _ in 0..twirls { flung.twirl(:left) }
+    for place in [together, spot(1200.0, 0.0)] {
+      flung.carry_to(place)
+      for _ in 0..20 {
+        flung.run(second / 10)
+        measure.expect_clear(wire.beads(flung))
+      }
+
+      expect (flung.receiver() - place).length() < 10.0
+      check_picture(flung)
+    }
+
+    swung.tick()
   }
 }
