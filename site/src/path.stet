@@ -21,6 +21,9 @@ pub fn gap(first: Int, second: Int) -> Gap {
   min(second - first - 1, 5) * 4 * fineness
 }
 
+// Links that are this far apart, in units of space, have their gap and a little to spare.
+pub fn easy_gap(first: Int, second: Int) -> F64 { F64(gap(first, second)) / F64(fineness) + 1.5 }
+
 pub type Path { pub readonly points: List<Point> }
   claim @points.size == link_count + 1
   claim every method { is_safe_step(old self, self) }
@@ -55,8 +58,8 @@ pub fn Path.through(places: [Vector]) -> Path? {
   if clashes(points, points).is_empty() { Path { points } } else { none }
 }
 
-// Moves the path to these places. If that isn't safe it stays, and returns the links at fault.
-pub fn Path.move_to(edit self, places: [Vector]) -> List<Int> {
+// Moves the path to these places. If that isn't safe it stays, and returns each pair at fault.
+pub fn Path.move_to(edit self, places: [Vector]) -> List<(Int, Int)> {
   require places.size == link_count + 1
   claim if result.is_empty() {
     @points == places.map(point_at) and never_passes_through(old @points, @points)
@@ -73,13 +76,13 @@ pub fn Path.move_to(edit self, places: [Vector]) -> List<Int> {
 pub fn Path.place(self, node: Int) -> Vector { place_of(@points[node]) }
 pub fn Path.places(self) -> List<Vector> { @points.map(place_of) }
 
-fn clashes(before: [Point], after: [Point]) -> List<Int> {
+fn clashes(before: [Point], after: [Point]) -> List<(Int, Int)> {
   require before.size == link_count + 1, after.size == link_count + 1
   claim if result.is_empty() { never_passes_through(before, after) }
 
   sweeps =
     List.filled_by(link_count, i => Sweep { before: link_at(before, i), after: link_at(after, i) })
-  var at_fault = List<Int>()
+  var at_fault = List<(Int, Int)>()
   for second in 2..link_count {
     // The prover can find these two by itself, but it takes a long search.
     invariant if at_fault.is_empty() {
@@ -99,7 +102,7 @@ fn clashes(before: [Point], after: [Point]) -> List<Int> {
       }
 
       if not can_pass(sweeps[first], sweeps[second], gap(first, second)) {
-        at_fault.extend([first, second])
+        at_fault.push((first, second))
       }
     }
   }
@@ -115,6 +118,7 @@ fn can_pass(first: Sweep, second: Sweep, least: Gap) -> Bool {
 
   is_clear(first, second, least, nearest_axis(first.after.from, second.after.from))
     or is_clear(first, second, least, best_direction(first.after, second.after))
+    or is_clear(first, second, least, best_direction(first.before, second.before))
 }
 
 fn nearest_axis(from: Point, to: Point) -> Direction {

@@ -24,7 +24,8 @@ test "one strand may not jump to the other side of another, though both shapes a
   var path = looped(60.0)
   expect Path.through(loop_with(-60.0)) is not none
   at_fault = path.move_to(loop_with(-60.0))
-  expect at_fault.has(11) and at_fault.has(71) and not at_fault.has(41)
+  expect at_fault.has((11, 71))
+    and not at_fault.any(((first, second)) => first == 41 or second == 41)
   expect path == looped(60.0)
 }
 

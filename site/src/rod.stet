@@ -4,12 +4,14 @@ import math { pi }
 import ./bodies { Body, phone, plug_to_grip }
 import ./contact { Contact, cord_radius }
 import ./elastic { coil_pitch }
-import ./geometry { Vector, limited, ramp, share_nearest, vector }
+import ./geometry { Vector, approach, limited, ramp, share_nearest, vector }
 import ./path { Path, is_safe_step, link_count }
 import ./spiral { coil_count }
 
 pub const tick_seconds = 1.0 / 240.0
 const steps_per_tick = 6
+const sliding_attempts = 10
+const stopping_attempts = 6
 
 // Node 0 is inside the phone, the coils run from the socket to the plug, and the last node is the
 // middle of the receiver.
@@ -70,19 +72,39 @@ pub fn Rod.tick(edit self, load: Load) {
   @move_path(before)
 }
 
-// Links that would go through each other are stopped dead, and the rest may still move. If that
-// only makes more trouble, the whole rod waits.
+// Links that would come too near slide along each other. If they were only stopped, the same forces
+// would propose the same move for ever. Any that can't slide are stopped dead, and the rest may
+// still move. If that only makes more trouble, the whole rod waits.
 fn Rod.move_path(edit self, before: [Vector]) {
-  for _ in 0..6 {
-    at_fault = @path.move_to(@places)
-    if at_fault.is_empty() { return }
-    for link in at_fault {
-      @stop(link, before[link])
-      @stop(link + 1, before[link + 1])
+  for attempt in 0..sliding_attempts + stopping_attempts {
+    clashes = @path.move_to(@places)
+    if clashes.is_empty() { return }
+    for (first, second) in clashes {
+      if attempt < sliding_attempts {
+        @slide(first, second, before)
+      } else {
+        for node in [first, first + 1, second, second + 1] { @stop(node, before[node]) }
+      }
     }
   }
 
   for node, place in before { @stop(node, place) }
+}
+
+// Two links keep to their own sides of a plane between them, and lose only their motion across it.
+fn Rod.slide(edit self, first: Int, second: Int, before: [Vector]) {
+  near = approach(before[first], before[first + 1], before[second], before[second + 1])
+  up = near.between.normalize_or_zero()
+  top = max(@places[first].dot(up), @places[first + 1].dot(up))
+  bottom = min(@places[second].dot(up), @places[second + 1].dot(up))
+  half_gap = path.easy_gap(first, second) / 2.0
+  for (node, side) in [(first, -1.0), (first + 1, -1.0), (second, 1.0), (second + 1, 1.0)] {
+    clearance = side * (@places[node].dot(up) - (top + bottom) / 2.0)
+    if node <= socket or clearance >= half_gap { continue }
+    @places[node] += up * (side * (half_gap - clearance))
+    if node >= plug { @places[node].z = 0.0 }
+    @velocities[node] = (@places[node] - before[node]) / tick_seconds
+  }
 }
 
 fn Rod.stop(edit self, node: Int, place: Vector) {

@@ -90,18 +90,24 @@ fn curvature_at(frames: [Frame], bead: Int) -> Vector {
   (to.along - from.along) / (to.center - from.center).length()
 }
 
+const least_spacing = 3.0
+
 // Coils crowd together on the inside of a bend, and would meet at its center. So they flatten.
 fn squashed(offset: Vector, frames: [Frame], bead: Int) -> Vector {
   var toward_center = max(offset.dot(curvature_at(frames, bead)), 0.0)
+  var most = 0.55
 
   // A crushed cord bends unevenly, so this also tries the bend that leads to each coil nearby.
   for coils in [-3, -2, -1, 1, 2, 3] {
     other = frames.get(bead + coils * pieces_per_coil) else continue
     chord = other.center - frames[bead].center
     toward_center = max(toward_center, 2.0 * offset.dot(chord) / chord.length_squared())
+
+    // Coils that have been rammed together have less of their spacing to give up.
+    most = min(most, max(1.0 - least_spacing / chord.length(), 0.1))
   }
 
-  crowding = toward_center / 0.55
+  crowding = toward_center / most
   offset / (1.0 + crowding.powi(4)).sqrt().sqrt()
 }
 

@@ -114,3 +114,17 @@ test "the coils inside a crushed bend don't meet, however they're turned" {
   twisted.writhe_to(each(-24..=24) * 10_000)
   measure.expect_clear(wound_round(crushed(), twisted, 1.0))
 }
+
+test "the coils by the socket don't meet when the cord is rammed against the phone" {
+  var places: List<Vector> = [
+    (0.0, -11.0, 0.0), (0.0, 0.0, 0.0), (-2.4, 3.9, 1.2), (-3.1, 8.6, 2.0), (4.7, 11.6, -0.1),
+    (14.8, 8.3, -4.3), (23.1, 3.0, -7.9), (33.3, 0.5, -13.7),
+  ].map(((x, y, z)) => geometry.vector(x, y, z))
+  while places.size <= link_count {
+    places.push(places[places.size - 1] + geometry.vector(11.0, 0.0))
+  }
+
+  var twisted = Winding()
+  twisted.writhe_to(each(-12..=12) * 120_000)
+  measure.expect_clear(wound_round(places, twisted, 1.0))
+}
