@@ -59,3 +59,10 @@ test "the timer counts the call, and a new cord keeps it and the notepad" {
   expect tab.texts(role(:timer)) == ["On hold 0:05"]
   expect ticked(tab) == ["Pull it until it kinks"] and tab.is_visible("No kinks")
 }
+
+test "the bubble doesn't cover the timer on a narrow phone" {
+  tab = open()
+  tab.resize(320, 568)
+  wait(300ms)
+  expect not tab.bounding_box(css(".bubble")).overlaps(tab.bounding_box(css(".timer")))
+}
