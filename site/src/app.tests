@@ -1,6 +1,6 @@
 import test_tabs { BoundingBox, BrowserTab, css, wait }
 
-import ./visit { click_times, open, shares, tenths, total }
+import ./visit { click_times, is_inside, open, shares, tenths, total }
 
 with test_tabs
 
@@ -75,13 +75,6 @@ test "the page fits a phone" {
   expect not tab.overflows_horizontally(css("html"))
   controls = tab.bounding_box(css(".controls"))
   expect controls.y + controls.height <= 740.0
-}
-
-fn is_inside(inner: BoundingBox, outer: BoundingBox) -> Bool {
-  outer.x <= inner.x
-    and outer.y <= inner.y
-    and inner.x + inner.width <= outer.x + outer.width
-    and inner.y + inner.height <= outer.y + outer.height
 }
 
 fn expect_buttons_to_fit(tab: BrowserTab, width: Int, height: Int) {

@@ -1,6 +1,6 @@
 import test_tabs { BrowserTab, becomes_true, css, role, wait }
 
-import ./visit { click_times, open, shares, total }
+import ./visit { click_times, is_inside, open, shares, total }
 
 with test_tabs
 
@@ -65,4 +65,34 @@ test "the bubble doesn't cover the timer on a narrow phone" {
   tab.resize(320, 568)
   wait(300ms)
   expect not tab.bounding_box(css(".bubble")).overlaps(tab.bounding_box(css(".timer")))
+}
+
+fn expect_bubble_to_fit(tab: BrowserTab) {
+  for (width, height) in [(320, 568), (390, 844), (568, 320), (844, 390), (1280, 800)] {
+    tab.resize(width, height)
+    wait(200ms)
+    bubble = tab.bounding_box(css(".bubble"))
+    expect is_inside(bubble, tab.bounding_box(css(".stage")))
+    expect not bubble.overlaps(tab.bounding_box(css(".timer")))
+  }
+}
+
+type Pose = braided | pulled_high | hanging
+
+test "the bubble is whole and clear of the timer, with words or without, in any pose and window" {
+  set_time_limit(180s)
+  tab = open()
+  match each(Pose.braided, :pulled_high, :hanging) {
+    :braided => click_times(tab, "Twirl right", 12)
+    :pulled_high => {
+      tab.click("Pull straight")
+      for _ in 0..16 { tab.press("up") }
+    }
+    :hanging => tab.click("Let it hang")
+  }
+
+  expect becomes_true(12s, () => tab.texts(css(".bubble")) != ["…"])
+  expect_bubble_to_fit(tab)
+  expect is_heard(tab, "…")
+  expect_bubble_to_fit(tab)
 }
