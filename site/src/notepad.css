@@ -38,7 +38,7 @@ li {
   text-align: center;
 }
 
-.timer, .bubble { position: absolute; pointer-events: none; user-select: none }
+.timer, .column { position: absolute; pointer-events: none; user-select: none }
 
 .timer {
   top: 0.6rem;
@@ -52,19 +52,28 @@ li {
   font-variant-numeric: tabular-nums;
 }
 
-.bubble {
+.column {
+  top: 0;
+  display: flex;
+  align-items: end;
   width: max-content;
   max-width: min(15rem, 39%);
+  padding-top: 0.5rem;
+}
+
+.column.under-timer { padding-top: 2.5rem }
+.column.leftward { translate: -100% 0 }
+
+.bubble {
   padding: 0.3rem 0.8rem;
   border-radius: 1rem 1rem 1rem 0.1rem;
   background: var(--cream);
   box-shadow: 0 3px 8px rgb(0 0 0 / 0.3);
   color: #33211d;
   font: italic 1.1rem/1.25 var(--font-heading);
-  translate: 0 -100%;
 }
 
-.bubble.leftward { border-radius: 1rem 1rem 0.1rem 1rem; translate: -100% -100% }
+.leftward .bubble { border-radius: 1rem 1rem 0.1rem 1rem }
 
 @media (max-height: 740px) {
   li { padding: 0.12rem 0 }

@@ -32,18 +32,25 @@ pub view Timer() {
   </p>
 }
 
+// These are in pixels, and are on the generous side. The timer's includes its margin.
+const timer_width = 170.0
+const silent_bubble_width = 48.0
+const widest_bubble = 240.0
+
 // What comes out of the earpiece. The bubble opens toward the side of the stage that has room.
 pub view Bubble() {
-  // Near the top of the stage, it stays low enough for its words to fit.
-  live bottom = max(play.earpiece.y, if play.heard is none { 40.0 } else { 84.0 })
+  live is_leftward = play.earpiece.x > 0.6 * play.view.stage.x
+  live width = if play.heard is none { silent_bubble_width } else { widest_bubble }
+  live right_edge = play.earpiece.x + if @is_leftward { 0.0 } else { @width }
 
-  <p
-    class="bubble"
-    class.leftward={play.earpiece.x > 0.6 * play.view.stage.x}
-    role="status"
+  // The bubble is at the foot of a column, which grows if it's too short for the words.
+  <div
+    class="column"
+    class.leftward={@is_leftward}
+    class.under-timer={@right_edge > play.view.stage.x - timer_width}
     style.left="{play.earpiece.x.round()}px"
-    style.top="{@bottom.round()}px"
+    style.min-height="{max(play.earpiece.y, 0.0).round()}px"
   >
-    {play.heard else "…"}
-  </p>
+    <p class="bubble" role="status">{play.heard else "…"}</p>
+  </div>
 }
