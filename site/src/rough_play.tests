@@ -70,7 +70,7 @@ test "rough play breaks no rule, and leaves nothing that can't be undone" {
   expect cord.winding.tally().total.abs() <= 2 and cord.receiver().y > 1100.0
 }
 
-// With seed 64, a kink is pressed into another strand for a few ticks. With 7, 24, 102, 167 and
+// With seed 64, a kink is pressed into another strand for a few ticks. With 24, 102, 167 and
 // 251, a bend is crushed for a tick or two.
 test "the wire keeps clear at every tick of rough play, and doesn't cross itself between two" {
   set_time_limit(240s)

@@ -20,8 +20,8 @@ pub fn swing(edit cord: Cord, laps: Int) {
   }
 }
 
-// Lets the receiver hang, and then lifts it by its cord over the top of the phone. The first lap only
-// takes up the slack.
+// Lets the receiver hang, and then lifts it by its cord over the top of the phone. The first lap
+// only takes up the slack.
 pub fn lift_over_phone(edit cord: Cord, laps: Int) {
   cord.let_go()
   cord.run(960)
