@@ -1,56 +1,17 @@
-import test_tabs { BrowserTab, TestColor, becomes_true, css, open_blank_tab, wait }
+import test_tabs { BrowserTab, TestColor, becomes_true, css, wait }
 
 import ./camera { Camera }
-import ./cord { Cord, reach, together }
+import ./cord { Cord, together }
 import ./finger
 import ./geometry { Spot }
 import ./paint/marks
-import ./visit { click_times, open, shares, total }
+import ./picture {
+  canvas, first_kink, is_cream, is_ringed, leave_kink_at, pixels_of, point, pull_straight,
+  pulled_twin, receiver_pixel, stage_of, take_kink, twin, twirl_left,
+}
+import ./visit { click_times, open, open_on_touch_screen, shares, total }
 
 with test_tabs
-
-const canvas = css("canvas")
-
-fn stage_of(tab: BrowserTab) -> Spot {
-  box = tab.bounding_box(canvas)
-  spot(box.width, box.height)
-}
-
-// A cord that has settled with its receiver here. It tells a test where things are on the page.
-fn twin(receiver: Spot) -> Cord {
-  var settled = Cord()
-  settled.carry_to(receiver)
-  settled.run(1000)
-  settled
-}
-
-// Where the receiver is when the page opens.
-fn receiver_pixel(tab: BrowserTab) -> Spot {
-  Camera(twin(together), stage_of(tab)).to_stage(together)
-}
-
-fn point(tab: BrowserTab, pixel: Spot) { tab.point_at(canvas, pixel.x, pixel.y) }
-
-// Pulls the page's cord straight, and returns where on the stage each of its beads then is.
-fn pull_straight(tab: BrowserTab) -> List<Spot> {
-  tab.click("Pull straight")
-  wait(5s)
-  pixels_of(tab, pulled_twin(tab))
-}
-
-fn pulled_twin(tab: BrowserTab) -> Cord {
-  stage = stage_of(tab)
-  twin(spot(stage.x, 0.6 * stage.y).normalize_or_zero() * reach)
-}
-
-fn pixels_of(tab: BrowserTab, settled: Cord) -> List<Spot> {
-  camera = Camera(settled, stage_of(tab))
-  List.filled_by(961, bead => camera.to_stage(finger.place_of(settled.rod.path, bead)))
-}
-
-fn first_kink(tab: BrowserTab) -> Int {
-  tab.attribute(css(".strip circle:first-of-type"), "cx")?.to_int() else panic("there's no kink")
-}
 
 test "dragging the receiver to the edge of the stage pulls the cord straight, and it stays held" {
   tab = open()
@@ -97,15 +58,6 @@ test "a notch of the wheel is one twirl, and small steps add up to one" {
   for _ in 0..5 { tab.scroll_by(canvas, 0.0, -20.0) }
   wait(1s)
   expect total(tab) == "−6"
-}
-
-fn open_on_touch_screen() -> BrowserTab {
-  tab = open_blank_tab()
-  tab.add_touch_screen()
-  tab.set_frame_rate(10)
-  tab.visit("/")
-  wait(300ms)
-  tab
 }
 
 test "a second finger doesn't take the receiver from the first, and an interruption ends the drag" {
@@ -195,15 +147,6 @@ fn colors_across(tab: BrowserTab, pixel: Spot) -> List<TestColor> {
 
 fn is_red(color: TestColor) -> Bool { color.r > 150 and color.g < 110 }
 fn is_gold(color: TestColor) -> Bool { color.r > 150 and color.g > 120 and color.b < 100 }
-fn is_cream(color: TestColor) -> Bool { color.r > 190 and color.g > 190 and color.b > 170 }
-
-// A ring's radius is about 11 pixels when the cord is pulled straight.
-fn is_ringed(tab: BrowserTab, pixel: Spot, radius: F64 = 11.0) -> Bool {
-  // Its line may cover only one pixel fully, so none can be skipped.
-  [radius, -radius].all(down => any i in -6..=6 {
-    is_cream(tab.color_at(canvas, pixel.x, pixel.y + down + F64(i)))
-  })
-}
 
 test "the picture is gold between the kinks and red elsewhere, and has rings only at the kinks" {
   set_time_limit(90s)
@@ -249,25 +192,6 @@ fn expect_marks_only_at(tab: BrowserTab, kinks: [Int], settled: Cord) {
     magnified = loupe.camera.to_stage(finger.place_of(settled.rod.path, kink))
     expect is_ringed(tab, magnified, radius: 22.0)
   }
-}
-
-fn twirl_left(edit settled: Cord, turns: Int) {
-  for _ in 0..turns { settled.twirl(:left) }
-  settled.run(1200)
-}
-
-fn take_kink(edit settled: Cord, index: Int) {
-  settled.touch(finger.place_of(settled.rod.path, settled.winding.spiral.kinks()[index]), 5.0)
-}
-
-fn leave_kink_at(edit settled: Cord, bead: Int) {
-  for _ in 0..480 {
-    settled.move_finger(finger.place_of(settled.rod.path, bead))
-    settled.tick()
-  }
-
-  settled.lift_finger()
-  settled.run(480)
 }
 
 test "a stretch that runs off either end is gold to that end, and is marked only at its one kink" {

@@ -10,6 +10,15 @@ pub fn open() -> BrowserTab {
   tab
 }
 
+pub fn open_on_touch_screen() -> BrowserTab {
+  tab = open_blank_tab()
+  tab.add_touch_screen()
+  tab.set_frame_rate(10)
+  tab.visit("/")
+  wait(300ms)
+  tab
+}
+
 pub fn total(tab: BrowserTab) -> Text { tab.texts(css(".total"))[0] }
 
 // The figures for twist, braids and reversed coils.
