@@ -1,0 +1,119 @@
+// Dragging the rings in the magnifying glass.
+import test_tabs { BrowserTab, css, wait }
+
+import ./camera { Camera }
+import ./cord { Cord }
+import ./finger
+import ./geometry { Spot, spot }
+import ./paint/marks
+import ./picture { canvas, first_kink, is_ringed, point, stage_of }
+import ./visit { open, open_on_touch_screen, shares, total }
+
+with test_tabs
+
+fn kinks(tab: BrowserTab) -> List<Int> {
+  List.filled_by(tab.count(css(".strip circle")), i => {
+    tab.attribute(css(".strip circle:nth-of-type({i + 1})"), "cx")?.to_int() else panic("no kink")
+  })
+}
+
+// A cord like the page's, which has been pulled straight with this many turns to the left.
+fn kinked_twin(tab: BrowserTab, turns: Int) -> Cord {
+  var settled = picture.pulled_twin(tab)
+  picture.twirl_left(edit settled, turns)
+  picture.take_kink(edit settled, 0)
+  picture.leave_kink_at(edit settled, first_kink(tab))
+  settled
+}
+
+// Where things are on the stage.
+data Sights { glass: Spot, rings: List<Spot>, phone: Spot, receiver: Spot }
+
+fn sights_of(tab: BrowserTab, settled: Cord) -> Sights {
+  camera = Camera(settled, stage_of(tab))
+  loupe = marks.loupe_for(settled, camera) else panic("the view is far back")
+  rings = kinks(tab).map(kink => loupe.camera.to_stage(finger.place_of(settled.rod.path, kink)))
+  expect rings.all(ring => is_ringed(tab, ring, radius: 5.0 + 15.0 * loupe.camera.zoom))
+  Sights {
+    glass: loupe.center,
+    rings,
+    phone: camera.to_stage(spot(0.0, -140.0)),
+    receiver: camera.to_stage(settled.receiver()),
+  }
+}
+
+fn is_fixed_at(tab: BrowserTab, turns: Str) -> Bool {
+  total(tab) == turns and tab.is_visible("Fixed while held")
+}
+
+test "either ring in the glass holds its kink still, and then drags it off at the phone" {
+  set_time_limit(120s)
+  tab = open()
+  tab.click("New cord")
+  always(
+    () => is_fixed_at(tab, "0"),
+    () => {
+      tab.click("Pull straight")
+      wait(4s)
+      (before, sights) = (kinks(tab), sights_of(tab, kinked_twin(tab, 0)))
+      point(tab, sights.rings[each(0, 1)])
+      expect tab.is_visible(css("canvas.can-grab"))
+      tab.pointer_down()
+      wait(2s)
+      expect kinks(tab) == before
+      point(tab, sights.phone)
+      wait(4s)
+      tab.pointer_up()
+    },
+  )
+
+  expect tab.is_visible("No kinks") and shares(tab) == ["0.0", "0.0", "0.0"]
+  expect tab.texts(css(".done")).has("Chase the kinks off the end")
+}
+
+fn touch_and_drag(tab: BrowserTab, from: Spot, to: Spot, time: Duration) {
+  tab.finger_down(canvas, from.x, from.y)
+  tab.finger_move(canvas, to.x, to.y)
+  wait(time)
+  tab.finger_up()
+}
+
+test "a finger drags a ring in the glass halfway, and then off at the receiver, which stays put" {
+  set_time_limit(120s)
+  tab = open_on_touch_screen()
+  tab.resize(390, 800)
+  wait(100ms)
+  always(
+    () => is_fixed_at(tab, "−6"),
+    () => {
+      tab.click("Pull straight")
+      wait(4s)
+      (before, sights) = (kinks(tab), sights_of(tab, kinked_twin(tab, 6)))
+      touch_and_drag(tab, sights.rings[1], sights.rings[1].mix(sights.receiver, 0.5), 3s)
+      expect kinks(tab)[0] > before[0] + 100 and kinks(tab)[1] > before[1] + 100
+      expect tab.texts(css(".strip p")) == ["2 kinks", "3 coils reversed"]
+      expect shares(tab)[2] == "−6.0"
+
+      // The bubble comes from the earpiece, so it shows where the receiver is.
+      earpiece = tab.attribute(css(".column"), "style")
+      touch_and_drag(tab, sights_of(tab, kinked_twin(tab, 6)).rings[1], sights.receiver, 4s)
+      expect tab.attribute(css(".column"), "style") == earpiece
+    },
+  )
+
+  expect tab.is_visible("No kinks") and shares(tab)[0] == "−6.0"
+}
+
+test "the empty part of the glass takes nothing" {
+  set_time_limit(90s)
+  tab = open()
+  tab.click("Pull straight")
+  wait(4s)
+  (before, sights) = (kinks(tab), sights_of(tab, kinked_twin(tab, 6)))
+  point(tab, sights.glass + spot(-35.0, 65.0))
+  expect not tab.is_visible(css("canvas.can-grab"))
+  tab.pointer_down()
+  point(tab, sights.phone)
+  wait(2s)
+  expect kinks(tab) == before and not tab.is_visible(css("canvas.dragging"))
+}
