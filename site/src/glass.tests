@@ -117,3 +117,38 @@ test "the empty part of the glass takes nothing" {
   wait(2s)
   expect kinks(tab) == before and not tab.is_visible(css("canvas.dragging"))
 }
+
+fn are_near(kinks: [Int], wanted: [Int], beads: Int) -> Bool {
+  kinks.size == wanted.size and every i, kink in kinks { (kink - wanted[i]).abs() <= beads }
+}
+
+test "every ring that's painted can be grabbed, and its kink goes as far as the pointer does" {
+  set_time_limit(180s)
+  tab = open()
+  (width, height) = each((1280, 800), (390, 800), (568, 320))
+  tab.resize(width, height)
+  wait(100ms)
+  tab.click("Pull straight")
+  wait(4s)
+  var settled = kinked_twin(tab, 6)
+  if each(false, true) {
+    tab.click("Let it hang")
+    wait(10s)
+    settled.let_go()
+    settled.run(2400)
+  }
+
+  (start, pixels) = (kinks(tab), picture.pixels_of(tab, settled))
+  for i, ring in start.map(kink => pixels[kink]) + sights_of(tab, settled).rings {
+    point(tab, ring)
+    expect tab.is_visible(css("canvas.can-grab"))
+    tab.pointer_down()
+    for beads in [120, -120, 0] {
+      point(tab, ring + pixels[start[i % 2] + beads] - pixels[start[i % 2]])
+      wait(700ms)
+      expect are_near(kinks(tab), start.map(kink => kink + beads), 15)
+    }
+
+    tab.pointer_up()
+  }
+}
