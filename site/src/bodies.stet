@@ -1,5 +1,5 @@
 // The sizes of the phone and the receiver. The cord leaves the phone at the origin.
-import ./geometry { Vector, share_nearest, vector }
+import ./geometry { Spot, Vector, share_nearest, vector }
 
 // All the points within `radius` of a line. Seen from the front, that is: a body reaches out from
 // the wall to the player, so the cord can't slip round the back of it and lose its turns that way.
@@ -12,6 +12,12 @@ pub const plug_to_grip = 112.0
 
 pub fn receiver(plug: Vector, grip: Vector) -> Body {
   Body { from: plug.mix(grip, 0.3), to: plug.mix(grip, 1.7), radius: 34.0 }
+}
+
+// How far outside the body this point is. It's negative inside.
+pub fn Body.gap(self, point: Spot) -> F64 {
+  flat = Vector.of(point, 0.0)
+  (flat - @from.mix(@to, share_nearest(@from, @to, flat))).xy().length() - @radius
 }
 
 // The shortest step that takes a ball of this radius out of the body, if it's in it.

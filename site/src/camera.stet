@@ -4,6 +4,9 @@ import ./geometry { Spot, spot }
 
 const closest_zoom = 1.6
 
+// A fingertip reaches this far, however far the view has pulled back.
+pub const fingertip_pixels = 18.0
+
 // The stage's size is in pixels, and `center` is the place that shows in the middle of it.
 pub data Camera { stage: Spot, center: Spot, zoom: F64 }
 

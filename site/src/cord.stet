@@ -1,11 +1,11 @@
 // The whole toy, a tick at a time: the rod that moves, and the ledger of its turns.
 import math { tau }
 
-import ./bodies { phone, plug_to_grip }
+import ./bodies { Body, phone, plug_to_grip }
 import ./elastic { coil_pitch }
 import ./finger { Finger }
 import ./geometry { Spot, Vector, limited, spot, vector }
-import ./kinking
+import ./kinking { Way }
 import ./path { Path, is_safe_step }
 import ./rod { Load, Rod, tick_seconds }
 import ./spiral { Hand, Piece, coil_count, piece_count, pieces_per_coil }
@@ -97,10 +97,16 @@ pub fn Cord.earpiece(self) -> Spot { @rod.path.place(rod.plug).xy().mix(@receive
 
 // The hand that's holding the receiver counts as part of it.
 pub fn Cord.is_on_receiver(self, tip: Spot, reach_of_tip: F64) -> Bool {
-  body = bodies.receiver(@rod.path.place(rod.plug), @rod.path.place(rod.grip))
   palm = @receiver() + spot(@tilt().cos(), @tilt().sin()) * 70.0
-  body.way_out(Vector.of(tip, 0.0), reach_of_tip) is not none
+  @body_at(:to_receiver).way_out(Vector.of(tip, 0.0), reach_of_tip) is not none
     or (@is_held() and (tip - palm).length() < 55.0)
+}
+
+fn Cord.body_at(self, end: Way) -> Body {
+  match end {
+    :to_phone => phone
+    :to_receiver => bodies.receiver(@rod.path.place(rod.plug), @rod.path.place(rod.grip))
+  }
 }
 
 pub fn Cord.tilt(self) -> F64 {
@@ -176,7 +182,40 @@ pub fn Cord.touch(edit self, tip: Spot, reach_of_tip: F64) {
 }
 
 pub fn Cord.move_finger(edit self, tip: Spot) { @finger.move_to(tip) }
-pub fn Cord.lift_finger(edit self) { @finger = :away }
+
+// Takes a kink from afar, as by its ring in the magnifying glass. It stays put until it's steered.
+pub fn Cord.take_kink(edit self, kink: Int) {
+  proved require @winding.spiral.changes_hand_at(kink)
+  claim @finger.kink() == kink
+
+  @finger = :chasing(kink, :beside(kink, spot(0.0, 0.0)))
+}
+
+// A kink that was taken from afar, at this bead, goes as far from there as the pointer has gone
+// from where it was pressed. So it doesn't slide when the cord or the view moves.
+pub fn Cord.steer_kink(edit self, bead: Int, pressed: Spot, tip: Spot, reach_of_tip: F64) {
+  :chasing(kink, _) = @finger else return
+  end = @end_dragged_onto(pressed, tip, reach_of_tip)
+  @finger = :chasing(kink, if end is some(way) { :off(way) } else { :beside(bead, tip - pressed) })
+}
+
+// The glass can lie over the phone or the receiver, so being on one isn't enough. The pointer has
+// to have left the ring that it pressed, and come toward that body.
+fn Cord.end_dragged_onto(self, pressed: Spot, tip: Spot, reach_of_tip: F64) -> Way? {
+  if (tip - pressed).length() < reach_of_tip { return none }
+  end = if phone.gap(tip) < @body_at(:to_receiver).gap(tip) { Way.to_phone } else { :to_receiver }
+  body = @body_at(end)
+
+  // A whole fingertip's reach would leave nowhere to stop on the last few coils.
+  is_on_it = body.gap(tip) < reach_of_tip / 2.0 or @is_on_receiver(tip, 0.0)
+  if is_on_it and body.gap(tip) < body.gap(pressed) { end } else { none }
+}
+
+// A kink that's dropped on the phone or the receiver goes the rest of the way by itself.
+pub fn Cord.lift_finger(edit self) {
+  @finger = if @finger is :chasing(kink, :off(way)) { :shooing(kink, way) } else { :away }
+}
+
 pub fn Cord.shoo_a_kink(edit self) { @finger = finger.shooing(@winding) }
 
 pub fn Cord.tick(edit self) {

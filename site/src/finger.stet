@@ -10,8 +10,12 @@ import ./winding { Winding }
 pub type Finger =
   | away
   | hooking(node: Int, tip: Spot)
-  | chasing(kink: Int, tip: Spot)
+  | chasing(kink: Int, aim: Aim)
   | shooing(kink: Int, way: Way)
+
+// Where a kink is being chased to: a place, a step away from one of the cord's own beads, or right
+// off one end.
+pub type Aim = at(tip: Spot) | beside(bead: Int, step: Spot) | off(Way)
 
 // Where the middle of the cord is, beside this bead.
 pub fn place_of(path: Path, bead: Int) -> Spot {
@@ -24,7 +28,7 @@ pub fn place_of(path: Path, bead: Int) -> Spot {
 pub fn touching(path: Path, winding: Winding, tip: Spot, reach: F64) -> Finger {
   kinks = winding.spiral.kinks()
   if kinks.min_by(kink => (place_of(path, kink) - tip).length()) is some(kink) {
-    if (place_of(path, kink) - tip).length() <= reach { return :chasing(kink, tip) }
+    if (place_of(path, kink) - tip).length() <= reach { return :chasing(kink, :at(tip)) }
   }
 
   distances = path.places()[socket + 1..plug].map(place => (place.xy() - tip).length())
@@ -57,7 +61,7 @@ pub fn Finger.kink(self) -> Int? {
 pub fn Finger.move_to(edit self, tip: Spot) {
   match self {
     :hooking(node, _) => self = :hooking(node, tip)
-    :chasing(kink, _) => self = :chasing(kink, tip)
+    :chasing(kink, _) => self = :chasing(kink, :at(tip))
     :away | :shooing(_, _) => return
   }
 }
@@ -75,7 +79,7 @@ pub fn Finger.push(edit self, path: Path, edit winding: Winding) {
   // When its own kink goes off the end or meets another, the finger moves on to the one behind.
   kinks = winding.spiral.kinks()
   self = match (self, [moved, other].first_where(at => kinks.has(at))) {
-    (:chasing(_, tip), some(next)) => :chasing(next, tip)
+    (:chasing(_, aim), some(next)) => :chasing(next, aim)
     (:shooing(_, _), some(next)) => :shooing(next, way)
     else => :away
   }
@@ -84,7 +88,13 @@ pub fn Finger.push(edit self, path: Path, edit winding: Winding) {
 // A kink goes whichever way along the cord takes it nearer to the fingertip.
 fn Finger.way(self, path: Path) -> Way? {
   if self is :shooing(_, way) { return way }
-  :chasing(kink, tip) = self else return none
+  :chasing(kink, aim) = self else return none
+  tip = match aim {
+    :at(place) => place
+    :beside(bead, step) => place_of(path, bead) + step
+    :off(way) => return way
+  }
+
   behind = place_of(path, max(kink - pieces_per_coil, 0))
   ahead = place_of(path, min(kink + pieces_per_coil, piece_count))
   lead = (tip - place_of(path, kink)).dot((ahead - behind).normalize_or_zero())

@@ -69,3 +69,46 @@ test "kinks that are chased off a straight cord stay off, until it's twirled aga
   cord.run(second)
   expect cord.winding.spiral.kinks().size == 2
 }
+
+test "a kink that's taken from afar stays put while the cord is flung about" {
+  var cord = kinked()
+  kinks = cord.winding.spiral.kinks()
+  kink = kinks[each(0, 1)]
+  cord.take_kink(kink)
+
+  // The pointer rests where the receiver is about to be.
+  resting = spot(600.0, 500.0)
+  cord.carry_to(resting)
+  for _ in 0..2 * second {
+    cord.steer_kink(kink, resting, resting, 60.0)
+    cord.tick()
+    expect cord.finger.kink() == kink and cord.winding.spiral.kinks() == kinks
+  }
+}
+
+test "a kink that's steered onto a body goes off that end of a slack cord, even if it's dropped" {
+  var cord = kinked()
+  cord.carry_to(spot(500.0, 0.0))
+  cord.run(3 * second)
+  kink = cord.winding.spiral.kinks()[each(0, 1)]
+  (tip, way) = each((spot(0.0, -140.0), Way.to_phone), (cord.receiver(), Way.to_receiver))
+  cord.take_kink(kink)
+  cord.steer_kink(kink, spot(900.0, 300.0), tip, 60.0)
+  if each(false, true) { cord.lift_finger() }
+  cord.run(10)
+  expect cord.finger.kink() is some(moved) and (moved - kink) * way.step > 0
+  cord.run(4 * second)
+  expect cord.winding.spiral.kinks().is_empty() and cord.winding.is_held_at(-6)
+}
+
+test "a ring that lies over the phone can still be led toward the receiver, and left" {
+  var cord = kinked()
+  kink = cord.winding.spiral.kinks()[0]
+  (pressed, step) = each((spot(-60.0, -140.0), 40.0), (spot(10.0, -140.0), 80.0))
+  cord.take_kink(kink)
+  cord.steer_kink(kink, pressed, pressed + spot(step, 0.0), 60.0)
+  cord.run(second)
+  cord.lift_finger()
+  cord.run(second)
+  expect (first_kink(cord).x - place_of(cord.rod.path, kink).x - step).abs() < 10.0
+}

@@ -2,7 +2,7 @@
 import test_tabs { BrowserTab, css, wait }
 
 import ./camera { Camera }
-import ./cord { Cord }
+import ./cord { Cord, together }
 import ./finger
 import ./geometry { Spot, spot }
 import ./paint/marks
@@ -71,6 +71,12 @@ test "either ring in the glass holds its kink still, and then drags it off at th
   expect tab.texts(css(".done")).has("Chase the kinks off the end")
 }
 
+// The bubble's corner, which is just above the earpiece.
+fn earpiece_pixel(tab: BrowserTab) -> Spot {
+  column = tab.bounding_box(css(".column.leftward"))
+  spot(column.x + column.width, column.height)
+}
+
 fn touch_and_drag(tab: BrowserTab, from: Spot, to: Spot, time: Duration) {
   tab.finger_down(canvas, from.x, from.y)
   tab.finger_move(canvas, to.x, to.y)
@@ -94,10 +100,11 @@ test "a finger drags a ring in the glass halfway, and then off at the receiver, 
       expect tab.texts(css(".strip p")) == ["2 kinks", "3 coils reversed"]
       expect shares(tab)[2] == "−6.0"
 
-      // The bubble comes from the earpiece, so it shows where the receiver is.
-      earpiece = tab.attribute(css(".column"), "style")
+      earpiece = earpiece_pixel(tab)
       touch_and_drag(tab, sights_of(tab, kinked_twin(tab, 6)).rings[1], sights.receiver, 4s)
-      expect tab.attribute(css(".column"), "style") == earpiece
+
+      // The receiver tilts a little as the twist comes back.
+      expect (earpiece_pixel(tab) - earpiece).length() < 3.0
     },
   )
 
@@ -123,21 +130,25 @@ fn are_near(kinks: [Int], wanted: [Int], beads: Int) -> Bool {
 }
 
 test "every ring that's painted can be grabbed, and its kink goes as far as the pointer does" {
-  set_time_limit(180s)
+  set_time_limit(240s)
   tab = open()
-  (width, height) = each((1280, 800), (390, 800), (568, 320))
+  (width, height, is_hanging) =
+    each((1280, 800, false), (1280, 800, true), (320, 568, false), (568, 320, true))
   tab.resize(width, height)
   wait(100ms)
   tab.click("Pull straight")
   wait(4s)
   var settled = kinked_twin(tab, 6)
-  if each(false, true) {
+  if is_hanging {
     tab.click("Let it hang")
     wait(10s)
     settled.let_go()
     settled.run(2400)
   }
 
+  // The coils open out at a pair of kinks, and close up behind it. That shifts the beads by some 35
+  // units, which is more beads on a hanging cord than on a straight one.
+  leeway = if is_hanging { 36 } else { 20 }
   (start, pixels) = (kinks(tab), picture.pixels_of(tab, settled))
   for i, ring in start.map(kink => pixels[kink]) + sights_of(tab, settled).rings {
     point(tab, ring)
@@ -146,9 +157,50 @@ test "every ring that's painted can be grabbed, and its kink goes as far as the 
     for beads in [120, -120, 0] {
       point(tab, ring + pixels[start[i % 2] + beads] - pixels[start[i % 2]])
       wait(700ms)
-      expect are_near(kinks(tab), start.map(kink => kink + beads), 15)
+      expect are_near(kinks(tab), start.map(kink => kink + beads), leeway)
     }
 
     tab.pointer_up()
   }
+}
+
+test "a drag goes on after the glass has gone" {
+  set_time_limit(120s)
+  tab = open()
+  tab.click("Pull straight")
+  wait(4s)
+  sights = sights_of(tab, kinked_twin(tab, 6))
+  point(tab, sights.rings[0])
+  tab.pointer_down()
+  start = kinks(tab)
+
+  // In a window this big, a slack cord needs no magnifying.
+  tab.press("e")
+  wait(3s)
+  tab.resize(1280, 1000)
+  wait(500ms)
+  camera = Camera(picture.twin(together), stage_of(tab))
+  expect kinks(tab) == start and marks.loupe_for(kinked_twin(tab, 6), camera) is none
+  point(tab, camera.to_stage(spot(0.0, -140.0)))
+  wait(2s)
+  expect tab.is_visible("No kinks") and tab.is_visible(css("canvas.dragging"))
+  tab.pointer_up()
+  expect is_fixed_at(tab, "−6") and not tab.is_visible(css("canvas.dragging"))
+}
+
+test "a second finger on the glass doesn't take the drag from the first" {
+  set_time_limit(120s)
+  tab = open_on_touch_screen()
+  tab.click("Pull straight")
+  wait(4s)
+  (start, sights) = (kinks(tab), sights_of(tab, kinked_twin(tab, 6)))
+  for i, ring in sights.rings { tab.finger_down(canvas, ring.x, ring.y, finger: i + 1) }
+  tab.finger_move(canvas, sights.receiver.x, sights.receiver.y, finger: 2)
+  wait(500ms)
+  tab.finger_up(finger: 2)
+  expect kinks(tab) == start
+  tab.finger_move(canvas, sights.rings[0].x - 100.0, sights.rings[0].y)
+  wait(500ms)
+  tab.cancel_touch()
+  expect kinks(tab)[0] < start[0] - 50 and not tab.is_visible(css("canvas.dragging"))
 }

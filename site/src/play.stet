@@ -1,8 +1,9 @@
 // The page's state: the cord, the view of it, the call, and the pointers that are down.
 import ./call { Call }
-import ./camera { Camera }
+import ./camera { Camera, fingertip_pixels }
 import ./cord { Cord, at_ease, is_twirled, keeps_turns, reach, together }
 import ./geometry { Spot, spot }
+import ./paint/marks { magnified_kink }
 import ./rod { tick_seconds }
 import ./spiral { Hand }
 import ./winding { one_turn }
@@ -13,7 +14,10 @@ var on_hold = Call()
 
 // A pointer that's down, and where it is on the stage. The view can move under a pointer that's
 // still, so this is turned into a place afresh for each frame.
-data Drag { id: Int, pixel: Spot, offset: Spot = spot(0.0, 0.0) }
+data Drag { id: Int, pixel: Spot, offset: Spot = spot(0.0, 0.0), ring: Ring? = none }
+
+// A ring in the magnifying glass: where it was pressed, and the bead that its kink was then at.
+data Ring { pressed: Spot, bead: Int }
 
 // On a touch screen, one finger can carry the receiver while another plays with the cord.
 var carrying: Drag? = none
@@ -43,7 +47,9 @@ pub live earpiece =
   @view.to_stage(@toy.earpiece() + if @is_held { spot(0.0, -48.0) } else { spot(52.0, 0.0) })
 
 pub live is_dragging = @carrying is not none or @touching is not none
-pub live can_grab = @hovering is some(pixel) and (is_on_receiver(pixel) or is_on_cord(pixel))
+
+pub live can_grab = @hovering is some(pixel)
+  and (magnified_kink(@toy, @view, pixel) is not none or is_on_receiver(pixel) or is_on_cord(pixel))
 
 // The page opens on a cord that someone has been twirling for a few seconds.
 fn played_with() -> Cord {
@@ -65,7 +71,7 @@ pub fn advance(seconds: F64) {
   claim every Cord.run(end, _) returned _ { end.rod.path == @toy.rod.path }
 
   if @carrying is some(drag) { @toy.carry_to(@view.to_world(drag.pixel) + drag.offset) }
-  if @touching is some(drag) { @toy.move_finger(@view.to_world(drag.pixel)) }
+  if @touching is some(drag) { lead_finger(drag) }
   @seconds_owed += seconds
   ticks = (@seconds_owed / tick_seconds).floor()
   @seconds_owed -= ticks * tick_seconds
@@ -82,14 +88,35 @@ pub fn resize(stage: Spot) {
 
 // The pointer
 
-// A fingertip covers the same number of pixels however far the view has pulled back.
-fn fingertip() -> F64 { 12.0 + 18.0 / @view.zoom }
+fn fingertip() -> F64 { 12.0 + fingertip_pixels / @view.zoom }
 
 fn is_on_receiver(pixel: Spot) -> Bool { @toy.is_on_receiver(@view.to_world(pixel), fingertip()) }
 fn is_on_cord(pixel: Spot) -> Bool { @toy.finger_at(@view.to_world(pixel), fingertip()) != :away }
 
+fn lead_finger(drag: Drag) {
+  tip = @view.to_world(drag.pixel)
+  if drag.ring is some(ring) {
+    @toy.steer_kink(ring.bead, @view.to_world(ring.pressed), tip, fingertip())
+  } else {
+    @toy.move_finger(tip)
+  }
+}
+
 pub fn press(id: Int, pixel: Spot) {
   claim keeps_turns(old @toy.winding, @toy.winding)
+
+  // A ring in the glass takes the kink that it shows, and leaves the receiver alone.
+  claim if old @touching is none and magnified_kink(old @toy, old @view, pixel) is some(kink) {
+    @toy.finger.kink() == kink and identical(@carrying, old @carrying)
+  }
+
+  // The glass is painted over everything else, so its rings come first.
+  if magnified_kink(@toy, @view, pixel) is some(kink) {
+    if @touching is not none { return }
+    @touching = Drag { id, pixel, ring: Ring { pressed: pixel, bead: kink } }
+    @toy.take_kink(kink)
+    return
+  }
 
   place = @view.to_world(pixel)
 
@@ -122,7 +149,8 @@ pub fn release(id: Int) {
     @carrying = none
   }
 
-  if @touching?.id == id {
+  if @touching is some(drag) and drag.id == id {
+    lead_finger(drag)
     @toy.lift_finger()
     @touching = none
   }

@@ -70,6 +70,30 @@ test "rough play breaks no rule, and leaves nothing that can't be undone" {
   expect cord.winding.tally().total.abs() <= 2 and cord.receiver().y > 1100.0
 }
 
+test "steering kinks from afar breaks no rule, however the cord is carried meanwhile" {
+  set_time_limit(120s)
+  var cord = Cord(), dice = random.new(each(0..4))
+  for _ in 0..6 { cord.twirl(:left) }
+  for _ in 0..6 {
+    cord.carry_to(together)
+    cord.run(second)
+    cord.carry_to(spot(reach, 0.0))
+    cord.run(3 * second)
+    kinks = cord.winding.spiral.kinks()
+    (kink, pressed) = (kinks[dice.below(kinks.size)], anywhere(edit dice))
+    cord.take_kink(kink)
+    for _ in 0..4 {
+      cord.carry_to(anywhere(edit dice))
+      cord.steer_kink(kink, pressed, anywhere(edit dice), 60.0)
+      cord.run(20 + dice.below(second))
+      check_picture(cord)
+      expect cord.winding.is_held_at(-6)
+    }
+
+    cord.lift_finger()
+  }
+}
+
 // With seed 64, a kink is pressed into another strand for a few ticks. With 24, 102, 167 and
 // 251, a bend is crushed for a tick or two.
 test "the wire keeps clear at every tick of rough play, and doesn't cross itself between two" {

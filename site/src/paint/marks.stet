@@ -2,7 +2,7 @@
 import browser
 import math { tau }
 
-import ../camera { Camera }
+import ../camera { Camera, fingertip_pixels }
 import ../cord { Cord }
 import ../finger { place_of }
 import ../geometry { Spot, spot }
@@ -11,6 +11,7 @@ import ../spiral { piece_count }
 import ./pen { Pen, bar, disc, outline }
 
 const cream = "#f6ecd4"
+const ring_line = 2.0
 
 // The direction straight out from the cord at this bead, on its upper or its right side.
 fn outward(cord: Cord, bead: Int) -> Spot {
@@ -49,7 +50,7 @@ pub fn paint_rings(pen: Pen, cord: Cord, camera: Camera) {
 fn paint_ring(pen: Pen, center: Spot, radius: F64) {
   pen.begin_path()
   pen.arc(center.x, center.y, radius, 0, tau)
-  outline(pen, 2.0, cream)
+  outline(pen, ring_line, cream)
 }
 
 // Names each kink, on alternate sides so that a pair's labels don't collide.
@@ -98,6 +99,62 @@ pub fn loupe_for(cord: Cord, camera: Camera) -> Loupe? {
   center = (subject + outward(cord, bead) * (radius + 64.0)).max(margin).min(camera.stage - margin)
   closer = Camera { ..camera, zoom, center: place - (center - camera.stage / 2.0) / zoom }
   Loupe { center, radius, subject, camera: closer }
+}
+
+// The kink whose ring in the glass is at this pixel. Where rings overlap, it's the nearest.
+pub fn magnified_kink(cord: Cord, camera: Camera, pixel: Spot) -> Int? {
+  loupe_for(cord, camera)?.kink_at(cord, pixel)
+}
+
+fn Loupe.kink_at(self, cord: Cord, pixel: Spot) -> Int? {
+  claim if result is some(kink) { @has_ring_at(cord, kink, pixel) }
+  claim if result is some(kink) { cord.winding.spiral.changes_hand_at(kink) }
+  claim every bead in 0..=piece_count {
+    if cord.winding.spiral.changes_hand_at(bead) and @has_ring_at(cord, bead, pixel) {
+      result is some(kink)
+        and not (@distance_to_ring(cord, bead, pixel) < @distance_to_ring(cord, kink, pixel))
+    }
+  }
+
+  kinks = cord.winding.spiral.kinks()
+  var nearest: Int? = none
+  for at, kink in kinks {
+    invariant if nearest is some(best) { kinks.has(best) and @has_ring_at(cord, best, pixel) }
+    invariant every other in kinks[..at] {
+      if @has_ring_at(cord, other, pixel) {
+        nearest is some(best)
+          and not (@distance_to_ring(cord, other, pixel) < @distance_to_ring(cord, best, pixel))
+      }
+    }
+
+    if not @has_ring_at(cord, kink, pixel) { continue }
+    if nearest is some(best)
+        and not (@distance_to_ring(cord, kink, pixel) < @distance_to_ring(cord, best, pixel)) {
+      continue
+    }
+
+    nearest = kink
+  }
+
+  nearest
+}
+
+fn Loupe.ring(self, cord: Cord, kink: Int) -> Spot {
+  claim shows_bead(result, cord, @camera, kink)
+
+  @camera.to_stage(place_of(cord.rod.path, kink))
+}
+
+fn Loupe.distance_to_ring(self, cord: Cord, kink: Int, pixel: Spot) -> F64 {
+  (@ring(cord, kink) - pixel).length()
+}
+
+// A ring that's smaller than a fingertip can be pressed from just outside, so long as it shows.
+fn Loupe.has_ring_at(self, cord: Cord, kink: Int, pixel: Spot) -> Bool {
+  (ring, radius) = (@ring(cord, kink), ring_radius(@camera))
+  (pixel - @center).length() <= @radius
+    and (ring - @center).length() < @radius + radius
+    and @distance_to_ring(cord, kink, pixel) <= max(radius + ring_line, fingertip_pixels)
 }
 
 // Paints the empty glass, and clips the pen to it.

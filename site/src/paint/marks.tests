@@ -15,3 +15,28 @@ test "the loupe stays on the stage, has the reversed coils in its middle, and go
   expect loupe.radius <= loupe.center.y <= stage.y - loupe.radius
   expect loupe_for(pulled, Camera { stage, center: spot(0.0, 0.0), zoom: 0.8 }) is none
 }
+
+test "a pixel in the glass gives the kink whose ring it's in, and no pixel outside gives any" {
+  set_time_limit(60s)
+  var pulled = Cord()
+  pulled.carry_to(spot(reach, 0.0))
+  pulled.run(900)
+
+  // The rings nearly touch, then part, and then the second is cut off by the rim and goes past it.
+  for _ in 0..each(0, 6, 9, 12) { pulled.twirl(:left) }
+  pulled.run(1200)
+  stage = each(spot(940.0, 700.0), spot(390.0, 480.0), spot(200.0, 152.0))
+  loupe = loupe_for(pulled, Camera(pulled, stage)) else panic("the view is far back")
+  radius = ring_radius(loupe.camera)
+  for kink in pulled.winding.spiral.kinks() {
+    ring = loupe.camera.to_stage(place_of(pulled.rod.path, kink))
+    for i in 0..12 {
+      outward = spot((F64(i) * tau / 12.0).cos(), (F64(i) * tau / 12.0).sin())
+      inside = ring + outward * (0.6 * radius)
+      is_shown = (inside - loupe.center).length() <= loupe.radius
+      expect loupe.kink_at(pulled, inside) == if is_shown { kink } else { none }
+      expect loupe.kink_at(pulled, ring + outward * (radius + 10.0)) != kink
+      expect loupe.kink_at(pulled, loupe.center + outward * (loupe.radius + 1.0)) is none
+    }
+  }
+}
