@@ -1,0 +1,24 @@
+// The turns have to be in sight wherever the buttons are.
+import test_tabs { BoundingBox, BrowserTab, css, wait }
+
+import ./visit { is_inside, open }
+
+with test_tabs
+
+fn is_in_sight(tab: BrowserTab, text: Str, window: BoundingBox) -> Bool {
+  tab.bounding_boxes(css("dt, dd, p", text: text)).any(box => is_inside(box, window))
+}
+
+test "on a phone, the turns are in sight with the buttons" {
+  set_time_limit(120s)
+  tab = open()
+  (width, height) = each((320, 568), (568, 320), (390, 800), (740, 360))
+  window = BoundingBox { x: 0.0, y: 0.0, width: F64(width), height: F64(height) }
+  tab.resize(width, height)
+  tab.click("Pull straight")
+  wait(4s)
+  expect tab.bounding_boxes(css(".controls button")).count(box => is_inside(box, window)) == 6
+  for text in ["−6", "Twist", "0.0", "Braids", "Reversed coils", "−6.0"] {
+    expect is_in_sight(tab, text, window)
+  }
+}
