@@ -77,7 +77,7 @@ test "the page fits a phone" {
   expect controls.y + controls.height <= 740.0
 }
 
-fn expect_buttons_to_fit(tab: BrowserTab, width: Int, height: Int) {
+fn expect_page_to_fit(tab: BrowserTab, width: Int, height: Int) {
   tab.resize(width, height)
   window = BoundingBox { x: 0.0, y: 0.0, width: F64(width), height: F64(height) }
   others = tab.bounding_boxes(css(".masthead, .stage, .advice, aside"))
@@ -91,28 +91,43 @@ fn expect_buttons_to_fit(tab: BrowserTab, width: Int, height: Int) {
   }
 
   expect not tab.overflows_horizontally(css("html, .controls, .controls button, .ledger"))
+  expect_turns_in_sight(tab, window)
 }
 
-test "every button is in sight, whole and uncovered, on phones and tablets either way up" {
-  set_time_limit(120s)
-  tab = open()
-  for (short, long) in [
-    (320, 568), (360, 740), (375, 667), (390, 844), (412, 915), (768, 1024), (834, 1194),
-  ] {
-    expect_buttons_to_fit(tab, short, long)
-    expect_buttons_to_fit(tab, long, short)
+// Each figure is the same wherever it's named, and one of those places is whole and uncovered.
+fn expect_turns_in_sight(tab: BrowserTab, window: BoundingBox) {
+  others = tab.bounding_boxes(css("button, aside footer, h1, .advice, .stage, .timer, .bubble"))
+  figures = [total(tab)] + shares(tab)
+  for i, name in ["Turns", "Twist", "Braids", "Reversed coils"] {
+    places = css("dl > div, .ledger header", showing: name)
+    expect tab.texts(places).all(text => text.ends_with(" {figures[i]}"))
+    expect not tab.overflows_horizontally(places)
+    expect tab.bounding_boxes(places)
+      .any(box => is_inside(box, window) and not others.any(other => other.overlaps(box)))
   }
 }
 
-test "every button is in sight, whole and uncovered, as a window is made wider" {
+test "every button and figure is in sight, whole and uncovered, on phones and tablets either way up" {
   set_time_limit(120s)
   tab = open()
-  for width in 320..=1400 by 20 { expect_buttons_to_fit(tab, width, 700) }
+  for (short, long) in [
+    (320, 480), (320, 568), (360, 640), (360, 740), (375, 667), (390, 844), (412, 915), (600, 800),
+    (768, 1024), (834, 1194),
+  ] {
+    expect_page_to_fit(tab, short, long)
+    expect_page_to_fit(tab, long, short)
+  }
+}
+
+test "every button and figure is in sight, whole and uncovered, as a window is made wider" {
+  set_time_limit(120s)
+  tab = open()
+  for width in 320..=1400 by 20 { expect_page_to_fit(tab, width, 700) }
 
   // The layout changes just past each of these.
   for width in [400, 820, 1150] {
-    expect_buttons_to_fit(tab, width, 700)
-    expect_buttons_to_fit(tab, width + 1, 700)
+    expect_page_to_fit(tab, width, 700)
+    expect_page_to_fit(tab, width + 1, 700)
   }
 }
 
