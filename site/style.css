@@ -104,7 +104,15 @@ aside footer button { color: var(--dim) }
 
 @media (max-width: 820px) {
   main {
-    grid-template: "masthead" "stage" max(60svh, 14rem) "advice" "controls" "side" / minmax(0, 1fr);
+    /* The stage leaves room for everything down to the buttons. */
+    grid-template:
+      "masthead"
+      "stage" max(min(60svh, 100svh - 17rem), 12rem)
+      "summary"
+      "advice"
+      "controls"
+      "side"
+      / minmax(0, 1fr);
     height: auto;
   }
 
@@ -117,9 +125,18 @@ aside footer button { color: var(--dim) }
   aside footer { position: static }
 }
 
-/* A small phone on its side has the height for only one row of buttons. */
+/* A small phone on its side has the height for only one row of buttons, and none for the summary. */
 @media (min-width: 480px) and (max-width: 820px) and (max-height: 560px) {
-  main { grid-template-rows: auto max(100svh - 10.5rem, 8rem) }
+  main {
+    grid-template:
+      "masthead summary"
+      "stage stage" max(100svh - 10.5rem, 8rem)
+      "advice advice"
+      "controls controls"
+      "side side"
+      / auto minmax(0, 1fr);
+  }
+
   .masthead p { display: none }
   .controls { grid-template-columns: repeat(6, 1fr); padding-block: 0.4rem }
   .controls button { flex-direction: column; gap: 0.1rem }

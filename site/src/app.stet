@@ -5,7 +5,7 @@ import ./commands
 import ./controls { Controls, NewCordButton }
 import ./cord { Cord }
 import ./help { Help }
-import ./ledger { Ledger }
+import ./ledger { Ledger, Summary }
 import ./notepad { Advice, Bubble, Notepad, Timer }
 import ./paint/marks
 import ./path
@@ -54,6 +54,7 @@ view Page() {
       <Timer/>
       <Bubble/>
     </div>
+    <Summary/>
     <Advice/>
     <Controls/>
     <aside>

@@ -5,10 +5,10 @@ h2 { font-size: 1.1rem; white-space: nowrap }
 
 .grip { display: flex; align-items: center; gap: 0.3rem; color: var(--dim); font-size: 0.8rem }
 .total { font-size: 2.1rem; font-weight: 700; line-height: 1 }
-.total, .figure { font-variant-numeric: tabular-nums }
+.total, .figure, .summary { font-variant-numeric: tabular-nums }
 
-dl { display: grid; grid-template-columns: 1fr; gap: 0.3rem; margin: 0.75rem 0 }
-dl > div { display: grid; grid-template-columns: 6.4rem 1fr 2.9rem; align-items: center }
+.ledger dl { display: grid; grid-template-columns: 1fr; gap: 0.3rem; margin: 0.75rem 0 }
+.ledger dl > div { display: grid; grid-template-columns: 6.4rem 1fr 2.9rem; align-items: center }
 dt, dd { margin: 0; color: inherit }
 .figure { text-align: right; font-weight: 600 }
 
@@ -36,3 +36,24 @@ dt, dd { margin: 0; color: inherit }
 line { stroke: var(--cord); stroke-width: 18 }
 line.left { stroke: var(--gold) }
 circle { fill: none; stroke: var(--cream); stroke-width: 6 }
+
+.summary {
+  grid-area: summary;
+  display: none;
+  grid-template-columns: 1fr 1fr 1fr 1.6fr;
+  align-content: center;
+  gap: 0;
+  margin: 0;
+  padding: 0.4rem 0.5rem 0;
+  line-height: 1.1;
+  text-align: center;
+  white-space: nowrap;
+}
+
+.summary dt { color: var(--dim); font-size: 0.75rem }
+.summary dd { font-size: 1.1rem; font-weight: 600 }
+.summary .turns { border-right: 1px solid #27535a }
+
+@media (max-width: 820px) {
+  .summary { display: grid }
+}

@@ -10,10 +10,25 @@ fn signed(tenths: Int) -> Text {
   "{sign}{tenths.abs() / 10}.{tenths.abs() % 10}"
 }
 
-pub view Ledger() {
-  live is_fixed = play.is_held and play.toy.winding.lag() == 0
-  live total = signed(play.tally.total)
+live is_fixed = play.is_held and play.toy.winding.lag() == 0
+live total = total_figure(play.tally.total, @is_fixed)
 
+fn total_figure(tenths: Int, is_whole: Bool) -> Text {
+  figure = signed(tenths)
+  if is_whole { figure.strip_suffix(".0") else figure } else { figure }
+}
+
+// The ledger's figures in one row, for a window that has no room for it beside the stage.
+pub view Summary() {
+  <dl class="summary">
+    <div class="turns"><dt>"Turns"</dt><dd>{@total}</dd></div>
+    <div><dt>"Twist"</dt><dd>{signed(play.tally.twist)}</dd></div>
+    <div><dt>"Braids"</dt><dd>{signed(play.tally.braids)}</dd></div>
+    <div><dt>"Reversed coils"</dt><dd>{signed(play.tally.reversed)}</dd></div>
+  </dl>
+}
+
+pub view Ledger() {
   <section class="ledger" aria-label="Turns in the cord">
     <header>
       <div>
@@ -29,9 +44,7 @@ pub view Ledger() {
           }
         </p>
       </div>
-      <p class="total">
-        {if @is_fixed { @total.strip_suffix(".0") else @total } else { @total }}
-      </p>
+      <p class="total">{@total}</p>
     </header>
     <dl>
       <Share name="Twist" tenths={play.tally.twist}/>
