@@ -156,14 +156,21 @@ pub fn release(id: Int) {
   }
 }
 
+const notch = 90.0
+
 // A notch of a wheel is one twirl, and a trackpad's small steps add up to one. Twirls aren't saved
 // up, so that the receiver stops soon after the wheel does.
 pub fn turn_wheel(travel: F64) {
   claim keeps_turns(old @toy.winding, @toy.winding)
     or any hand: Hand { is_twirled(old @toy.winding, @toy.winding, hand) }
 
+  // Whatever came before it, a whole notch twirls a receiver that's at rest, and its own way.
+  claim if travel.abs() >= notch and old @toy.winding.lag() == 0 {
+    is_twirled(old @toy.winding, @toy.winding, if travel > 0.0 { :right } else { :left })
+  }
+
   @wheel_travel += travel
-  if @wheel_travel.abs() < 90.0 { return }
+  if @wheel_travel.abs() < notch { return }
   if @toy.winding.lag().abs() < 2 * one_turn {
     twirl(if @wheel_travel > 0.0 { :right } else { :left })
   }

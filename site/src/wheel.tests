@@ -22,3 +22,19 @@ test "part of a scroll one way doesn't swallow a notch the other way" {
   expect turns_after(tab, [60.0, -120.0]) == "−6"
   expect turns_after(tab, [-20.0; 5]) == "−7"
 }
+
+test "after part of a scroll either way, a twirl takes 90 in one direction, and no more or less" {
+  set_time_limit(180s)
+  tab = open()
+  tab.click("New cord")
+  for (way, twirled) in [(1.0, "+1"), (-1.0, "−1")] {
+    for left_over in [1.0, 45.0, 89.0] {
+      expect turns_after(tab, [-way * left_over, way * 50.0, way * 39.0]) == "0"
+
+      // A trackpad also sends steps that go only sideways.
+      tab.scroll_by(canvas, 30.0, 0.0)
+      expect turns_after(tab, [way]) == twirled
+      expect turns_after(tab, [way * left_over, -way * 90.0]) == "0"
+    }
+  }
+}
