@@ -169,6 +169,9 @@ pub fn turn_wheel(travel: F64) {
     is_twirled(old @toy.winding, @toy.winding, if travel > 0.0 { :right } else { :left })
   }
 
+  // Scrolling one way forgets any part of a scroll the other way.
+  is_same_way = if travel > 0.0 { @wheel_travel > 0.0 } else { @wheel_travel < 0.0 }
+  if travel != 0.0 and not is_same_way { @wheel_travel = 0.0 }
   @wheel_travel += travel
   if @wheel_travel.abs() < notch { return }
   if @toy.winding.lag().abs() < 2 * one_turn {
