@@ -2,7 +2,7 @@
 import icons { Icon }
 
 import ./play
-import ./spiral { piece_count, pieces_per_coil }
+import ./spiral { piece_count }
 
 // A number of tenths, with its sign.
 fn signed(tenths: Int) -> Text {
@@ -74,7 +74,7 @@ view Share(name: Str, tenths: Int, ...div) {
 // The cord laid out from the phone to the receiver, to show kinks that a braid has hidden.
 view Strip() {
   live stretches = play.toy.winding.spiral.stretches()
-  live reversed_coils = play.toy.winding.spiral.left_count() / pieces_per_coil
+  live reversed_coils = play.toy.winding.reversed_coils() / 10
 
   <div class="strip">
     <p>

@@ -145,3 +145,17 @@ pub fn Winding.tally(self) -> Tally {
   reversed = tenths(-Int(@spiral.left_count()) * per_reversed_piece)
   Tally { total, twist: total - braids - reversed, braids, reversed }
 }
+
+// How many coils are reversed, in tenths of a coil.
+pub fn Winding.reversed_coils(self) -> Int {
+  // It's the nearest tenth, and halves go up.
+  claim -pieces_per_coil
+    < 2 * (result * pieces_per_coil - 10 * @spiral.left_count())
+    <= pieces_per_coil
+
+  // No reversed wire goes uncounted, and at two turns a coil the count agrees with the figure.
+  claim (result > 0) == (@spiral.left_count() > 0)
+  claim (2 * result + @tally().reversed).abs() <= 1
+
+  @spiral.left_count() / pieces_per_coil * 10
+}
