@@ -32,6 +32,7 @@ dt, dd { margin: 0; color: inherit }
 }
 
 .coils { color: var(--gold) }
+.note { margin-top: 0.3rem; color: var(--dim); font-size: 0.8rem }
 .strip svg { grid-column: 1 / -1; width: 100% }
 line { stroke: var(--cord); stroke-width: 18 }
 line.left { stroke: var(--gold) }

@@ -10,6 +10,11 @@ fn signed(tenths: Int) -> Text {
   "{sign}{tenths.abs() / 10}.{tenths.abs() % 10}"
 }
 
+fn counted_coils(tenths: Int) -> Text {
+  if tenths % 10 == 0 { return (tenths / 10).with_noun("coil", "coils") }
+  "{tenths / 10}.{tenths % 10} coils"
+}
+
 live is_fixed = play.is_held and play.toy.winding.lag() == 0
 live total = total_figure(play.tally.total, @is_fixed)
 
@@ -52,6 +57,7 @@ pub view Ledger() {
       <Share name="Reversed coils" tenths={play.tally.reversed} class="reversed"/>
     </dl>
     <Strip/>
+    <p class="note">"Each reversed coil holds two turns."</p>
   </section>
 }
 
@@ -74,14 +80,14 @@ view Share(name: Str, tenths: Int, ...div) {
 // The cord laid out from the phone to the receiver, to show kinks that a braid has hidden.
 view Strip() {
   live stretches = play.toy.winding.spiral.stretches()
-  live reversed_coils = play.toy.winding.reversed_coils() / 10
+  live reversed_coils = play.toy.winding.reversed_coils()
 
   <div class="strip">
     <p>
       {if play.kinks.is_empty() { "No kinks" } else { play.kinks.size.with_noun("kink", "kinks") }}
     </p>
     if @reversed_coils > 0 {
-      <p class="coils">"{@reversed_coils.with_noun("coil", "coils")} reversed"</p>
+      <p class="coils">"{counted_coils(@reversed_coils)} reversed"</p>
     }
     <svg viewBox="-20 -20 {piece_count + 40} 40" aria-hidden="true">
       for i, stretch in @stretches key i {

@@ -1,8 +1,17 @@
-import test_tabs { BrowserTab, css, wait }
+import test_tabs { BrowserTab, becomes_true, css, wait }
 
 import ./visit { open, shares, tenths, total }
 
 with test_tabs
+
+test counted_coils {
+  1   => "0.1 coils"
+  9   => "0.9 coils"
+  10  => "1 coil"
+  11  => "1.1 coils"
+  20  => "2 coils"
+  800 => "80 coils"
+}
 
 test "a new cord that's pulled straight has a coil and a half reversed" {
   set_time_limit(90s)
@@ -12,6 +21,7 @@ test "a new cord that's pulled straight has a coil and a half reversed" {
   wait(4s)
   expect total(tab) == "0" and shares(tab) == ["+3.0", "0.0", "−3.0"]
   expect tab.texts(css(".coils")) == ["1.5 coils reversed"]
+  expect tab.has_text(css(".ledger"), "Each reversed coil holds two turns.")
 }
 
 test "seven turns to the left reverse three and a half coils" {
@@ -22,4 +32,32 @@ test "seven turns to the left reverse three and a half coils" {
   wait(5s)
   expect total(tab) == "−7" and shares(tab)[2] == "−7.0"
   expect tab.texts(css(".coils")) == ["3.5 coils reversed"]
+}
+
+// The count is shown just when there's gold on the strip, and is half the figure's size.
+fn is_count_true(tab: BrowserTab) -> Bool {
+  counts = tab.texts(css(".coils"))
+  if tab.count(css("line.left")) == 0 { return counts.is_empty() }
+  [count] = counts else return false
+  coils = count.cut(' ').0.to_float() else return false
+  (20.0 * coils + F64(tenths(shares(tab)[2]))).abs() < 1.5
+}
+
+test "the count of coils agrees with the figure, from the first piece that reverses to the last" {
+  set_time_limit(120s)
+  tab = open()
+  tab.click("New cord")
+  always(
+    () => is_count_true(tab),
+    () => {
+      tab.click("Pull straight")
+      tab.set_frame_rate(30)
+      expect becomes_true(3s, () => tab.count(css(".coils")) == 1)
+      expect tab.texts(css(".coils"))[0].starts_with("0.")
+      tab.set_frame_rate(10)
+      wait(1s)
+      tab.click("Chase a kink")
+      expect becomes_true(4s, () => tab.is_visible("No kinks"))
+    },
+  )
 }

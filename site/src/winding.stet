@@ -157,5 +157,5 @@ pub fn Winding.reversed_coils(self) -> Int {
   claim (result > 0) == (@spiral.left_count() > 0)
   claim (2 * result + @tally().reversed).abs() <= 1
 
-  @spiral.left_count() / pieces_per_coil * 10
+  (10 * Int(@spiral.left_count()) + pieces_per_coil / 2) / pieces_per_coil
 }

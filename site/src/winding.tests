@@ -52,3 +52,10 @@ test "the receiver is picked up at the nearest turn" {
     expect winding.grip == :held(turns)
   }
 }
+
+test "reversed coils are counted to the nearest tenth, and halves go up" {
+  (pieces, coils_in_tenths) = each((0, 0), (1, 1), (3, 3), (4, 3), (9, 8), (12, 10), (959, 799))
+  var winding = Winding()
+  for piece in 0..pieces { winding.wind(piece, :left) }
+  expect winding.reversed_coils() == coils_in_tenths
+}
