@@ -7,7 +7,7 @@ import ./finger
 import ./geometry { Spot, spot }
 import ./paint/marks
 import ./picture { canvas, first_kink, is_ringed, point, stage_of }
-import ./visit { open, open_on_touch_screen, shares, total }
+import ./visit { is_fixed_at, open, open_on_touch_screen, shares }
 
 with test_tabs
 
@@ -40,10 +40,6 @@ fn sights_of(tab: BrowserTab, settled: Cord) -> Sights {
     phone: camera.to_stage(spot(0.0, -140.0)),
     receiver: camera.to_stage(settled.receiver()),
   }
-}
-
-fn is_fixed_at(tab: BrowserTab, turns: Str) -> Bool {
-  total(tab) == turns and tab.is_visible("Fixed while held")
 }
 
 test "either ring in the glass holds its kink still, and then drags it off at the phone" {

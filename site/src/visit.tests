@@ -21,6 +21,10 @@ pub fn open_on_touch_screen() -> BrowserTab {
 
 pub fn total(tab: BrowserTab) -> Text { tab.texts(css(".total"))[0] }
 
+pub fn is_fixed_at(tab: BrowserTab, turns: Str) -> Bool {
+  total(tab) == turns and tab.is_visible("Fixed while held")
+}
+
 // The figures for twist, braids and reversed coils.
 pub fn shares(tab: BrowserTab) -> List<Text> { tab.texts(css(".figure")) }
 
