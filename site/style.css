@@ -125,7 +125,7 @@ aside footer button { color: var(--dim) }
   aside footer { position: static }
 }
 
-/* A small phone on its side has the height for only one row of buttons, and none for the summary. */
+/* A small phone on its side is short, so the buttons take one row and the summary goes by the title. */
 @media (min-width: 480px) and (max-width: 820px) and (max-height: 560px) {
   main {
     grid-template:

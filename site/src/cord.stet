@@ -207,7 +207,8 @@ fn Cord.end_dragged_onto(self, pressed: Spot, tip: Spot, reach_of_tip: F64) -> W
   body = @body_at(end)
 
   // A whole fingertip's reach would leave nowhere to stop on the last few coils.
-  is_on_it = body.gap(tip) < reach_of_tip / 2.0 or @is_on_receiver(tip, 0.0)
+  is_on_it =
+    body.gap(tip) < reach_of_tip / 2.0 or (end == :to_receiver and @is_on_receiver(tip, 0.0))
   if is_on_it and body.gap(tip) < body.gap(pressed) { end } else { none }
 }
 
