@@ -78,11 +78,9 @@ fn Call.is_achieved(self, pastime: Pastime, cord: Cord) -> Bool {
     :dangle => @is_unwinding(cord) and cord.winding.strain().abs() < one_turn / 3
     :braid => cord.winding.tally().braids >= 30
     :reverse_coils => reversed_pieces(cord) >= 10 * pieces_per_coil
-    :tidy => @next() == :tidy and @history.was_spoiled and is_as_new(cord)
+    :tidy => @next() == :tidy and @history.was_spoiled and cord.winding.is_as_new()
   }
 }
-
-fn is_as_new(cord: Cord) -> Bool { cord.winding.is_held_at(0) and reversed_pieces(cord) == 0 }
 
 const watch_it_spin = "Watch the receiver spin the twist away."
 

@@ -85,6 +85,13 @@ pub fn Cord.new() -> Cord {
   Cord { rod: Rod(), winding: Winding() }
 }
 
+// A cord that lies as a new one does, and is wound like this.
+pub fn Cord.wound(take winding: Winding) -> Cord {
+  claim result.winding == winding and result.finger == :away
+
+  Cord { ..Cord(), winding }
+}
+
 pub fn in_turns(amount: Int) -> F64 { F64(amount) / F64(one_turn) }
 fn from_turns(turns: F64) -> Int { (turns * F64(one_turn)).round().to_int_clamped() }
 

@@ -27,6 +27,18 @@ pub fn Spiral.new() -> Spiral {
   Spiral { hands: List.filled(piece_count, Hand.right) }
 }
 
+// A run of whole coils, which are numbered from 1 at the phone.
+pub data Coils { first: Int, last: Int }
+
+pub fn Spiral.reversed_at(runs: [Coils]) -> Spiral {
+  Spiral {
+    hands: List.filled_by(piece_count, piece => {
+      coil = piece / pieces_per_coil + 1
+      if runs.any(run => run.first <= coil <= run.last) { Hand.left } else { :right }
+    }),
+  }
+}
+
 pub fn Spiral.left_count(self) -> Size { @hands.count(hand => hand == :left) }
 
 pub fn Spiral.wind(edit self, piece: Piece, hand: Hand) {

@@ -31,12 +31,23 @@ pub fn Winding.new() -> Winding {
   Winding { grip: :held(0), turned: 0, twist: 0, writhe: 0, spiral: Spiral() }
 }
 
+// A cord that's held at these turns. What its reversed coils don't hold is twist.
+pub fn Winding.holding(turns: Int, take spiral: Spiral) -> Winding {
+  claim result.is_held_at(turns) and result.spiral == spiral
+
+  turned = turns * one_turn
+  twist = turned + Int(spiral.left_count()) * per_reversed_piece
+  Winding { grip: :held(turns), turned, twist, writhe: 0, spiral }
+}
+
 // Whether the receiver is held, and has come to rest at this many turns.
 pub fn Winding.is_held_at(self, turns: Int) -> Bool {
   claim result == (@grip == :held(turns) and @turned == turns * one_turn)
 
   @grip == :held(turns) and @turned % one_turn == 0 and @turned / one_turn == turns
 }
+
+pub fn Winding.is_as_new(self) -> Bool { @is_held_at(0) and @spiral.left_count() == 0 }
 
 // What's in the cord and trying to get out. Reversed coils are at ease, and don't count.
 pub fn Winding.strain(self) -> Int { @twist + @writhe }
