@@ -292,7 +292,7 @@ fn Cord.openings(self) -> List<F64> {
 }
 
 // The path is where the latest tick left it, or where it began if there hasn't been one.
-spec fn is_as_ticked(now: Path, began: Path) -> Bool {
+pub spec fn is_as_ticked(now: Path, began: Path) -> Bool {
   if Cord.tick called {
     last Cord.tick(end) returned _ and now == end.rod.path
   } else {

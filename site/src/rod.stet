@@ -8,7 +8,8 @@ import ./geometry { Vector, approach, limited, ramp, share_nearest, vector }
 import ./path { Path, is_safe_step, link_count }
 import ./spiral { coil_count }
 
-pub const tick_seconds = 1.0 / 240.0
+pub const ticks_per_second = 240
+pub const tick_seconds = 1.0 / F64(ticks_per_second)
 const steps_per_tick = 6
 const sliding_attempts = 10
 const stopping_attempts = 6
