@@ -102,6 +102,18 @@ aside footer button { color: var(--dim) }
   aside { gap: 0.6rem }
 }
 
+/* Where there's room, a puzzle goes by the ledger, as the notepad does. */
+@media (min-width: 821px) and (min-height: 620px) {
+  main.puzzling {
+    grid-template:
+      "stage masthead" auto
+      "stage advice" auto
+      "stage side" minmax(0, 1fr)
+      "controls side" auto
+      / minmax(0, 1fr) 21rem;
+  }
+}
+
 @media (max-width: 820px) {
   main {
     /* The stage leaves room for everything down to the buttons. */

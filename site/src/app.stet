@@ -1,6 +1,8 @@
 import icons { Icon }
 import widgets/shortcuts
 
+import ./address
+import ./attempt { Attempt }
 import ./commands
 import ./controls { Controls, NewCordButton }
 import ./cord { Cord }
@@ -10,6 +12,8 @@ import ./notepad { Advice, Bubble, Notepad, Timer }
 import ./paint/marks
 import ./path
 import ./play
+import ./puzzle { Puzzle }
+import ./puzzles { Brief }
 import ./stage { Stage }
 
 // There are three ways to change the turns in a held cord, and no other handler or task may use
@@ -21,17 +25,29 @@ claim never uses play.twirl except [play.turn_wheel, controls.TwirlButton, comma
 claim never uses Cord.let_go except [play.hang_or_pick_up]
 claim never uses play.hang_or_pick_up except [controls.HangButton, commands.run]
 
-// The cord is swapped only by its button.
-claim never uses Cord.new except [play.new_cord, play.played_with]
+// The cord is swapped only by its button, or by those that start and leave a puzzle.
+claim never uses Cord.new except [play.new_cord, play.played_with, Puzzle.cord]
 claim never uses play.new_cord except [controls.NewCordButton]
+claim never uses Puzzle.cord except [play.start, play.opening_cord]
+claim never uses play.start except [puzzles.StartButton]
+claim never uses play.leave_puzzle except [puzzles.LeaveButton]
 
 // A path is laid afresh only for a new cord. After that, only a frame's passing time moves it.
 claim never uses path.Path.through except [Cord.new]
 claim never uses Cord.tick except [play.advance, play.played_with]
 
+// Only a frame's passing time can solve a puzzle.
+claim never uses Attempt.run except [play.advance]
+
 // Rings and labels are painted only by the functions that claim to put them at kinks.
 claim never uses marks.paint_ring except [marks.paint_rings]
 claim never uses marks.paint_label except [marks.paint_labels]
+
+task name_the_puzzle {
+  restart on play.puzzle, address.named
+
+  address.name(play.puzzle)
+}
 
 view Page() {
   var keys = shortcuts.Listener()
@@ -44,7 +60,7 @@ view Page() {
     if not (event.repeat and action == :hang) { commands.run(action) }
   }
 
-  <main class="dark" on.keydown={press(event)}>
+  <main class="dark" class.puzzling={play.puzzle is not none} on.keydown={press(event)}>
     <header class="masthead">
       <h1>"On Hold With a Cord"</h1>
       <p>"Neither of you is going to speak first."</p>
@@ -55,11 +71,11 @@ view Page() {
       <Bubble/>
     </div>
     <Summary/>
-    <Advice/>
+    if play.attempt is some(attempt) { <Brief puzzle={attempt.puzzle} twirls_left={attempt.twirls_left}/> } else { <Advice/> }
     <Controls/>
     <aside>
       <Ledger/>
-      <Notepad/>
+      if play.puzzle is none { <Notepad/> }
       <p class="gestures">
         "Drag the receiver, a kink or the cord itself. Scroll over them to twirl."
       </p>
@@ -68,7 +84,7 @@ view Page() {
           <Icon name={icons.circle_question_mark}/>
           "How it works"
         </button>
-        <NewCordButton/>
+        if play.puzzle is none { <NewCordButton/> }
       </footer>
     </aside>
     if @shows_help { <Help on.close={@shows_help = false}/> }

@@ -28,14 +28,16 @@ pub view Controls() {
 // it.
 
 view TwirlButton(hand: Hand) {
-  <button disabled={not play.toy.winding.can_twirl(hand)} on.click={play.twirl(hand)}>
+  live can_twirl = play.has_twirls and play.toy.winding.can_twirl(hand)
+
+  <button disabled={not @can_twirl} on.click={play.twirl(hand)}>
     <Icon name={if hand == :left { icons.rotate_ccw } else { icons.rotate_cw }}/>
     "Twirl {hand.name}"
   </button>
 }
 
 view HangButton() {
-  <button on.click={play.hang_or_pick_up()}>
+  <button disabled={not play.can_hang} on.click={play.hang_or_pick_up()}>
     <Icon name={if play.is_held { icons.arrow_down_to_line } else { icons.hand }}/>
     if play.is_held { "Let it hang" } else { "Pick it up" }
   </button>

@@ -2,6 +2,7 @@ import widgets/dialog
 import widgets/shortcuts
 
 import ./commands
+import ./play
 
 pub view Help(on.close) {
   <dialog.Dialog class="help" aria-label="How it works" on.close={on.close()}>
@@ -22,6 +23,6 @@ pub view Help(on.close) {
     <p>"Only a hanging receiver can spin twist away, and even that won’t shift a kink."</p>
     <h3>"Keys"</h3>
     <shortcuts.Sheet commands={commands.all}/>
-    <footer><button class="primary" on.click={on.close()}>"Back to the call"</button></footer>
+    <footer><button class="primary" on.click={on.close()}>if play.puzzle is none { "Back to the call" } else { "Back to the puzzle" }</button></footer>
   </dialog.Dialog>
 }

@@ -1,16 +1,25 @@
-// The page's state: the cord, the view of it, the call, and the pointers that are down.
+// The page's state: the cord, the view of it, the call or a puzzle, and the pointers that are down.
+import ./address
+import ./attempt { Attempt }
 import ./call { Call }
 import ./camera { Camera, fingertip_pixels }
 import ./cord { Cord, at_ease, is_twirled, keeps_turns, reach, together }
 import ./geometry { Spot, spot }
 import ./paint/marks { magnified_kink }
+import ./puzzle { Puzzle }
 import ./rod { tick_seconds }
 import ./spiral { Hand }
 import ./winding { one_turn }
 
-pub var toy = played_with()
+// The puzzle that's being played, if any.
+pub var attempt = address.puzzle().map(puzzle => Attempt(puzzle))
+
+pub var toy = opening_cord()
 pub var view = Camera(@toy, spot(960.0, 720.0))
 var on_hold = Call()
+
+// The call's cord waits here during a puzzle. There's none if the page was opened on the puzzle.
+var set_aside: Cord? = none
 
 // A pointer that's down, and where it is on the stage. The view can move under a pointer that's
 // still, so this is turned into a place afresh for each frame.
@@ -36,11 +45,15 @@ pub live tally = @toy.winding.tally()
 pub live kinks = @toy.winding.spiral.kinks()
 pub live is_held = @toy.is_held()
 
+pub live puzzle = @attempt?.puzzle
+pub live has_twirls = @attempt?.twirls_left != 0
+pub live can_hang = @attempt?.puzzle.can_hang else true
+
 pub live done = @on_hold.done
 pub live next = @on_hold.next()
-pub live heard = @on_hold.heard()
+pub live heard = if @attempt is none { @on_hold.heard() } else { none }
 pub live advice = @on_hold.advice(@toy)
-pub live seconds_on_hold = @on_hold.seconds.floor().to_int_clamped()
+pub live seconds_on_hold = @attempt?.seconds() else @on_hold.seconds.floor().to_int_clamped()
 
 // Where on the stage the call's words come from: above the earpiece, or beside it if it's hanging.
 pub live earpiece =
@@ -51,7 +64,9 @@ pub live is_dragging = @carrying is not none or @touching is not none
 pub live can_grab = @hovering is some(pixel)
   and (magnified_kink(@toy, @view, pixel) is not none or is_on_receiver(pixel) or is_on_cord(pixel))
 
-// The page opens on a cord that someone has been twirling for a few seconds.
+fn opening_cord() -> Cord { @attempt?.puzzle.cord() else played_with() }
+
+// The call opens on a cord that someone has been twirling for a few seconds.
 fn played_with() -> Cord {
   var fresh = Cord()
   fresh.carry_to(together)
@@ -66,17 +81,28 @@ pub fn advance(seconds: F64) {
   claim keeps_turns(old @toy.winding, @toy.winding)
 
   // One run of ticks takes the cord from the last frame's shape to this one's.
-  claim Cord.run.calls.size == 1
+  claim Cord.run.calls.size + Attempt.run.calls.size == 1
   claim before Cord.run(start, _) { start.rod.path == old @toy.rod.path }
   claim every Cord.run(end, _) returned _ { end.rod.path == @toy.rod.path }
+  claim before Attempt.run(_, start, _) { start.rod.path == old @toy.rod.path }
+  claim every Attempt.run(_, end, _) returned _ { identical(end, @toy) }
+
+  // During a puzzle, the call's notepad and timer stand still, and so does its cord.
+  claim if old @attempt is not none { identical(@on_hold, old @on_hold) }
+  claim identical(@set_aside, old @set_aside)
 
   if @carrying is some(drag) { @toy.carry_to(@view.to_world(drag.pixel) + drag.offset) }
   if @touching is some(drag) { lead_finger(drag) }
   @seconds_owed += seconds
   ticks = (@seconds_owed / tick_seconds).floor()
   @seconds_owed -= ticks * tick_seconds
-  @toy.run(ticks.to_int_clamped())
-  @on_hold.watch(@toy, seconds)
+  if edit @attempt is some(attempt) {
+    attempt.run(edit @toy, ticks.to_int_clamped())
+  } else {
+    @toy.run(ticks.to_int_clamped())
+    @on_hold.watch(@toy, seconds)
+  }
+
   @view.follow(@toy, seconds, @is_dragging)
 }
 
@@ -84,6 +110,11 @@ pub fn resize(stage: Spot) {
   claim keeps_turns(old @toy.winding, @toy.winding)
 
   if stage != @view.stage { @view = Camera(@toy, stage) }
+}
+
+// A puzzle has to hear of anything that breaks its second, in case that's undone by the next frame.
+fn tell_puzzle() {
+  if edit @attempt is some(attempt) { attempt.notice(@toy) }
 }
 
 // The pointer
@@ -115,6 +146,7 @@ pub fn press(id: Int, pixel: Spot) {
     if @touching is not none { return }
     @touching = Drag { id, pixel, ring: Ring { pressed: pixel, bead: kink } }
     @toy.take_kink(kink)
+    tell_puzzle()
     return
   }
 
@@ -129,6 +161,7 @@ pub fn press(id: Int, pixel: Spot) {
   } else if is_on_cord(pixel) and @touching is none {
     @touching = Drag { id, pixel }
     @toy.touch(place, fingertip())
+    tell_puzzle()
   }
 }
 
@@ -165,7 +198,7 @@ pub fn turn_wheel(travel: F64) {
     or any hand: Hand { is_twirled(old @toy.winding, @toy.winding, hand) }
 
   // Whatever came before it, a whole notch twirls a receiver that's at rest, and its own way.
-  claim if travel.abs() >= notch and old @toy.winding.lag() == 0 {
+  claim if travel.abs() >= notch and old @toy.winding.lag() == 0 and old @has_twirls {
     is_twirled(old @toy.winding, @toy.winding, if travel > 0.0 { :right } else { :left })
   }
 
@@ -184,9 +217,21 @@ pub fn turn_wheel(travel: F64) {
 // The buttons and keys. One that needs the receiver or the finger takes it from the pointer.
 
 pub fn twirl(hand: Hand) {
-  claim is_twirled(old @toy.winding, @toy.winding, hand)
+  claim if old @has_twirls {
+    is_twirled(old @toy.winding, @toy.winding, hand)
+  } else {
+    identical(@toy, old @toy)
+  }
 
+  // In a puzzle, a twirl costs one just when it moves the hand.
+  claim if old @attempt is some(before) {
+    cost = if @toy.winding.grip == old @toy.winding.grip { 0 } else { 1 }
+    @attempt is some(after) and after.twirls_left == before.twirls_left - cost
+  }
+
+  if edit @attempt is some(attempt) and not attempt.spend_twirl(@toy.winding, hand) { return }
   @toy.twirl(hand)
+  tell_puzzle()
 }
 
 pub fn bring_together() {
@@ -214,10 +259,16 @@ fn send_hand(place: Spot) {
 }
 
 pub fn hang_or_pick_up() {
-  claim @toy.is_held() != old @toy.is_held() and @toy.winding.turned == old @toy.winding.turned
+  claim if old @can_hang {
+    @toy.is_held() != old @toy.is_held() and @toy.winding.turned == old @toy.winding.turned
+  } else {
+    identical(@toy, old @toy)
+  }
 
+  if not @can_hang { return }
   @carrying = none
   if @toy.is_held() { @toy.let_go() } else { @toy.carry_to(at_ease) }
+  tell_puzzle()
 }
 
 pub fn shoo_a_kink() {
@@ -225,13 +276,64 @@ pub fn shoo_a_kink() {
 
   @touching = none
   @toy.shoo_a_kink()
+  tell_puzzle()
 }
 
+// A puzzle has to be solved with its own cord, and a new one would meet some goals at once.
 pub fn new_cord() {
-  claim @toy.winding.is_held_at(0)
+  claim if old @attempt is none { @toy.winding.is_held_at(0) } else { identical(@toy, old @toy) }
 
+  if @attempt is not none { return }
   @carrying = none
   @touching = none
   @toy = Cord()
   @on_hold.change_cord()
+}
+
+// The puzzles
+
+pub fn start(puzzle: Puzzle) {
+  claim @toy.winding.is_held_at(puzzle.turns) and @attempt == Attempt(puzzle)
+  claim last Puzzle.cord(puzzle) returned fresh and identical(@toy, fresh)
+  claim @carrying is none and @touching is none and @wheel_travel == 0.0
+
+  // The call is kept as it is, however many puzzles follow.
+  claim identical(@on_hold, old @on_hold)
+  claim if old @attempt is none {
+    @set_aside is some(kept) and kept.winding == old @toy.winding and kept.rod == old @toy.rod
+  } else {
+    identical(@set_aside, old @set_aside)
+  }
+
+  end_gestures()
+  if @attempt is none { @set_aside = @toy }
+  @attempt = Attempt(puzzle)
+  @toy = puzzle.cord()
+  @view = Camera(@toy, @view.stage)
+}
+
+pub fn leave_puzzle() {
+  claim @attempt is none and identical(@on_hold, old @on_hold)
+  claim if old @attempt is none {
+    identical(@toy, old @toy)
+  } else {
+    @carrying is none
+      and @touching is none
+      and @wheel_travel == 0.0
+      and if old @set_aside is some(kept) { identical(@toy, kept) }
+  }
+
+  if @attempt is none { return }
+  end_gestures()
+  @attempt = none
+  @toy = @set_aside.take() else played_with()
+  @view = Camera(@toy, @view.stage)
+}
+
+// A finger that Chase a kink sent isn't part of a drag, and goes on when the cord comes back.
+fn end_gestures() {
+  if @touching is not none { @toy.lift_finger() }
+  @carrying = none
+  @touching = none
+  @wheel_travel = 0.0
 }

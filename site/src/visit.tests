@@ -2,19 +2,19 @@
 import test_tabs { BoundingBox, BrowserTab, css, open_blank_tab, wait }
 
 // The cord moves just the same at a low frame rate, and the tests have less to paint.
-pub fn open() -> BrowserTab {
+pub fn open(address: Str = "/") -> BrowserTab {
   tab = open_blank_tab()
   tab.set_frame_rate(10)
-  tab.visit("/")
+  tab.visit(address)
   wait(300ms)
   tab
 }
 
-pub fn open_on_touch_screen() -> BrowserTab {
+pub fn open_on_touch_screen(address: Str = "/") -> BrowserTab {
   tab = open_blank_tab()
   tab.add_touch_screen()
   tab.set_frame_rate(10)
-  tab.visit("/")
+  tab.visit(address)
   wait(300ms)
   tab
 }
@@ -42,3 +42,8 @@ pub fn is_inside(inner: BoundingBox, outer: BoundingBox) -> Bool {
     and inner.x + inner.width <= outer.x + outer.width
     and inner.y + inner.height <= outer.y + outer.height
 }
+
+pub fn timer(tab: BrowserTab) -> Text { tab.texts(css(".timer"))[0] }
+
+// The kinks and reversed coils, as the ledger counts them.
+pub fn strip(tab: BrowserTab) -> List<Text> { tab.texts(css(".strip p")) }

@@ -1,0 +1,59 @@
+/* A puzzle is jotted on a leaf from the notepad. */
+.brief {
+  --ink: #27407a;
+  grid-area: advice;
+  display: flex;
+  flex-wrap: wrap;
+  align-items: center;
+  gap: 0.3rem 1rem;
+  margin: 0.4rem 0.75rem 0;
+  padding: 0.3rem 0.5rem 0.4rem;
+  border-radius: 3px;
+  background: #fbf3dc;
+  color: var(--ink);
+}
+
+.words { flex: 1 1 18rem; display: grid; grid-template-columns: 1fr auto; align-items: baseline; column-gap: 0.5rem; line-height: 1.25 }
+.brief h2 { font: italic 700 1rem/1.25 var(--font-heading) }
+.goal { order: 1; grid-column: 1 / -1; font-size: 0.85rem }
+.twirls { color: #a3261b; font-size: 0.8rem; font-weight: 600; white-space: nowrap }
+
+.actions { flex: 1 1 18rem; display: flex; gap: 0.25rem }
+
+.actions > :global(button) {
+  flex: auto;
+  min-width: 2.75rem;
+  height: auto;
+  min-height: 2.25rem;
+  padding: 0.1rem 0.25rem;
+  border: 1px solid #9fb0c4;
+  background: none;
+  box-shadow: none;
+  color: var(--ink);
+  font-size: 0.8rem;
+  font-weight: 600;
+  white-space: normal;
+  line-height: 1.1;
+  touch-action: manipulation;
+}
+
+.actions > :global(button:hover) { background: #f9dc7c }
+:global(.hint) { background: var(--dusk); color: var(--cream) }
+
+@media (min-width: 821px) and (min-height: 620px) {
+  .brief {
+    gap: 0.7rem;
+    margin: 0 1.25rem 1rem;
+    padding: 0.7rem 0.9rem 0.9rem;
+    border-top: 0.6rem solid #a3261b;
+    box-shadow: 0 3px 0 #d9cbaa, 0 8px 16px rgb(0 0 0 / 0.35);
+  }
+
+  .words { grid-template-columns: 1fr }
+  .words > * { padding-block: 0.3rem; border-bottom: 1px solid #b9cfd6 }
+  .brief h2 { font-size: 1.2rem }
+  .goal { order: 0; font: italic 1.05rem/1.25 var(--font-heading) }
+  .twirls { font-size: 0.95rem }
+  .actions { display: grid; grid-template-columns: 1fr 1fr; gap: 0.4rem }
+  .actions > :global(button) { font-size: 0.9rem }
+}
