@@ -13,7 +13,7 @@ import ./paint/marks
 import ./path
 import ./play
 import ./puzzle { Puzzle }
-import ./puzzles { Brief }
+import ./puzzles { Brief, Result }
 import ./stage { Stage }
 
 // There are three ways to change the turns in a held cord, and no other handler or task may use
@@ -69,6 +69,7 @@ view Page() {
       <Stage/>
       <Timer/>
       <Bubble/>
+      <Result/>
     </div>
     <Summary/>
     if play.attempt is some(attempt) { <Brief puzzle={attempt.puzzle} twirls_left={attempt.twirls_left}/> } else { <Advice/> }

@@ -41,6 +41,12 @@ pub fn Attempt.seconds(self) -> Int {
   (@solved_at else @ticks) / ticks_per_second
 }
 
+const remark_ticks = 8 * ticks_per_second
+
+pub fn Attempt.heard(self) -> Text? {
+  if @solved_at is some(then) and @ticks - then < remark_ticks { @puzzle.remark() } else { none }
+}
+
 // Pays for a twirl, unless the cord is going to refuse it. Returns false if there's none left.
 pub fn Attempt.spend_twirl(edit self, winding: Winding, hand: Hand) -> Bool {
   claim result == (old @twirls_left > 0)

@@ -25,10 +25,12 @@ pub view Advice() {
   <p class="advice" role="status">{play.advice}</p>
 }
 
+pub fn as_time(seconds: Int) -> Text { "{seconds / 60}:{(seconds % 60).zero_pad(2)}" }
+
 pub view Timer() {
   <p class="timer" role="timer">
     <Icon name={icons.phone}/>
-    "On hold {play.seconds_on_hold / 60}:{(play.seconds_on_hold % 60).zero_pad(2)}"
+    "On hold {as_time(play.seconds_on_hold)}"
   </p>
 }
 

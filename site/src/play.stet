@@ -51,7 +51,7 @@ pub live can_hang = @attempt?.puzzle.can_hang else true
 
 pub live done = @on_hold.done
 pub live next = @on_hold.next()
-pub live heard = if @attempt is none { @on_hold.heard() } else { none }
+pub live heard = if @attempt is some(attempt) { attempt.heard() } else { @on_hold.heard() }
 pub live advice = @on_hold.advice(@toy)
 pub live seconds_on_hold = @attempt?.seconds() else @on_hold.seconds.floor().to_int_clamped()
 

@@ -76,6 +76,20 @@ pub fn Puzzle.hint(self) -> Str {
   }
 }
 
+// What's said down the line when it's solved.
+pub fn Puzzle.remark(self) -> Str {
+  match self {
+    :hidden_braid => "“Where did that come from?”"
+    :office_phone => "“Is that a new phone?”"
+    :from_nothing => "“Did you say something?”"
+    :round_them_up => "“Is everyone there?”"
+    :too_tight => "“That’s better.”"
+    :gold_tips => "“Very fancy.”"
+    :twins => "“Is there an echo?”"
+    :inside_out => "“?olleH”"
+  }
+}
+
 pub fn Puzzle.is_met_by(self, winding: Winding) -> Bool {
   // A braid that counts is really there, to within the ledger's rounding, and a full one counts.
   claim if self is :hidden_braid | :from_nothing {

@@ -40,6 +40,24 @@
 .actions > :global(button:hover) { background: #f9dc7c }
 :global(.hint) { background: var(--dusk); color: var(--cream) }
 
+.result {
+  position: absolute;
+  bottom: 0.5rem;
+  left: 50%;
+  display: flex;
+  align-items: center;
+  translate: -50%;
+  border-radius: 0.6rem;
+  background: var(--gold);
+  box-shadow: 0 3px 8px rgb(0 0 0 / 0.3);
+  color: #33211d;
+  white-space: nowrap;
+  pointer-events: none;
+}
+
+.result p { padding: 0.55rem 0.75rem; font: italic 700 1.1rem/1.25 var(--font-heading) }
+.result :global(button) { margin: 0.25rem 0.25rem 0.25rem 0; border: 0; background: var(--night); color: var(--cream); pointer-events: auto }
+
 @media (min-width: 821px) and (min-height: 620px) {
   .brief {
     gap: 0.7rem;

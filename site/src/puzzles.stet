@@ -1,6 +1,7 @@
 // The puzzles' part of the page.
 import widgets/menus
 
+import ./notepad { as_time }
 import ./play
 import ./puzzle { Puzzle }
 
@@ -23,6 +24,16 @@ pub view Brief(puzzle: Puzzle, twirls_left: Int) {
       <LeaveButton/>
     </div>
   </section>
+}
+
+// This lies over the foot of the stage, so that nothing moves when a puzzle is solved.
+pub view Result() {
+  <div class="result" role="status">
+    if play.attempt is some(attempt) and attempt.is_solved() {
+      <p>"Solved in {as_time(attempt.seconds())}"</p>
+      if attempt.puzzle.next() is some(next) { <StartButton puzzle={next}>"Next puzzle"</StartButton> }
+    }
+  </div>
 }
 
 // The buttons that swap the cord are views of their own, so that app.stet's claims can name them.

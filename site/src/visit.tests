@@ -47,3 +47,6 @@ pub fn timer(tab: BrowserTab) -> Text { tab.texts(css(".timer"))[0] }
 
 // The kinks and reversed coils, as the ledger counts them.
 pub fn strip(tab: BrowserTab) -> List<Text> { tab.texts(css(".strip p")) }
+
+// What the page says of a puzzle that's solved, or none if it isn't.
+pub fn solved_in(tab: BrowserTab) -> Text? { tab.texts(css(".result p")).first() }
