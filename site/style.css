@@ -17,11 +17,11 @@ body { background: var(--night) }
 main {
   display: grid;
   grid-template:
-    "stage masthead" auto
-    "stage side" minmax(0, 1fr)
-    "advice side" auto
-    "controls side" auto
-    / minmax(0, 1fr) 21rem;
+    "stage stage masthead" auto
+    "stage stage side" minmax(0, 1fr)
+    "advice puzzles side" auto
+    "controls controls side" auto
+    / minmax(0, 1fr) auto 21rem;
   height: 100dvh;
   background: var(--night);
   color: var(--cream);
@@ -62,6 +62,21 @@ h1, h2, p { margin: 0 }
 
 .controls button:hover:enabled { background: #2a6a6e }
 
+.to-puzzles {
+  grid-area: puzzles;
+  align-self: center;
+  height: 2.25rem;
+  min-height: 0;
+  margin: 0.4rem 0.75rem 0 0;
+  border: 1px solid var(--gold);
+  background: none;
+  color: var(--gold);
+  font-weight: 600;
+  touch-action: manipulation;
+}
+
+.to-puzzles:hover { background: var(--dusk) }
+
 aside {
   grid-area: side;
   display: flex;
@@ -85,8 +100,8 @@ aside footer {
 
 aside footer button { color: var(--dim) }
 
-.help { width: min(38rem, 100% - 1.5rem); max-width: none; --border: #2f6067; background: var(--dusk); color: var(--cream) }
-.help h2 { outline: none; font: italic 700 1.5rem var(--font-heading) }
+.help, .puzzle-list { width: min(38rem, 100% - 1.5rem); max-width: none; --border: #2f6067; background: var(--dusk); color: var(--cream) }
+.help h2, .puzzle-list h2 { outline: none; font: italic 700 1.5rem var(--font-heading) }
 .help p, .help kbd { color: inherit }
 .help p { margin: 0.75rem 0 }
 .help li + li { margin-top: 0.3rem }
@@ -118,17 +133,18 @@ aside footer button { color: var(--dim) }
   main {
     /* The stage leaves room for everything down to the buttons. */
     grid-template:
-      "masthead"
-      "stage" max(min(60svh, 100svh - 17rem), 12rem)
-      "summary"
-      "advice"
-      "controls"
-      "side"
-      / minmax(0, 1fr);
+      "masthead puzzles"
+      "stage stage" max(min(60svh, 100svh - 17rem), 12rem)
+      "summary summary"
+      "advice advice"
+      "controls controls"
+      "side side"
+      / minmax(0, 1fr) auto;
     height: auto;
   }
 
-  .masthead { padding: 0.6rem 0.75rem }
+  .masthead { padding: 0.6rem 0 0.6rem 0.75rem }
+  .to-puzzles { margin-top: 0 }
   .masthead h1 { font-size: 1.35rem }
   .masthead p { margin: 0; font-size: 0.85rem }
   .controls { grid-template-columns: repeat(3, 1fr) }
@@ -141,14 +157,16 @@ aside footer button { color: var(--dim) }
 @media (min-width: 480px) and (max-width: 820px) and (max-height: 560px) {
   main {
     grid-template:
-      "masthead summary"
-      "stage stage" max(100svh - 10.5rem, 8rem)
-      "advice advice"
-      "controls controls"
-      "side side"
-      / auto minmax(0, 1fr);
+      "masthead summary summary"
+      "stage stage stage" max(100svh - 10.5rem, 8rem)
+      "advice advice puzzles"
+      "controls controls controls"
+      "side side side"
+      / auto minmax(0, 1fr) auto;
   }
 
+  .to-puzzles { margin-top: 0.4rem }
+  .masthead { padding-right: 0.75rem }
   .masthead p { display: none }
   .controls { grid-template-columns: repeat(6, 1fr); padding-block: 0.4rem }
   .controls button { flex-direction: column; gap: 0.1rem }
@@ -157,4 +175,6 @@ aside footer button { color: var(--dim) }
 @media (max-width: 400px) {
   .controls { gap: 0.35rem; padding-inline: 0.5rem }
   .controls button { font-size: 0.75rem }
+  .to-puzzles { margin-right: 0.5rem; padding-inline: 0.5rem; font-size: 0.8rem }
+  .to-puzzles svg { display: none }
 }

@@ -13,7 +13,7 @@ import ./paint/marks
 import ./path
 import ./play
 import ./puzzle { Puzzle }
-import ./puzzles { Brief, Result }
+import ./puzzles { Brief, PuzzleList, Result }
 import ./stage { Stage }
 
 // There are three ways to change the turns in a held cord, and no other handler or task may use
@@ -52,6 +52,7 @@ task name_the_puzzle {
 view Page() {
   var keys = shortcuts.Listener()
   var shows_help = false
+  var shows_puzzles = false
 
   fn press(event: KeyEvent) {
     action = @keys.press(event, commands.all) else return
@@ -72,7 +73,18 @@ view Page() {
       <Result/>
     </div>
     <Summary/>
-    if play.attempt is some(attempt) { <Brief puzzle={attempt.puzzle} twirls_left={attempt.twirls_left}/> } else { <Advice/> }
+    if play.attempt is some(attempt) {
+      <Brief
+        puzzle={attempt.puzzle}
+        twirls_left={attempt.twirls_left}
+        on.choose={@shows_puzzles = true}
+      />
+    } else {
+      <Advice/>
+      <button class="to-puzzles" on.click={@shows_puzzles = true}>
+        <Icon name={icons.puzzle}/>"Puzzles"
+      </button>
+    }
     <Controls/>
     <aside>
       <Ledger/>
@@ -89,5 +101,6 @@ view Page() {
       </footer>
     </aside>
     if @shows_help { <Help on.close={@shows_help = false}/> }
+    if @shows_puzzles { <PuzzleList on.close={@shows_puzzles = false}/> }
   </main>
 }

@@ -99,7 +99,7 @@ pub fn Call.advice(self, cord: Cord) -> Str {
     return "You’ve reversed the whole cord! To start it back, pull it straight and twirl right."
   }
 
-  match @next() else return "They’re still there. So is the cord." {
+  match @next() else return "They’re still there. Press Puzzles for eight more things to try." {
     :chase if has_kinks => "Drag a ringed kink along the cord, and right off one end."
     :kink | :chase | :braid | :reverse_coils if cord.is_wound_round_phone() =>
       "The cord is wound round the phone. Drag it back, or take a new cord."

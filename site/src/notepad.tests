@@ -45,6 +45,7 @@ test "following the advice ticks off the whole notepad, and somebody finally spe
   tab.click("Pick it up")
   expect is_heard(tab, "“So—” you both say.") and total(tab) == "0" and ticked(tab).size == 6
   expect is_heard(tab, "“No, you.”") and is_heard(tab, "…")
+  expect advice(tab) == "They’re still there. Press Puzzles for eight more things to try."
 }
 
 test "the timer counts the call, and a new cord keeps it and the notepad" {

@@ -15,6 +15,7 @@ pub table Puzzle | title: Str               | turns: Int | twirls: Int | can_han
 }
 
 pub fn Puzzle.number(self) -> Int { Int(self) + 1 }
+pub fn Puzzle.heading(self) -> Text { "{@number()}. {@title}" }
 pub fn Puzzle.next(self) -> Puzzle? { Puzzle.all.get(Int(self) + 1) }
 
 // The puzzle that has just this number, with no sign, spaces or zeros before it.

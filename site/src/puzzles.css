@@ -1,3 +1,21 @@
+header { display: flex; align-items: center; justify-content: space-between }
+ol { margin: 0.5rem 0 0; padding: 0; list-style: none }
+li { margin: 0; border-top: 1px solid var(--border) }
+
+li :global(button) {
+  display: grid;
+  grid-template-columns: 1fr auto;
+  align-items: center;
+  gap: 0 0.75rem;
+  width: 100%;
+  padding: 0.5rem;
+  text-align: left;
+}
+
+li :global(button:hover) { background: #1d4d54 }
+li :global([aria-current]) b { color: var(--gold) }
+small { grid-column: 1; color: var(--dim) }
+
 /* A puzzle is jotted on a leaf from the notepad. */
 .brief {
   --ink: #27407a;

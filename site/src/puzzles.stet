@@ -1,15 +1,43 @@
 // The puzzles' part of the page.
+import icons { Icon }
+import widgets/dialog
 import widgets/menus
 
 import ./notepad { as_time }
 import ./play
 import ./puzzle { Puzzle }
 
+pub view PuzzleList(on.close) {
+  <dialog.Dialog class="puzzle-list" aria-label="Puzzles" on.close={on.close()}>
+    <header>
+      <h2>"Puzzles"</h2>
+      <button class="ghost icon" aria-label="Close" on.click={on.close()}>
+        <Icon name={icons.x}/>
+      </button>
+    </header>
+    <ol>
+      for puzzle in Puzzle.all {
+        <li>
+          <StartButton
+            puzzle={puzzle}
+            class="plain"
+            aria-current={if play.puzzle == puzzle { "true" }}
+            on.click={on.close()}
+          >
+            <b>{puzzle.heading()}</b>
+            <small>{puzzle.goal()}</small>
+          </StartButton>
+        </li>
+      }
+    </ol>
+  </dialog.Dialog>
+}
+
 // This takes the place of the advice and the notepad.
-pub view Brief(puzzle: Puzzle, twirls_left: Int) {
+pub view Brief(puzzle: Puzzle, twirls_left: Int, on.choose) {
   <section class="brief" aria-label="This puzzle">
     <div class="words">
-      <h2>"{puzzle.number()}. {puzzle.title}"</h2>
+      <h2>{puzzle.heading()}</h2>
       <p class="goal">{puzzle.goal()}</p>
       <p class="twirls" role="status">
         "{if twirls_left == 0 { "No twirls" } else { twirls_left.with_noun("twirl", "twirls") }} left"
@@ -21,6 +49,7 @@ pub view Brief(puzzle: Puzzle, twirls_left: Int) {
         <p>{puzzle.hint()}</p>
       </menus.Popover>
       <StartButton puzzle={puzzle}>"Start again"</StartButton>
+      <button on.click={on.choose()}>"Puzzles"</button>
       <LeaveButton/>
     </div>
   </section>
@@ -31,7 +60,9 @@ pub view Result() {
   <div class="result" role="status">
     if play.attempt is some(attempt) and attempt.is_solved() {
       <p>"Solved in {as_time(attempt.seconds())}"</p>
-      if attempt.puzzle.next() is some(next) { <StartButton puzzle={next}>"Next puzzle"</StartButton> }
+      if attempt.puzzle.next() is some(next) {
+        <StartButton puzzle={next}>"Next puzzle"</StartButton>
+      }
     }
   </div>
 }

@@ -1,8 +1,11 @@
 // Starting a puzzle, playing within its limits, and leaving it.
 import test_tabs { BrowserTab, css, wait }
 
-import ./picture { canvas }
-import ./visit { click_times, is_fixed_at, open, shares, strip, timer, total }
+import ./camera { Camera }
+import ./cord { at_ease }
+import ./geometry { spot }
+import ./picture { canvas, point }
+import ./visit { choose, click_times, is_fixed_at, open, shares, strip, timer, total }
 
 with test_tabs
 
@@ -95,4 +98,122 @@ test "leaving a puzzle that the page opened on gives the opening call" {
   expect timer(tab) == "On hold 0:00" and tab.address() == "/"
   wait(1s)
   expect strip(tab) == ["No kinks"] and tab.count(css(".done")) == 0
+}
+
+test "the list gives each puzzle's goal, and choosing one starts it" {
+  set_time_limit(120s)
+  tab = open()
+  for puzzle in Puzzle.all.reversed() {
+    choose(tab, puzzle.number())
+    expect tab.count(css("dialog")) == 0 and tab.address() == "/?puzzle={puzzle.number()}"
+    expect brief(tab)[0] == puzzle.heading() and brief(tab)[1] == puzzle.goal()
+  }
+
+  tab.click("Puzzles")
+  expect tab.texts(css("li small")) == Puzzle.all.map(puzzle => "{puzzle.goal()}")
+  expect tab.texts(css("[aria-current] b")) == ["1. Hidden braid"]
+}
+
+test "leaving brings back the call's cord, notepad and timer, however many puzzles came between" {
+  set_time_limit(120s)
+  tab = open()
+  tab.click("New cord")
+  click_times(tab, "Twirl right", 2)
+  wait(2s)
+  (figures, time) = (shares(tab), timer(tab))
+  choose(tab, 7)
+  expect timer(tab) == "On hold 0:00"
+  tab.click("Pull straight")
+  wait(10s)
+  expect strip(tab)[0] == "2 kinks"
+  if each(false, true) {
+    tab.click("Start again")
+    choose(tab, 5)
+  }
+
+  tab.click("Leave the puzzle")
+  expect is_fixed_at(tab, "+2") and strip(tab) == ["No kinks"] and shares(tab) == figures
+  expect time == "On hold 0:02" and timer(tab) == time and tab.address() == "/"
+  wait(1s)
+  expect timer(tab) == "On hold 0:03" and tab.count(css(".done")) == 0
+}
+
+test "a call that's left in the middle of things goes on from there" {
+  set_time_limit(120s)
+  tab = open()
+  tab.click("Pull straight")
+  wait(3s)
+  tab.click("Let it hang")
+  tab.click("Chase a kink")
+  choose(tab, 1)
+  wait(5s)
+  expect tab.texts(css(".bubble")) == ["…"]
+  tab.click("Leave the puzzle")
+  expect tab.is_visible("Free to spin") and strip(tab)[0] == "2 kinks"
+  expect tab.texts(css(".bubble")) == ["(A chair creaks.)"] and tab.count(css(".done")) == 1
+  wait(5s)
+  expect strip(tab) == ["No kinks"]
+}
+
+type Swap = start | restart | leave
+
+// This uses the keys, so that the pointer can stay down.
+fn swap(tab: BrowserTab, how: Swap) {
+  match how {
+    :start => {
+      tab.press_in("Puzzles", "enter")
+      tab.press_in(css("li button", showing: "The office phone"), "enter")
+    }
+    :restart => tab.press_in("Start again", "enter")
+    :leave => tab.press_in("Leave the puzzle", "enter")
+  }
+}
+
+test "starting, restarting or leaving ends a drag, and forgets part of a scroll" {
+  set_time_limit(180s)
+  (how, turns) = each((Swap.start, "−4"), (Swap.restart, "0"), (Swap.leave, "−6"))
+  tab = open(if how == :start { "/" } else { "/?puzzle=7" })
+  if how == :start { tab.click("New cord") }
+  wait(3s)
+  tab.scroll_by(canvas, 0.0, 60.0)
+  twin = picture.twin(at_ease)
+  camera = Camera(twin, picture.stage_of(tab))
+  point(tab, camera.to_stage(each(twin.receiver(), twin.rod.path.place(9).xy())))
+  tab.pointer_down()
+  expect tab.is_visible(css("canvas.dragging"))
+
+  swap(tab, how)
+  expect not tab.is_visible(css("canvas.dragging"))
+  point(tab, spot(900.0, 600.0))
+  wait(1s)
+  tab.pointer_up()
+  tab.scroll_by(canvas, 0.0, 60.0)
+  wait(1s)
+  expect is_fixed_at(tab, turns) and tab.is_visible("No kinks") == (how != :start)
+}
+
+test "a kink that was held when a puzzle started isn't still held when the call comes back" {
+  set_time_limit(120s)
+  tab = open()
+  pixels = picture.pull_straight(tab)
+  kink = picture.first_kink(tab)
+  point(tab, pixels[kink])
+  tab.pointer_down()
+  point(tab, pixels[0])
+  wait(100ms)
+  left_at = picture.first_kink(tab)
+  swap(tab, :start)
+  tab.pointer_up()
+  tab.click("Leave the puzzle")
+  wait(2s)
+  expect left_at < kink and picture.first_kink(tab) == left_at
+}
+
+test "going back to an earlier address leaves the puzzle as it is, and names it again" {
+  set_time_limit(120s)
+  tab = open("/?puzzle=1")
+  tab.visit("/?puzzle=1#cord")
+  choose(tab, 2)
+  tab.back()
+  expect tab.address() == "/?puzzle=2" and is_fixed_at(tab, "−4")
 }

@@ -50,3 +50,8 @@ pub fn strip(tab: BrowserTab) -> List<Text> { tab.texts(css(".strip p")) }
 
 // What the page says of a puzzle that's solved, or none if it isn't.
 pub fn solved_in(tab: BrowserTab) -> Text? { tab.texts(css(".result p")).first() }
+
+pub fn choose(tab: BrowserTab, puzzle: Int) {
+  tab.click("Puzzles")
+  tab.click(css(".puzzle-list li:nth-child({puzzle}) button"))
+}
