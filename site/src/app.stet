@@ -3,6 +3,7 @@ import widgets/shortcuts
 
 import ./address
 import ./attempt { Attempt }
+import ./best_times
 import ./commands
 import ./controls { Controls, NewCordButton }
 import ./cord { Cord }
@@ -36,8 +37,9 @@ claim never uses play.leave_puzzle except [puzzles.LeaveButton]
 claim never uses path.Path.through except [Cord.new]
 claim never uses Cord.tick except [play.advance, play.played_with]
 
-// Only a frame's passing time can solve a puzzle.
+// Only a frame's passing time can solve a puzzle, or save a time.
 claim never uses Attempt.run except [play.advance]
+claim never uses best_times.offer except [stage.animate]
 
 // Rings and labels are painted only by the functions that claim to put them at kinks.
 claim never uses marks.paint_ring except [marks.paint_rings]

@@ -9,6 +9,7 @@ import ./paint/marks { magnified_kink }
 import ./puzzle { Puzzle }
 import ./rod { tick_seconds }
 import ./spiral { Hand }
+import ./times { Time }
 import ./winding { one_turn }
 
 // The puzzle that's being played, if any.
@@ -77,7 +78,7 @@ fn played_with() -> Cord {
 
 // Only this file can change the cord, and each of its pub functions says what becomes of the turns.
 // app.stet says who may call the ones that don't keep them.
-pub fn advance(seconds: F64) {
+pub fn advance(seconds: F64) -> Time? {
   claim keeps_turns(old @toy.winding, @toy.winding)
 
   // One run of ticks takes the cord from the last frame's shape to this one's.
@@ -86,6 +87,13 @@ pub fn advance(seconds: F64) {
   claim every Cord.run(end, _) returned _ { end.rod.path == @toy.rod.path }
   claim before Attempt.run(_, start, _) { start.rod.path == old @toy.rod.path }
   claim every Attempt.run(_, end, _) returned _ { identical(end, @toy) }
+
+  // It gives a time just when this frame has solved a puzzle, and that's the time on the page.
+  claim if old @attempt is some(before) and not before.is_solved() and @attempt is some(after) and after.is_solved() {
+    result is some(time) and time.puzzle == before.puzzle and time.seconds == after.seconds()
+  } else {
+    result is none
+  }
 
   // During a puzzle, the call's notepad and timer stand still, and so does its cord.
   claim if old @attempt is not none { identical(@on_hold, old @on_hold) }
@@ -96,14 +104,20 @@ pub fn advance(seconds: F64) {
   @seconds_owed += seconds
   ticks = (@seconds_owed / tick_seconds).floor()
   @seconds_owed -= ticks * tick_seconds
+  var solved_in: Time? = none
   if edit @attempt is some(attempt) {
+    was_solved = attempt.is_solved()
     attempt.run(edit @toy, ticks.to_int_clamped())
+    if attempt.is_solved() and not was_solved {
+      solved_in = Time { puzzle: attempt.puzzle, seconds: attempt.seconds() }
+    }
   } else {
     @toy.run(ticks.to_int_clamped())
     @on_hold.watch(@toy, seconds)
   }
 
   @view.follow(@toy, seconds, @is_dragging)
+  solved_in
 }
 
 pub fn resize(stage: Spot) {

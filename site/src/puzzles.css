@@ -1,4 +1,5 @@
 header { display: flex; align-items: center; justify-content: space-between }
+.unsaved { color: var(--gold) }
 ol { margin: 0.5rem 0 0; padding: 0; list-style: none }
 li { margin: 0; border-top: 1px solid var(--border) }
 
@@ -15,6 +16,7 @@ li :global(button) {
 li :global(button:hover) { background: #1d4d54 }
 li :global([aria-current]) b { color: var(--gold) }
 small { grid-column: 1; color: var(--dim) }
+.best { grid-area: 1 / 2 / 3; color: var(--gold); font-variant-numeric: tabular-nums; white-space: nowrap }
 
 /* A puzzle is jotted on a leaf from the notepad. */
 .brief {

@@ -3,6 +3,7 @@ import icons { Icon }
 import widgets/dialog
 import widgets/menus
 
+import ./best_times
 import ./notepad { as_time }
 import ./play
 import ./puzzle { Puzzle }
@@ -15,6 +16,7 @@ pub view PuzzleList(on.close) {
         <Icon name={icons.x}/>
       </button>
     </header>
+    if best_times.has_failed { <p class="unsaved">"This browser couldn’t save your best time."</p> }
     <ol>
       for puzzle in Puzzle.all {
         <li>
@@ -26,6 +28,7 @@ pub view PuzzleList(on.close) {
           >
             <b>{puzzle.heading()}</b>
             <small>{puzzle.goal()}</small>
+            if best_times.of(puzzle) is some(seconds) { <span class="best">"Best {as_time(seconds)}"</span> }
           </StartButton>
         </li>
       }

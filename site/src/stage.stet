@@ -1,6 +1,7 @@
 // The canvas, and the loop that moves and paints each frame.
 import browser
 
+import ./best_times
 import ./geometry { spot }
 import ./paint/scene
 import ./play
@@ -26,6 +27,8 @@ pub view Stage() {
 }
 
 fn animate(canvas: HTMLCanvasElement) {
+  claim before best_times.offer(time) { last play.advance returned solved_in and solved_in == time }
+
   pen = canvas.get_context("2d") else return
   var last_frame = await Window.next_frame()
   loop {
@@ -33,7 +36,8 @@ fn animate(canvas: HTMLCanvasElement) {
     sharpness = fit(canvas)
 
     // A hidden tab gets no frames, so a long gap counts as a short one.
-    play.advance(min(now - last_frame, 100.0) / 1000.0)
+    solved_in = play.advance(min(now - last_frame, 100.0) / 1000.0)
+    if solved_in is some(time) { best_times.offer(time) }
     last_frame = now
     scene.paint(pen, play.toy, play.view, sharpness)
   }
