@@ -153,6 +153,13 @@ aside footer button { color: var(--dim) }
   aside footer { position: static }
 }
 
+/* A puzzle needs more room than the advice, and takes it from the subtitle and the stage. */
+@media (max-width: 820px) {
+  main.puzzling { grid-template-rows: auto max(min(60svh, 100svh - 19.25rem), 10rem) }
+  .puzzling .masthead p { display: none }
+  .puzzling .controls { padding-top: 0.4rem }
+}
+
 /* A small phone on its side is short, so the buttons take one row and the summary goes by the title. */
 @media (min-width: 480px) and (max-width: 820px) and (max-height: 560px) {
   main {
@@ -163,6 +170,15 @@ aside footer button { color: var(--dim) }
       "controls controls controls"
       "side side side"
       / auto minmax(0, 1fr) auto;
+  }
+
+  main.puzzling {
+    grid-template:
+      "masthead summary summary"
+      "stage stage advice" minmax(calc(100svh - 7.25rem), auto)
+      "controls controls controls"
+      "side side side"
+      / auto minmax(0, 1fr) 13.5rem;
   }
 
   .to-puzzles { margin-top: 0.4rem }
@@ -177,4 +193,9 @@ aside footer button { color: var(--dim) }
   .controls button { font-size: 0.75rem }
   .to-puzzles { margin-right: 0.5rem; padding-inline: 0.5rem; font-size: 0.8rem }
   .to-puzzles svg { display: none }
+}
+
+/* There's no room here for an icon beside its label. */
+@media (max-width: 359px) {
+  .controls button { flex-direction: column; gap: 0.1rem }
 }

@@ -1,6 +1,6 @@
-import test_tabs { BoundingBox, BrowserTab, css, wait }
+import test_tabs { BoundingBox, BrowserTab, becomes_true, css, role, wait }
 
-import ./visit { click_times, is_inside, open, shares, tenths, total }
+import ./visit { click_times, is_inside, open, open_on_touch_screen, shares, tenths, total }
 
 with test_tabs
 
@@ -79,8 +79,12 @@ test "the page fits a phone" {
 
 fn expect_page_to_fit(tab: BrowserTab, width: Int, height: Int) {
   tab.resize(width, height)
+
+  // The bubble follows the stage at the next frame.
+  wait(100ms)
   window = BoundingBox { x: 0.0, y: 0.0, width: F64(width), height: F64(height) }
-  others = tab.bounding_boxes(css(".masthead, .stage, .advice, aside"))
+  others = tab.bounding_boxes(css(".masthead, .stage, .advice, .brief, .to-puzzles, aside"))
+  icons = tab.bounding_boxes(css(".controls button svg"))
   buttons = tab.bounding_boxes(css(".controls button"))
   expect buttons.size == 6
   for i, button in buttons {
@@ -88,10 +92,31 @@ fn expect_page_to_fit(tab: BrowserTab, width: Int, height: Int) {
     expect not others.any(other => other.overlaps(button))
     expect not buttons[..i].any(other => other.overlaps(button))
     expect button.width >= 44.0 and button.height >= 44.0
+    expect is_inside(icons[i], BoundingBox {
+      ..button,
+      x: button.x + 4.0,
+      width: button.width - 8.0,
+    })
   }
 
   expect not tab.overflows_horizontally(css("html, .controls, .controls button, .ledger"))
   expect_turns_in_sight(tab, window)
+  expect_puzzles_in_sight(tab, window)
+}
+
+// That's the Puzzles button, and in a puzzle its name, goal, twirls left, buttons and result.
+fn expect_puzzles_in_sight(tab: BrowserTab, window: BoundingBox) {
+  expect tab.is_visible(role(:button, "Puzzles"))
+  parts = css(".to-puzzles, .brief h2, .brief p, .brief button, .result p, .result button")
+  others = tab.bounding_boxes(css(".masthead > *, .summary, .advice, .timer, .bubble, aside"))
+  boxes = tab.bounding_boxes(parts)
+  for i, box in boxes {
+    expect is_inside(box, window) and not (others + boxes[..i]).any(other => other.overlaps(box))
+  }
+
+  expect not tab.overflows_horizontally(parts)
+  stage = tab.bounding_box(css(".stage"))
+  if tab.is_visible(css(".result p")) { expect is_inside(tab.bounding_box(css(".result")), stage) }
 }
 
 // Each figure is the same wherever it's named, and one of those places is whole and uncovered.
@@ -107,9 +132,34 @@ fn expect_turns_in_sight(tab: BrowserTab, window: BoundingBox) {
   }
 }
 
+// Puzzle 3 has the longest name, and 4 the longest goal.
+type Scene = call | puzzle(Int) | solved
+
+fn open_each_scene(is_touch: Bool) -> BrowserTab {
+  scene = each(Scene.call, :puzzle(3), :puzzle(4), :solved)
+  address = match scene {
+    :call => "/"
+    :puzzle(number) => "/?puzzle={number}"
+    :solved => "/?puzzle=1"
+  }
+
+  tab = if is_touch { open_on_touch_screen(address) } else { open(address) }
+  if scene != :call {
+    expect tab.count(css(".brief h2, .brief p, .brief button")) == 7
+  }
+
+  if scene == :solved {
+    tab.click("Chase a kink")
+    tab.click("Ends together")
+    expect becomes_true(12s, () => tab.is_visible("Next puzzle"))
+  }
+
+  tab
+}
+
 test "every button and figure is in sight, whole and uncovered, on phones and tablets either way up" {
-  set_time_limit(120s)
-  tab = open()
+  set_time_limit(240s)
+  tab = open_each_scene(each(false, true))
   for (short, long) in [
     (320, 480), (320, 568), (360, 640), (360, 740), (375, 667), (390, 844), (412, 915), (600, 800),
     (768, 1024), (834, 1194),
@@ -120,12 +170,12 @@ test "every button and figure is in sight, whole and uncovered, on phones and ta
 }
 
 test "every button and figure is in sight, whole and uncovered, as a window is made wider" {
-  set_time_limit(120s)
-  tab = open()
+  set_time_limit(240s)
+  tab = open_each_scene(false)
   for width in 320..=1400 by 20 { expect_page_to_fit(tab, width, 700) }
 
   // The layout changes just past each of these.
-  for width in [400, 820, 1150] {
+  for width in [359, 400, 820, 1150] {
     expect_page_to_fit(tab, width, 700)
     expect_page_to_fit(tab, width + 1, 700)
   }

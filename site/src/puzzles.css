@@ -41,7 +41,7 @@ small { grid-column: 1; color: var(--dim) }
 .actions { flex: 1 1 18rem; display: flex; gap: 0.25rem }
 
 .actions > :global(button) {
-  flex: auto;
+  flex: 1 1 auto;
   min-width: 2.75rem;
   height: auto;
   min-height: 2.25rem;
@@ -58,7 +58,7 @@ small { grid-column: 1; color: var(--dim) }
 }
 
 .actions > :global(button:hover) { background: #f9dc7c }
-:global(.hint) { background: var(--dusk); color: var(--cream) }
+:global(.floating-panel.hint) { background: var(--dusk); color: var(--cream) }
 
 .result {
   position: absolute;
@@ -71,11 +71,10 @@ small { grid-column: 1; color: var(--dim) }
   background: var(--gold);
   box-shadow: 0 3px 8px rgb(0 0 0 / 0.3);
   color: #33211d;
-  white-space: nowrap;
   pointer-events: none;
 }
 
-.result p { padding: 0.55rem 0.75rem; font: italic 700 1.1rem/1.25 var(--font-heading) }
+.result p { white-space: nowrap; padding: 0.55rem 0.75rem; font: italic 700 1.1rem/1.25 var(--font-heading) }
 .result :global(button) { margin: 0.25rem 0.25rem 0.25rem 0; border: 0; background: var(--night); color: var(--cream); pointer-events: auto }
 
 @media (min-width: 821px) and (min-height: 620px) {
@@ -94,4 +93,17 @@ small { grid-column: 1; color: var(--dim) }
   .twirls { font-size: 0.95rem }
   .actions { display: grid; grid-template-columns: 1fr 1fr; gap: 0.4rem }
   .actions > :global(button) { font-size: 0.9rem }
+}
+
+/* On a small phone on its side, it's beside the stage. */
+@media (min-width: 480px) and (max-width: 820px) and (max-height: 560px) {
+  .brief { align-content: space-between; margin: 0 0.4rem }
+  .words { grid-template-columns: 1fr; gap: 0.15rem }
+  .goal { order: 0 }
+  .actions { display: grid; grid-template-columns: auto auto }
+}
+
+@media (max-width: 400px) {
+  .brief { margin-inline: 0.5rem; padding-inline: 0.35rem }
+  .actions > :global(button) { padding-inline: 0.2rem; font-size: 0.75rem }
 }
