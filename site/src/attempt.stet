@@ -21,6 +21,7 @@ pub type Attempt {
   claim every method except [spend_twirl] { @twirls_left == old @twirls_left }
   // Only the cord's own motion solves a puzzle, and playing on doesn't undo it or change its time.
   claim every method except [run, watch] { @solved_at == old @solved_at }
+  claim every method except [run, watch] { @met_at is none or @met_at == old @met_at }
   claim every method { old @solved_at is none or @solved_at == old @solved_at }
 
 pub fn Attempt.new(puzzle: Puzzle) -> Attempt {
@@ -45,6 +46,18 @@ const remark_ticks = 8 * ticks_per_second
 
 pub fn Attempt.heard(self) -> Text? {
   if @solved_at is some(then) and @ticks - then < remark_ticks { @puzzle.remark() } else { none }
+}
+
+// The call, where there's no attempt, has neither limit.
+pub fn allows_twirls(attempt: Attempt?) -> Bool { attempt?.twirls_left != 0 }
+pub fn allows_hanging(attempt: Attempt?) -> Bool { attempt?.puzzle.can_hang else true }
+
+// A cord that mayn't hang is in the hand, and is no further from its own turns than was paid for.
+pub fn is_within_limits(attempt: Attempt?, winding: Winding) -> Bool {
+  playing = attempt else return true
+  spent = playing.puzzle.twirls - playing.twirls_left
+  playing.puzzle.can_hang
+    or winding.grip is :held(turns) and -spent <= turns - playing.puzzle.turns <= spent
 }
 
 // Pays for a twirl, unless the cord is going to refuse it. Returns false if there's none left.
@@ -107,8 +120,13 @@ pub fn Attempt.run(edit self, edit cord: Cord, ticks: Int) {
   claim before Cord.tick(start) { is_as_ticked(start.rod.path, old cord.rod.path) }
   claim is_as_ticked(cord.rod.path, old cord.rod.path)
 
-  claim @ticks == old @ticks + max(ticks, 0)
+  claim Attempt.watch.calls.size == max(ticks, 0) and @ticks == old @ticks + max(ticks, 0)
   claim before Attempt.watch(_, seen) { last Cord.tick(end) returned _ and identical(seen, end) }
+
+  // A cord that was never at rest on its goal doesn't solve anything.
+  claim if @solved_at != old @solved_at {
+    any Cord.tick(end) returned _ { is_resting_on_goal(@puzzle, end) }
+  }
 
   for _ in 0..ticks {
     invariant is_as_ticked(cord.rod.path, old cord.rod.path)

@@ -23,6 +23,10 @@ pub view Help(on.close) {
     <p>"Only a hanging receiver can spin twist away, and even that won’t shift a kink."</p>
     <h3>"Keys"</h3>
     <shortcuts.Sheet commands={commands.all}/>
-    <footer><button class="primary" on.click={on.close()}>if play.puzzle is none { "Back to the call" } else { "Back to the puzzle" }</button></footer>
+    <footer>
+      <button class="primary" on.click={on.close()}>
+        if play.puzzle is none { "Back to the call" } else { "Back to the puzzle" }
+      </button>
+    </footer>
   </dialog.Dialog>
 }

@@ -1,6 +1,6 @@
 // The page's state: the cord, the view of it, the call or a puzzle, and the pointers that are down.
 import ./address
-import ./attempt { Attempt }
+import ./attempt { Attempt, allows_hanging, allows_twirls, is_within_limits }
 import ./call { Call }
 import ./camera { Camera, fingertip_pixels }
 import ./cord { Cord, at_ease, is_twirled, keeps_turns, reach, together }
@@ -47,8 +47,10 @@ pub live kinks = @toy.winding.spiral.kinks()
 pub live is_held = @toy.is_held()
 
 pub live puzzle = @attempt?.puzzle
-pub live has_twirls = @attempt?.twirls_left != 0
-pub live can_hang = @attempt?.puzzle.can_hang else true
+pub live has_twirls = allows_twirls(@attempt)
+pub live can_hang = allows_hanging(@attempt)
+
+tested claim is_within_limits(@attempt, @toy.winding)
 
 pub live done = @on_hold.done
 pub live next = @on_hold.next()
@@ -80,16 +82,23 @@ fn played_with() -> Cord {
 // app.stet says who may call the ones that don't keep them.
 pub fn advance(seconds: F64) -> Time? {
   claim keeps_turns(old @toy.winding, @toy.winding)
+  claim if is_within_limits(old @attempt, old @toy.winding) {
+    is_within_limits(@attempt, @toy.winding)
+  }
 
   // One run of ticks takes the cord from the last frame's shape to this one's.
   claim Cord.run.calls.size + Attempt.run.calls.size == 1
   claim before Cord.run(start, _) { start.rod.path == old @toy.rod.path }
   claim every Cord.run(end, _) returned _ { end.rod.path == @toy.rod.path }
   claim before Attempt.run(_, start, _) { start.rod.path == old @toy.rod.path }
+  claim before Attempt.run(_, start, _) { start.winding.spiral == old @toy.winding.spiral }
   claim every Attempt.run(_, end, _) returned _ { identical(end, @toy) }
 
   // It gives a time just when this frame has solved a puzzle, and that's the time on the page.
-  claim if old @attempt is some(before) and not before.is_solved() and @attempt is some(after) and after.is_solved() {
+  claim if old @attempt is some(before)
+      and not before.is_solved()
+      and @attempt is some(after)
+      and after.is_solved() {
     result is some(time) and time.puzzle == before.puzzle and time.seconds == after.seconds()
   } else {
     result is none
@@ -212,7 +221,7 @@ pub fn turn_wheel(travel: F64) {
     or any hand: Hand { is_twirled(old @toy.winding, @toy.winding, hand) }
 
   // Whatever came before it, a whole notch twirls a receiver that's at rest, and its own way.
-  claim if travel.abs() >= notch and old @toy.winding.lag() == 0 and old @has_twirls {
+  claim if travel.abs() >= notch and old @toy.winding.lag() == 0 and allows_twirls(old @attempt) {
     is_twirled(old @toy.winding, @toy.winding, if travel > 0.0 { :right } else { :left })
   }
 
@@ -231,10 +240,14 @@ pub fn turn_wheel(travel: F64) {
 // The buttons and keys. One that needs the receiver or the finger takes it from the pointer.
 
 pub fn twirl(hand: Hand) {
-  claim if old @has_twirls {
+  claim if allows_twirls(old @attempt) {
     is_twirled(old @toy.winding, @toy.winding, hand)
   } else {
     identical(@toy, old @toy)
+  }
+
+  claim if is_within_limits(old @attempt, old @toy.winding) {
+    is_within_limits(@attempt, @toy.winding)
   }
 
   // In a puzzle, a twirl costs one just when it moves the hand.
@@ -273,13 +286,17 @@ fn send_hand(place: Spot) {
 }
 
 pub fn hang_or_pick_up() {
-  claim if old @can_hang {
+  claim if allows_hanging(old @attempt) {
     @toy.is_held() != old @toy.is_held() and @toy.winding.turned == old @toy.winding.turned
   } else {
     identical(@toy, old @toy)
   }
 
-  if not @can_hang { return }
+  claim if is_within_limits(old @attempt, old @toy.winding) {
+    is_within_limits(@attempt, @toy.winding)
+  }
+
+  if not allows_hanging(@attempt) { return }
   @carrying = none
   if @toy.is_held() { @toy.let_go() } else { @toy.carry_to(at_ease) }
   tell_puzzle()
@@ -308,13 +325,16 @@ pub fn new_cord() {
 
 pub fn start(puzzle: Puzzle) {
   claim @toy.winding.is_held_at(puzzle.turns) and @attempt == Attempt(puzzle)
+  claim is_within_limits(@attempt, @toy.winding)
   claim last Puzzle.cord(puzzle) returned fresh and identical(@toy, fresh)
   claim @carrying is none and @touching is none and @wheel_travel == 0.0
 
   // The call is kept as it is, however many puzzles follow.
   claim identical(@on_hold, old @on_hold)
   claim if old @attempt is none {
-    @set_aside is some(kept) and kept.winding == old @toy.winding and kept.rod == old @toy.rod
+    @set_aside is some(kept)
+      and kept.winding == old @toy.winding
+      and identical(kept.rod, old @toy.rod)
   } else {
     identical(@set_aside, old @set_aside)
   }

@@ -62,18 +62,12 @@ pub fn Puzzle.hint(self) -> Str {
       "Each reversed coil is hiding two turns. Chase the kinks off, and bring the ends together."
     :office_phone =>
       "Chase both pairs of kinks off the cord. Then spend every twirl on turning it to the right."
-    :from_nothing =>
-      "Each coil that you reverse twists the rest to the right. Drag the kink to about the fourth coil, let go, and bring the ends together."
-    :round_them_up =>
-      "Gold stretches join when they meet. Drag the first along the cord until it has gathered the other two, and let go short of the end."
-    :too_tight =>
-      "Chase the kink until the cord can take no more twist, and let it hang so that the kink can go on. Pick it up when the spinning stops."
-    :gold_tips =>
-      "Drag each gold stretch to its nearer end, by the kink that’s behind it. Let go while a few coils are still gold."
-    :twins =>
-      "Pull straight, bring the ends together, twirl left five times, and pull again. If it gives way in the same place, start again."
-    :inside_out =>
-      "Let it hang, and lead the kink all the way to the receiver as the twist spins out. Pick it up when the spinning stops."
+    :from_nothing => "Each coil that you reverse twists the rest to the right. Drag the kink to about the fourth coil, let go, and bring the ends together."
+    :round_them_up => "Gold stretches join when they meet. Drag the first along the cord until it has gathered the other two, and let go short of the end."
+    :too_tight => "Chase the kink until the cord can take no more twist, and let it hang so that the kink can go on. Pick it up when the spinning stops."
+    :gold_tips => "Drag each gold stretch to its nearer end, by the kink that’s behind it. Let go while a few coils are still gold."
+    :twins => "Pull straight, bring the ends together, twirl left five times, and pull again. If it gives way in the same place, start again."
+    :inside_out => "Let it hang, and lead the kink all the way to the receiver as the twist spins out. Pick it up when the spinning stops."
   }
 }
 

@@ -16,7 +16,9 @@ pub view PuzzleList(on.close) {
         <Icon name={icons.x}/>
       </button>
     </header>
-    if best_times.has_failed { <p class="unsaved">"This browser couldn’t save your best time."</p> }
+    if best_times.has_failed {
+      <p class="unsaved">"This browser couldn’t save your best time."</p>
+    }
     <ol>
       for puzzle in Puzzle.all {
         <li>
@@ -28,7 +30,9 @@ pub view PuzzleList(on.close) {
           >
             <b>{puzzle.heading()}</b>
             <small>{puzzle.goal()}</small>
-            if best_times.of(puzzle) is some(seconds) { <span class="best">"Best {as_time(seconds)}"</span> }
+            if best_times.of(puzzle) is some(seconds) {
+              <span class="best">"Best {as_time(seconds)}"</span>
+            }
           </StartButton>
         </li>
       }
