@@ -168,3 +168,30 @@ test "a twirl adds just its own turn, and a receiver that's dropped and caught k
   wait(1s)
   expect is_fixed_at(tab, "+2")
 }
+
+test "in a puzzle, no hint, list or saved time changes the turns, or gives twirls back" {
+  set_time_limit(180s)
+  tab = open("/?puzzle=7")
+  click_times(tab, "Twirl left", 2)
+  wait(2s)
+  always(
+    () => is_fixed_at(tab, "−2") and tab.is_visible("3 twirls left"),
+    () => {
+      turners = ["Twirl left", "Twirl right", "Let it hang", "Start again", "Leave the puzzle"]
+      for button in tab.texts(css("button")).filter(label => not turners.has(label)) {
+        pull_until_kinked(tab)
+        tab.click(button)
+        wait(300ms)
+        tab.press("escape")
+      }
+
+      tab.click("Puzzles")
+      tab.store_file("times/7-9", `{"puzzle":"twins","seconds":9}`.bytes)
+      expect becomes_true(1s, () => tab.is_visible("Best 0:09"))
+      tab.click("Close")
+      tab.press("h")
+      tab.resize(320, 568)
+      wait(1s)
+    },
+  )
+}

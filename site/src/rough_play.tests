@@ -6,6 +6,7 @@ import ./cord { Cord, reach, together }
 import ./finger
 import ./geometry { Spot, spot }
 import ./measure
+import ./puzzle { Puzzle }
 import ./rod { grip, plug, socket }
 import ./spiral { coil_count, piece_count }
 import ./tangles
@@ -68,6 +69,40 @@ test "rough play breaks no rule, and leaves nothing that can't be undone" {
 
   expect cord.winding.spiral.kinks().is_empty()
   expect cord.winding.tally().total.abs() <= 2 and cord.receiver().y > 1100.0
+}
+
+test "the picture of each puzzle's cord keeps the rules, from its first frame and through rough play" {
+  set_time_limit(120s)
+  index = each(0..8)
+  var cord = Puzzle.all[index].cord(), dice = random.new(index)
+  for _ in 0..10 {
+    check_picture(cord)
+    cord.run(second / 5)
+  }
+
+  for _ in 0..20 {
+    fidget(edit cord, edit dice)
+    cord.run(20 + dice.below(2 * second))
+    check_picture(cord)
+  }
+}
+
+test "the picture keeps the rules all the way to a cord that's inside out" {
+  set_time_limit(120s)
+  var cord = Puzzle.inside_out.cord()
+  cord.let_go()
+  cord.run(5 * second)
+  cord.touch(finger.place_of(cord.rod.path, 36), 5.0)
+  cord.move_finger(spot(0.0, 3000.0))
+  for _ in 0..60 {
+    cord.run(second)
+    check_picture(cord)
+  }
+
+  cord.carry_to(together)
+  cord.run(3 * second)
+  expect cord.winding.is_held_at(-160)
+  check_picture(cord)
 }
 
 test "steering kinks from afar breaks no rule, however the cord is carried meanwhile" {
