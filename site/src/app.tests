@@ -132,15 +132,14 @@ fn expect_turns_in_sight(tab: BrowserTab, window: BoundingBox) {
   }
 }
 
-// Puzzle 3 has the longest name, and 4 the longest goal.
-type Scene = call | puzzle(Int) | solved
+// Puzzle 3 has the longest name, and 4 the longest goal. Puzzle 7 ends with the receiver low down.
+type Scene = call | puzzle(Int) | solved(Int)
 
 fn open_each_scene(is_touch: Bool) -> BrowserTab {
-  scene = each(Scene.call, :puzzle(3), :puzzle(4), :solved)
+  scene = each(Scene.call, :puzzle(3), :puzzle(4), :solved(1), :solved(7))
   address = match scene {
     :call => "/"
-    :puzzle(number) => "/?puzzle={number}"
-    :solved => "/?puzzle=1"
+    :puzzle(number) | :solved(number) => "/?puzzle={number}"
   }
 
   tab = if is_touch { open_on_touch_screen(address) } else { open(address) }
@@ -148,9 +147,12 @@ fn open_each_scene(is_touch: Bool) -> BrowserTab {
     expect tab.count(css(".brief h2, .brief p, .brief button")) == 7
   }
 
-  if scene == :solved {
-    tab.click("Chase a kink")
-    tab.click("Ends together")
+  if scene is :solved(number) {
+    for keys in (if number == 1 { "c e" } else { "s e aaaaa s" }).words() {
+      wait(2s)
+      for key in keys.chars { tab.press("{key}") }
+    }
+
     expect becomes_true(12s, () => tab.is_visible("Next puzzle"))
   }
 

@@ -34,16 +34,19 @@ pub view Timer() {
   </p>
 }
 
-// These are in pixels, and are on the generous side. The timer's includes its margin.
+// These are in pixels, and are on the generous side. The timer's and the result's include margins.
 const timer_width = 170.0
 const silent_bubble_width = 48.0
 const widest_bubble = 240.0
+const result_height = 68.0
 
 // What comes out of the earpiece. The bubble opens toward the side of the stage that has room.
 pub view Bubble() {
   live is_leftward = play.earpiece.x > 0.6 * play.view.stage.x
   live width = if play.heard is none { silent_bubble_width } else { widest_bubble }
   live right_edge = play.earpiece.x + if @is_leftward { 0.0 } else { @width }
+  live lowest = play.view.stage.y - result_height
+  live foot = if play.attempt?.is_solved() == true { min(play.earpiece.y, @lowest) } else { play.earpiece.y }
 
   // The bubble is at the foot of a column, which grows if it's too short for the words.
   <div
@@ -51,7 +54,7 @@ pub view Bubble() {
     class.leftward={@is_leftward}
     class.under-timer={@right_edge > play.view.stage.x - timer_width}
     style.left="{play.earpiece.x.round()}px"
-    style.min-height="{max(play.earpiece.y, 0.0).round()}px"
+    style.min-height="{max(@foot, 0.0).round()}px"
   >
     <p class="bubble" role="status">{play.heard else "…"}</p>
   </div>

@@ -58,7 +58,6 @@ small { grid-column: 1; color: var(--dim) }
 }
 
 .actions > :global(button:hover) { background: #f9dc7c }
-:global(.floating-panel.hint) { background: var(--dusk); color: var(--cream) }
 
 .result {
   position: absolute;
