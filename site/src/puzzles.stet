@@ -1,6 +1,7 @@
 // The puzzles' part of the page.
 import icons { Icon }
 import widgets/dialog
+import widgets/floating
 import widgets/menus
 
 import ./best_times
@@ -51,7 +52,12 @@ pub view Brief(puzzle: Puzzle, twirls_left: Int, on.choose) {
       </p>
     </div>
     <div class="actions">
-      <menus.Popover popup_label="How it’s done" popup_class="hint" key={puzzle}>
+      <menus.Popover
+        popup_label="How it’s done"
+        popup_class="hint"
+        placement={floating.Placement { side: :top }}
+        key={puzzle}
+      >
         view label() { "Hint" }
         <p>{puzzle.hint()}</p>
       </menus.Popover>
