@@ -279,3 +279,19 @@ test "a tap on a kink that falls between two frames still breaks the second" {
   wait(1200ms)
   expect is_solved(tab)
 }
+
+test "a drop and a catch that fall between two frames still break the second" {
+  set_time_limit(180s)
+  tab = open("/?puzzle=5")
+  for key in ["c", "h"] { tab.press(key) }
+  wait(20s)
+  tab.press("h")
+  for _ in 0..4 {
+    wait(700ms)
+    for _ in 0..2 { tab.press("h") }
+  }
+
+  expect is_fixed_at(tab, "0") and not is_solved(tab)
+  wait(1200ms)
+  expect is_solved(tab)
+}
