@@ -46,7 +46,11 @@ pub view Bubble() {
   live width = if play.heard is none { silent_bubble_width } else { widest_bubble }
   live right_edge = play.earpiece.x + if @is_leftward { 0.0 } else { @width }
   live lowest = play.view.stage.y - result_height
-  live foot = if play.attempt?.is_solved() == true { min(play.earpiece.y, @lowest) } else { play.earpiece.y }
+  live foot = if play.attempt?.is_solved() == true {
+    min(play.earpiece.y, @lowest)
+  } else {
+    play.earpiece.y
+  }
 
   // The bubble is at the foot of a column, which grows if it's too short for the words.
   <div
