@@ -67,7 +67,8 @@ h1, h2, p { margin: 0 }
   align-self: center;
   height: 2.25rem;
   min-height: 0;
-  margin: 0.4rem 0.75rem 0 0;
+  /* It's no taller than a line of advice, and so takes nothing from the stage. */
+  margin: 0.25rem 0.75rem -0.35rem 0;
   border: 1px solid var(--gold);
   background: none;
   color: var(--gold);
@@ -144,7 +145,7 @@ aside footer button { color: var(--dim) }
   }
 
   .masthead { padding: 0.6rem 0 0.6rem 0.75rem }
-  .to-puzzles { margin-top: 0 }
+  .to-puzzles { margin-block: 0 }
   .masthead h1 { font-size: 1.35rem }
   .masthead p { margin: 0; font-size: 0.85rem }
   .controls { grid-template-columns: repeat(3, 1fr) }
