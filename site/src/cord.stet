@@ -47,6 +47,10 @@ pub type Cord {
   // A cord that a finger has smoothed won't kink again until it's twirled, or pulled afresh.
   pub readonly is_smoothed: Bool = false,
   ticks: Int = 0,
+  // How this cord was wound just before its last move, which is what Undo goes back to.
+  pub readonly before_move: Winding? = none,
+  // How it was wound when a finger last took a kink, until that finger shifts one and makes a move.
+  before_touch: Winding? = none,
 }
   // While both ends are held, the turns in the cord stay fixed, however it coils.
   claim every method except [twirl, let_go] { keeps_turns(old @winding, @winding) }
@@ -185,7 +189,15 @@ pub fn Cord.finger_at(self, tip: Spot, reach_of_tip: F64) -> Finger {
 }
 
 pub fn Cord.touch(edit self, tip: Spot, reach_of_tip: F64) {
-  @finger = @finger_at(tip, reach_of_tip)
+  @put_finger(@finger_at(tip, reach_of_tip))
+}
+
+// A finger comes down afresh. If it's on a kink, this may be the start of a move.
+fn Cord.put_finger(edit self, fresh: Finger) {
+  proved require if fresh.kink() is some(kink) { @winding.spiral.changes_hand_at(kink) }
+
+  @finger = fresh
+  @before_touch = if fresh.kink() is none { none } else { @winding }
 }
 
 pub fn Cord.move_finger(edit self, tip: Spot) { @finger.move_to(tip) }
@@ -195,7 +207,7 @@ pub fn Cord.take_kink(edit self, kink: Int) {
   proved require @winding.spiral.changes_hand_at(kink)
   claim @finger.kink() == kink
 
-  @finger = :chasing(kink, :beside(kink, spot(0.0, 0.0)))
+  @put_finger(:chasing(kink, :beside(kink, spot(0.0, 0.0))))
 }
 
 // A kink that was taken from afar, at this bead, goes as far from there as the pointer has gone
@@ -224,7 +236,22 @@ pub fn Cord.lift_finger(edit self) {
   @finger = if @finger is :chasing(kink, :off(way)) { :shooing(kink, way) } else { :away }
 }
 
-pub fn Cord.shoo_a_kink(edit self) { @finger = finger.shooing(@winding) }
+pub fn Cord.shoo_a_kink(edit self) { @put_finger(finger.shooing(@winding)) }
+
+pub fn Cord.can_undo(self) -> Bool { @before_move is some(before) and @winding.can_restore(before) }
+
+// Only the winding goes back. The rod finds its own way from where it is, by safe steps.
+pub fn Cord.undo(edit self) {
+  before = @before_move else return
+  if not @winding.can_restore(before) { return }
+  if @finger.kink() is not none { @finger = :away }
+  @winding.restore(before)
+  @before_move = none
+  @spin = 0.0
+
+  // Otherwise a straight cord could give way at once, and shift the kinks that have just come back.
+  @is_smoothed = true
+}
 
 pub fn Cord.tick(edit self) {
   claim @winding.grip == old @winding.grip
@@ -269,6 +296,10 @@ fn Cord.rewind_spiral(edit self) {
   if @finger.kink() is not none {
     @finger.push(@rod.path, edit @winding)
     if @finger is :chasing(_, _) { @finger.push(@rod.path, edit @winding) }
+    if @before_touch is some(before) and before.spiral != @winding.spiral {
+      @before_move = @before_touch.take()
+    }
+
     @is_smoothed = true
     return
   }

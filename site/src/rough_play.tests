@@ -10,6 +10,7 @@ import ./puzzle { Puzzle }
 import ./rod { grip, plug, socket }
 import ./spiral { coil_count, piece_count }
 import ./tangles
+import ./winding { Winding }
 import ./wire
 
 const second = 240
@@ -127,6 +128,67 @@ test "steering kinks from afar breaks no rule, however the cord is carried meanw
 
     cord.lift_finger()
   }
+}
+
+// The model watches from outside. It knows when it put a finger down, and sees if a kink then
+// shifts.
+test "Undo in rough play goes back to before the last move, and breaks no rule" {
+  set_time_limit(240s)
+  index = each(0..8)
+  var cord = Puzzle.all[index].cord(), dice = random.new(100 + index), undone = 0
+  var touched = copy cord.winding, expected: Winding? = none
+  for _ in 0..40 {
+    kinks = cord.winding.spiral.kinks()
+    seen = wire.beads(cord)
+    match dice.below(8) {
+      0 if not kinks.is_empty() => {
+        touched = cord.winding
+        cord.touch(finger.place_of(cord.rod.path, kinks[dice.below(kinks.size)]), 5.0)
+        if dice.below(3) > 0 { cord.move_finger(anywhere(edit dice)) }
+      }
+      0 | 1 => {
+        touched = cord.winding
+        cord.shoo_a_kink()
+      }
+      2 => cord.lift_finger()
+      3 => cord.carry_to(anywhere(edit dice))
+      4 => for _ in 0..dice.below(7) {
+        cord.twirl(if index % 2 == 0 { :left } else { :right })
+      }
+      5 => cord.let_go()
+      else => {
+        was = copy cord
+        cord.undo()
+        if expected is some(then) and fits(then, was.winding) {
+          expect cord.winding.spiral == then.spiral and cord.finger == :away
+          expect cord.winding.turned == (if was.is_held() { was.winding } else { then }).turned
+          expect cord.winding.grip == was.winding.grip and cord.goal == was.goal
+          expected = none
+          undone += 1
+        } else {
+          expect cord == was
+        }
+      }
+    }
+
+    check_picture(cord)
+    expect measure.near_miss(seen, wire.beads(cord), 6, 2.0) is none
+    for _ in 0..20 + dice.below(second) {
+      (has_kink, spiral) = (cord.finger.kink() is not none, copy cord.winding.spiral)
+      cord.tick()
+      if has_kink and cord.winding.spiral != spiral { expected = touched }
+      measure.expect_clear(wire.beads(cord))
+    }
+  }
+
+  expect undone > 0 or Puzzle.all[index] == :twins
+}
+
+// Whether the earlier gold would leave at most twelve turns of twist and braid, at two turns a
+// coil.
+fn fits(then: Winding, now: Winding) -> Bool {
+  :held(turns) = now.grip else return true
+  now.grip == then.grip or (6 * turns + then.spiral.left_count()).abs() <= 6 * 12
 }
 
 // With seed 64, a kink is pressed into another strand for a few ticks. With 24, 102, 167 and

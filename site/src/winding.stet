@@ -136,6 +136,28 @@ pub fn Winding.pick_up(edit self) {
   if @grip == :hanging { @grip = :held((@turned + one_turn / 2).floor_div(one_turn)) }
 }
 
+// Whether the cord can take the twist of being wound as it was earlier, at the turns that it has now.
+pub fn Winding.can_restore(self, earlier: Winding) -> Bool {
+  // Only turns that have come or gone since can stand in the way, and only in a held cord.
+  claim if @grip == :hanging or @grip == earlier.grip { result }
+
+  :held(turns) = @grip else return true
+  strain = turns * one_turn + Int(earlier.spiral.left_count()) * per_reversed_piece
+  strain.abs() <= max(most_strain, (earlier.strain() + earlier.lag()).abs())
+}
+
+// Winds the spiral as it was earlier. A hanging receiver is turned back too. A held one can't be,
+// so the twist makes up for any turns that have come or gone since.
+pub fn Winding.restore(edit self, earlier: Winding) {
+  claim @spiral == earlier.spiral and @grip == old @grip and @writhe == old @writhe
+  claim @turned == if @grip == :hanging { earlier.turned } else { old @turned }
+  claim @strain() == earlier.strain() + @turned - earlier.turned
+
+  if @grip == :hanging { @turned = earlier.turned }
+  @spiral = earlier.spiral
+  @twist = earlier.strain() + @turned - earlier.turned - @writhe
+}
+
 // The ledger as the page shows it, in tenths of a turn.
 pub data Tally { total: Int, twist: Int, braids: Int, reversed: Int }
 
