@@ -41,7 +41,7 @@ h1, h2, p { margin: 0 }
 .controls {
   grid-area: controls;
   display: grid;
-  grid-template-columns: repeat(6, 1fr);
+  grid-template-columns: repeat(6, 1fr) minmax(max-content, 0.65fr);
   gap: 0.5rem;
   padding: 0.75rem;
 }
@@ -60,6 +60,7 @@ h1, h2, p { margin: 0 }
   touch-action: manipulation;
 }
 
+.controls button:last-child { min-width: 2.75rem }
 .controls button:hover:enabled { background: #2a6a6e }
 
 .to-puzzles {
@@ -148,8 +149,15 @@ aside footer button { color: var(--dim) }
   .to-puzzles { margin-block: 0 }
   .masthead h1 { font-size: 1.35rem }
   .masthead p { margin: 0; font-size: 0.85rem }
-  .controls { grid-template-columns: repeat(3, 1fr) }
-  .controls button { flex-direction: row; gap: 0.35rem; min-height: 2.75rem }
+
+  /* There are three buttons in the first row, and four in the second. */
+  .controls { display: flex; flex-wrap: wrap }
+  .controls button { flex: 1 1 30%; flex-direction: row; gap: 0.35rem; min-height: 2.75rem }
+  .controls button:nth-child(4) { flex-basis: 29% }
+  .controls button:nth-child(5) { flex-basis: 27% }
+  .controls button:nth-child(6) { flex-basis: 22.5% }
+  .controls button:nth-child(7) { flex-basis: 14.5% }
+
   aside { padding: 0 0.75rem; overflow: visible }
   aside footer { position: static }
 }
@@ -185,7 +193,7 @@ aside footer button { color: var(--dim) }
   .to-puzzles { margin-top: 0.4rem }
   .masthead { padding-right: 0.75rem }
   .masthead p { display: none }
-  .controls { grid-template-columns: repeat(6, 1fr); padding-block: 0.4rem }
+  .controls { display: grid; padding-block: 0.4rem }
   .controls button { flex-direction: column; gap: 0.1rem }
 }
 
@@ -197,6 +205,6 @@ aside footer button { color: var(--dim) }
 }
 
 /* There's no room here for an icon beside its label. */
-@media (max-width: 359px) {
+@media (max-width: 479px) {
   .controls button { flex-direction: column; gap: 0.1rem }
 }

@@ -86,7 +86,7 @@ fn expect_page_to_fit(tab: BrowserTab, width: Int, height: Int) {
   others = tab.bounding_boxes(css(".masthead, .stage, .advice, .brief, .to-puzzles, aside"))
   icons = tab.bounding_boxes(css(".controls button svg"))
   buttons = tab.bounding_boxes(css(".controls button"))
-  expect buttons.size == 6
+  expect buttons.size == 7
   for i, button in buttons {
     expect is_inside(button, window)
     expect not others.any(other => other.overlaps(button))
@@ -176,8 +176,8 @@ test "every button and figure is in sight, whole and uncovered, as a window is m
   tab = open_each_scene(false)
   for width in 320..=1400 by 20 { expect_page_to_fit(tab, width, 700) }
 
-  // The layout changes just past each of these.
-  for width in [359, 400, 820, 1150] {
+  // The layout changes, or once did, just past each of these.
+  for width in [359, 400, 479, 820, 1150] {
     expect_page_to_fit(tab, width, 700)
     expect_page_to_fit(tab, width + 1, 700)
   }

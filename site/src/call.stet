@@ -38,6 +38,9 @@ pub fn Call.change_cord(edit self) { @history = History {} }
 pub fn Call.heard(self) -> Text? { @lines.first() }
 pub fn Call.next(self) -> Pastime? { Pastime.all.first_where(pastime => not @done.has(pastime)) }
 
+// Twist that Undo takes out of a hanging cord hasn't been dangled away.
+pub fn Call.forget_strain(edit self) { @history.is_wound_up = false }
+
 pub fn Call.watch(edit self, cord: Cord, seconds: F64) {
   @seconds += seconds
   @listen(seconds)

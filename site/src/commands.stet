@@ -11,6 +11,7 @@ pub type Action =
   | together
   | chase
   | hang
+  | undo
   | nudge(right: Int, down: Int)
 
 pub const all: List<Command<Action>> = [
@@ -20,6 +21,7 @@ pub const all: List<Command<Action>> = [
   Command { id: :together, label: "Ends together", keys: "e" },
   Command { id: :chase, label: "Chase a kink", keys: "c" },
   Command { id: :hang, label: "Let it hang, or pick it up", keys: "h" },
+  Command { id: :undo, label: "Undo the last kink move", keys: "u" },
   Command { id: :nudge(-1, 0), label: "Carry it left", keys: "left" },
   Command { id: :nudge(1, 0), label: "Carry it right", keys: "right" },
   Command { id: :nudge(0, -1), label: "Carry it up", keys: "up" },
@@ -41,6 +43,7 @@ pub fn run(action: Action) {
     :together => play.bring_together()
     :chase => play.shoo_a_kink()
     :hang => play.hang_or_pick_up()
+    :undo => play.undo()
     :nudge(right, down) => play.nudge(spot(F64(right), F64(down)) * 70.0)
   }
 }

@@ -21,11 +21,12 @@ pub view Controls() {
       "Chase a kink"
     </button>
     <HangButton/>
+    <UndoButton/>
   </div>
 }
 
-// Each button that can change the turns is a view of its own, so that app.stet's claims can name
-// it.
+// Each button that can change the turns or take back a move is a view of its own, so that app.stet's
+// claims can name it.
 
 view TwirlButton(hand: Hand) {
   live can_twirl = play.has_twirls and play.toy.winding.can_twirl(hand)
@@ -40,6 +41,13 @@ view HangButton() {
   <button disabled={not play.can_hang} on.click={play.hang_or_pick_up()}>
     <Icon name={if play.is_held { icons.arrow_down_to_line } else { icons.hand }}/>
     if play.is_held { "Let it hang" } else { "Pick it up" }
+  </button>
+}
+
+view UndoButton() {
+  <button disabled={not play.can_undo} on.click={play.undo()}>
+    <Icon name={icons.undo_2}/>
+    "Undo"
   </button>
 }
 

@@ -7,15 +7,9 @@ import ./finger
 import ./geometry { Spot, spot }
 import ./paint/marks
 import ./picture { canvas, first_kink, is_ringed, point, stage_of }
-import ./visit { is_fixed_at, open, open_on_touch_screen, shares }
+import ./visit { is_fixed_at, kinks, open, open_on_touch_screen, shares }
 
 with test_tabs
-
-fn kinks(tab: BrowserTab) -> List<Int> {
-  List.filled_by(tab.count(css(".strip circle")), i => {
-    tab.attribute(css(".strip circle:nth-of-type({i + 1})"), "cx")?.to_int() else panic("no kink")
-  })
-}
 
 // A cord like the page's, which has been pulled straight with this many turns to the left.
 fn kinked_twin(tab: BrowserTab, turns: Int) -> Cord {
@@ -158,6 +152,28 @@ test "every ring that's painted can be grabbed, and its kink goes as far as the 
 
     tab.pointer_up()
   }
+}
+
+test "Undo ends a drag in the glass, and takes it back" {
+  set_time_limit(120s)
+  tab = open()
+  tab.click("Pull straight")
+  wait(4s)
+  (start, sights) = (kinks(tab), sights_of(tab, kinked_twin(tab, 6)))
+  point(tab, sights.rings[0])
+  tab.pointer_down()
+  wait(1s)
+  expect tab.is_disabled("Undo")
+  point(tab, sights.rings[0] - spot(100.0, 0.0))
+  wait(1s)
+  expect kinks(tab)[0] < start[0] - 50
+  tab.press("u")
+  expect not tab.is_visible(css("canvas.dragging"))
+  point(tab, sights.phone)
+  wait(2s)
+  tab.pointer_up()
+  wait(3s)
+  expect kinks(tab) == start and is_fixed_at(tab, "−6") and tab.is_disabled("Undo")
 }
 
 test "a drag goes on after the glass has gone" {

@@ -21,6 +21,10 @@ pub view Help(on.close) {
       </li>
     </ul>
     <p>"Only a hanging receiver can spin twist away, and even that won’t shift a kink."</p>
+    <p>
+      "Undo takes back your last move of a kink, but not the turns in a cord that you’re holding. "
+      "If that would be more twist than the cord can take, let it hang first."
+    </p>
     <h3>"Keys"</h3>
     <shortcuts.Sheet commands={commands.all}/>
     <footer>

@@ -17,7 +17,7 @@ test "on a phone, the turns are in sight with the buttons" {
   tab.resize(width, height)
   tab.click("Pull straight")
   wait(4s)
-  expect tab.bounding_boxes(css(".controls button")).count(box => is_inside(box, window)) == 6
+  expect tab.bounding_boxes(css(".controls button")).count(box => is_inside(box, window)) == 7
   for text in ["−6", "Twist", "0.0", "Braids", "Reversed coils", "−6.0"] {
     expect is_in_sight(tab, text, window)
   }

@@ -45,6 +45,7 @@ var seconds_owed = 0.0
 pub live tally = @toy.winding.tally()
 pub live kinks = @toy.winding.spiral.kinks()
 pub live is_held = @toy.is_held()
+pub live can_undo = @toy.can_undo()
 
 pub live puzzle = @attempt?.puzzle
 pub live has_twirls = allows_twirls(@attempt)
@@ -307,6 +308,18 @@ pub fn shoo_a_kink() {
 
   @touching = none
   @toy.shoo_a_kink()
+  tell_puzzle()
+}
+
+pub fn undo() {
+  claim keeps_turns(old @toy.winding, @toy.winding)
+
+  if not @toy.can_undo() { return }
+
+  // A pointer that's only pulling the cord about isn't making a move, and can go on.
+  if @toy.finger is not :hooking(_, _) { @touching = none }
+  @toy.undo()
+  if @attempt is none { @on_hold.forget_strain() }
   tell_puzzle()
 }
 

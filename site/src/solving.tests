@@ -8,8 +8,8 @@ import ./geometry { Spot }
 import ./picture { canvas, stage_of }
 import ./puzzle { Puzzle }
 import ./visit {
-  click_times, is_fixed_at, open, open_on_touch_screen, shares, solved_in, strip, tenths, timer,
-  total,
+  click_times, is_fixed_at, kinks, open, open_on_touch_screen, shares, solved_in, strip, tenths,
+  timer, total,
 }
 
 with test_tabs
@@ -186,6 +186,41 @@ test "4 isn't solved until the kink is let go, and then stays solved" {
       expect strip(tab) == ["No kinks"] and solved_in(tab) == result
     },
   )
+}
+
+test "in 4, Undo passes over a press that shifts nothing, and leaves the result and the best time" {
+  set_time_limit(180s)
+  var player = either_player(:round_them_up)
+  tab = player.tab
+  player.pause(2s)
+  player.take_kink(1)
+  player.lead(16, 48)
+  player.let_go()
+  player.pause(3s)
+  moved = kinks(tab)
+  expect strip(tab)[0] == "4 kinks"
+  player.take_kink(2)
+  player.pause(200ms)
+  expect tab.is_visible(css("canvas.dragging"))
+  player.let_go()
+  expect kinks(tab) == moved
+
+  player.press("Undo")
+  player.twin.undo()
+  player.pause(5s)
+  expect strip(tab) == ["6 kinks", "6 coils reversed"]
+  expect kinks(tab) == [14, 16, 39, 41, 64, 66].map(coils => 12 * coils)
+
+  player.take_kink(1)
+  player.lead(16, 66)
+  player.let_go()
+  wait(2s)
+  (result, time) = (solved_in(tab) else panic("it isn't solved"), timer(tab))
+  player.press("Undo")
+  wait(5s)
+  expect strip(tab)[0] == "6 kinks" and solved_in(tab) == result and timer(tab) == time
+  player.press("Puzzles")
+  expect tab.texts(css(".best")) == [result.replace("Solved in", "Best")]
 }
 
 test "5 stalls until it's let hang, and isn't solved until it's picked up" {

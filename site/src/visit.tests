@@ -48,6 +48,13 @@ pub fn timer(tab: BrowserTab) -> Text { tab.texts(css(".timer"))[0] }
 // The kinks and reversed coils, as the ledger counts them.
 pub fn strip(tab: BrowserTab) -> List<Text> { tab.texts(css(".strip p")) }
 
+// The bead that each kink is at, as the ledger's strip shows it.
+pub fn kinks(tab: BrowserTab) -> List<Int> {
+  List.filled_by(tab.count(css(".strip circle")), i => {
+    tab.attribute(css(".strip circle:nth-of-type({i + 1})"), "cx")?.to_int() else panic("no kink")
+  })
+}
+
 // What the page says of a puzzle that's solved, or none if it isn't.
 pub fn solved_in(tab: BrowserTab) -> Text? { tab.texts(css(".result p")).first() }
 
