@@ -1,7 +1,8 @@
 // The turns have to be in sight wherever the buttons are.
 import test_tabs { BoundingBox, BrowserTab, css, wait }
 
-import ./visit { click_times, is_inside, open, shares, tenths, total }
+import ./picture { canvas, is_cream, stage_of }
+import ./visit { click_times, is_inside, open, open_on_touch_screen, shares, strip, tenths, total }
 
 with test_tabs
 
@@ -46,4 +47,34 @@ test "the summary has the ledger's figures, and they add up, whatever the cord i
       }
     },
   )
+}
+
+// Starts puzzle 4 on each small phone.
+fn start_on_a_small_phone() -> BrowserTab {
+  tab = open_on_touch_screen("/?puzzle=4")
+  (width, height) = each((320, 568), (568, 320), (740, 360))
+  tab.resize(width, height)
+  wait(100ms)
+  tab.tap("Start again")
+  tab
+}
+
+fn has_cream_in_row(tab: BrowserTab, y: F64) -> Bool {
+  middle = stage_of(tab).x / 2.0
+  any x in -50..50 { is_cream(tab.color_at(canvas, middle + F64(x), y)) }
+}
+
+test "on a small phone, puzzle 4's lowest label is whole, and Undo can be tapped" {
+  set_time_limit(180s)
+  tab = start_on_a_small_phone()
+  wait(3s)
+  foot = stage_of(tab).y
+  expect has_cream_in_row(tab, foot - 8.0)
+  expect not has_cream_in_row(tab, foot - 1.0) and not has_cream_in_row(tab, foot - 2.0)
+  tab.tap("Chase a kink")
+  wait(10s)
+  expect strip(tab)[0] == "4 kinks"
+  tab.tap("Undo")
+  wait(5s)
+  expect strip(tab)[0] == "6 kinks"
 }

@@ -64,13 +64,28 @@ pub fn paint_labels(pen: Pen, cord: Cord, camera: Camera) {
 
   for i, kink in cord.winding.spiral.kinks() {
     side = outward(cord, kink) * if i % 2 == 0 { -1.0 } else { 1.0 }
-    paint_label(pen, camera.to_stage(place_of(cord.rod.path, kink)), ring_radius(camera), side)
+    paint_label(pen, camera.to_stage(place_of(cord.rod.path, kink)), camera, side)
   }
 }
 
-// Writes just outside the ring that has this center, in the direction of `side`.
-fn paint_label(pen: Pen, ring: Spot, radius: F64, side: Spot) {
-  at = ring + side.times(spot(radius + 20.0, radius + 12.0))
+// With its outline, a label reaches this far above and below its middle.
+const label_reach = 10.0
+
+// A label is just outside the ring that has this center, in the direction of `side`. If the top or
+// the foot of the stage would cut it off there, it slides round the ring.
+fn label_place(ring: Spot, camera: Camera, side: Spot) -> Spot {
+  away = spot(ring_radius(camera) + 20.0, ring_radius(camera) + 12.0)
+  wanted = ring + side.times(away)
+  y = min(max(wanted.y, label_reach), camera.stage.y - label_reach)
+  down = (y - ring.y) / away.y
+
+  // A ring that's well off the stage takes its label with it.
+  if y == wanted.y or down.abs() > 1.0 { return wanted }
+  spot(ring.x + away.x * (1.0 - down * down).sqrt().copysign(side.x), y)
+}
+
+fn paint_label(pen: Pen, ring: Spot, camera: Camera, side: Spot) {
+  at = label_place(ring, camera, side)
   pen.font = "italic bold 14px Georgia, serif"
   pen.text_align = :center
   pen.text_baseline = :middle

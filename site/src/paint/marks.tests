@@ -40,3 +40,18 @@ test "a pixel in the glass gives the kink whose ring it's in, and no pixel outsi
     }
   }
 }
+
+test "a label that would be cut off slides round its ring, and any other stays put" {
+  camera = Camera { stage: spot(320.0, 200.0), center: spot(0.0, 0.0), zoom: 0.2 }
+  for y in 0..=200 by 4 {
+    for i in 0..24 {
+      ring = spot(160.0, F64(y))
+      side = spot((F64(i) * tau / 24.0).cos(), (F64(i) * tau / 24.0).sin())
+      place = label_place(ring, camera, side)
+      step = place - ring
+      expect 10.0 <= place.y <= 190.0
+      expect (spot(step.x / 28.0, step.y / 20.0).length() - 1.0).abs() < 1e-6
+      if 30 <= y <= 170 { expect (step - side.times(spot(28.0, 20.0))).length() < 1e-6 }
+    }
+  }
+}
