@@ -1,8 +1,13 @@
 // The turns have to be in sight wherever the buttons are.
 import test_tabs { BoundingBox, BrowserTab, css, wait }
 
+import ./camera { Camera }
+import ./geometry { Spot, spot }
 import ./picture { canvas, is_cream, stage_of }
-import ./visit { click_times, is_inside, open, open_on_touch_screen, shares, strip, tenths, total }
+import ./puzzle { Puzzle }
+import ./visit {
+  click_times, is_inside, open, open_on_touch_screen, shares, strip, tenths, timer, total,
+}
 
 with test_tabs
 
@@ -77,4 +82,31 @@ test "on a small phone, puzzle 4's lowest label is whole, and Undo can be tapped
   tab.tap("Undo")
   wait(5s)
   expect strip(tab)[0] == "6 kinks"
+}
+
+fn distance(pixel: Spot, box: BoundingBox) -> F64 {
+  (pixel.max(spot(box.x, box.y)).min(spot(box.x + box.width, box.y + box.height)) - pixel).length()
+}
+
+test "on a small phone, puzzle 4 opens with the timer and the bubble clear of the receiver" {
+  set_time_limit(180s)
+  tab = start_on_a_small_phone()
+  stage = tab.bounding_box(canvas)
+  var twin = Puzzle.round_them_up.cord()
+  var camera = Camera(twin, stage_of(tab))
+  for _ in 0..30 {
+    wait(100ms)
+    twin.run(24)
+    camera.follow(twin, 0.1, false)
+    [clock, bubble] = tab.bounding_boxes(css(".timer, .bubble")) else panic("both show")
+    expect is_inside(clock, stage) and is_inside(bubble, stage) and not clock.overlaps(bubble)
+
+    // The earpiece, the handle and the mouthpiece are each within 44 units of one of these.
+    for share in [1.0, 0.0, -1.0] {
+      middle = camera.to_stage(twin.receiver().mix(twin.earpiece(), share)) + spot(stage.x, stage.y)
+      expect min(distance(middle, clock), distance(middle, bubble)) > 44.0 * camera.zoom
+    }
+  }
+
+  expect timer(tab) == "On hold 0:03"
 }

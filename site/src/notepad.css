@@ -52,6 +52,20 @@ li {
   font-variant-numeric: tabular-nums;
 }
 
+.timer.narrow {
+  top: 0.3rem;
+  right: 0.3rem;
+  justify-content: center;
+  width: 3.5rem;
+  padding: 0.15rem 0.2rem;
+  border-radius: 0.6rem;
+  font-size: 0.75rem;
+  line-height: 1.15;
+  text-align: center;
+}
+
+.timer.narrow :global(svg) { display: none }
+
 .column {
   top: 0;
   display: flex;
