@@ -16,6 +16,7 @@ import ./play
 import ./puzzle { Puzzle }
 import ./puzzles { Brief, PuzzleList, Result }
 import ./stage { Stage }
+import ./winding
 
 // There are three ways to change the turns in a held cord, and no other handler or task may use
 // them. A twirl comes only from the wheel, a twirl button or a key.
@@ -32,6 +33,11 @@ claim never uses play.new_cord except [controls.NewCordButton]
 claim never uses Puzzle.cord except [play.start, play.opening_cord]
 claim never uses play.start except [puzzles.StartButton]
 claim never uses play.leave_puzzle except [puzzles.LeaveButton]
+
+// A move is taken back only by Undo's button or a key.
+claim never uses winding.Winding.restore except [Cord.undo]
+claim never uses Cord.undo except [play.undo]
+claim never uses play.undo except [controls.UndoButton, commands.run]
 
 // A path is laid afresh only for a new cord. After that, only a frame's passing time moves it.
 claim never uses path.Path.through except [Cord.new]

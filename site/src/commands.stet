@@ -35,6 +35,7 @@ pub fn run(action: Action) {
 
   claim play.twirl.calls.size <= 1
   claim before play.hang_or_pick_up() { action == :hang }
+  claim before play.undo() { action == :undo }
 
   match action {
     :twirl_left => play.twirl(:left)

@@ -25,8 +25,8 @@ pub view Controls() {
   </div>
 }
 
-// Each button that can change the turns or take back a move is a view of its own, so that app.stet's
-// claims can name it.
+// Each button that can change the turns or take back a move is a view of its own, so that
+// app.stet's claims can name it.
 
 view TwirlButton(hand: Hand) {
   live can_twirl = play.has_twirls and play.toy.winding.can_twirl(hand)

@@ -50,7 +50,7 @@ pub type Cord {
   // How this cord was wound just before its last move, which is what Undo goes back to.
   pub readonly before_move: Winding? = none,
   // How it was wound when a finger last took a kink, until that finger shifts one and makes a move.
-  before_touch: Winding? = none,
+  pub readonly before_touch: Winding? = none,
 }
   // While both ends are held, the turns in the cord stay fixed, however it coils.
   claim every method except [twirl, let_go] { keeps_turns(old @winding, @winding) }
@@ -58,6 +58,17 @@ pub type Cord {
   claim if @finger.kink() is some(kink) { @winding.spiral.changes_hand_at(kink) }
   // Only the passing of time moves the cord.
   claim every method except [tick, run] { @rod.path == old @rod.path }
+  // What a cord remembers is only ever its own winding, and only passing time makes that a move.
+  claim every method {
+    @before_touch is none or @before_touch == old @before_touch or @before_touch == old @winding
+  }
+  claim every method except [tick, run, rewind_spiral, undo] { @before_move == old @before_move }
+  // Until a finger has shifted its kink, the gold is as that finger found it.
+  claim if @finger.kink() is not none and @before_touch is some(before) {
+    before.spiral == @winding.spiral
+  }
+
+pub spec fn Cord.remembers_nothing(self) -> Bool { @before_move is none and @before_touch is none }
 
 // If the hand was holding the receiver at some number of turns, it still is. A receiver that had
 // come to rest there hasn't turned, and one that was still catching up is no further off.
@@ -84,14 +95,14 @@ pub spec fn is_twirled(before: Winding, after: Winding, hand: Hand) -> Bool {
 }
 
 pub fn Cord.new() -> Cord {
-  claim result.winding.is_held_at(0)
+  claim result.winding.is_held_at(0) and result.remembers_nothing()
 
   Cord { rod: Rod(), winding: Winding() }
 }
 
 // A cord that lies as a new one does, and is wound like this.
 pub fn Cord.wound(take winding: Winding) -> Cord {
-  claim result.winding == winding and result.finger == :away
+  claim result.winding == winding and result.finger == :away and result.remembers_nothing()
 
   Cord { ..Cord(), winding }
 }
@@ -195,6 +206,8 @@ pub fn Cord.touch(edit self, tip: Spot, reach_of_tip: F64) {
 // A finger comes down afresh. If it's on a kink, this may be the start of a move.
 fn Cord.put_finger(edit self, fresh: Finger) {
   proved require if fresh.kink() is some(kink) { @winding.spiral.changes_hand_at(kink) }
+  claim identical(self, Cord { ..old self, finger: fresh, before_touch: @before_touch })
+  claim if fresh.kink() is not none { @before_touch == @winding }
 
   @finger = fresh
   @before_touch = if fresh.kink() is none { none } else { @winding }
@@ -238,10 +251,28 @@ pub fn Cord.lift_finger(edit self) {
 
 pub fn Cord.shoo_a_kink(edit self) { @put_finger(finger.shooing(@winding)) }
 
-pub fn Cord.can_undo(self) -> Bool { @before_move is some(before) and @winding.can_restore(before) }
+pub fn Cord.can_undo(self) -> Bool {
+  @before_move is some(before) and @winding.can_restore(before)
+}
+
+// The gold is as it was then. So are the twist and braids, unless a hand is holding other turns.
+pub spec fn is_taken_back(then: Winding, before: Winding, after: Winding) -> Bool {
+  kept_turns = if before.grip == :hanging { 0 } else { before.turned - then.turned }
+  after.spiral == then.spiral
+    and after.grip == before.grip
+    and after.twist + after.writhe == then.twist + then.writhe + kept_turns
+}
 
 // Only the winding goes back. The rod finds its own way from where it is, by safe steps.
 pub fn Cord.undo(edit self) {
+  claim if (old self).can_undo() and old @before_move is some(before) {
+    is_taken_back(before, old @winding, @winding) and @finger.kink() is none
+  } else {
+    identical(self, old self)
+  }
+
+  claim not @can_undo() and identical(@hand, old @hand) and identical(@goal, old @goal)
+
   before = @before_move else return
   if not @winding.can_restore(before) { return }
   if @finger.kink() is not none { @finger = :away }
@@ -258,6 +289,15 @@ pub fn Cord.tick(edit self) {
 
   // The cord never passes through itself.
   claim is_safe_step(old @rod.path, @rod.path)
+
+  // A move begins to count just when a finger first shifts its kink.
+  claim if old @finger.kink() is not none
+      and @winding.spiral != old @winding.spiral
+      and old @before_touch is some(before) {
+    @before_move == before and @before_touch is none
+  } else {
+    @before_move == old @before_move and @before_touch == old @before_touch
+  }
 
   torque = elastic.torque(in_turns(@winding.twist))
   @move_hand()

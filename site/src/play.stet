@@ -3,7 +3,7 @@ import ./address
 import ./attempt { Attempt, allows_hanging, allows_twirls, is_within_limits }
 import ./call { Call }
 import ./camera { Camera, fingertip_pixels }
-import ./cord { Cord, at_ease, is_twirled, keeps_turns, reach, together }
+import ./cord { Cord, at_ease, is_taken_back, is_twirled, keeps_turns, reach, together }
 import ./geometry { Spot, spot }
 import ./paint/marks { magnified_kink }
 import ./puzzle { Puzzle }
@@ -313,6 +313,19 @@ pub fn shoo_a_kink() {
 
 pub fn undo() {
   claim keeps_turns(old @toy.winding, @toy.winding)
+  claim if (old @toy).can_undo() and old @toy.before_move is some(before) {
+    is_taken_back(before, old @toy.winding, @toy.winding) and not @toy.can_undo()
+  } else {
+    identical(@toy, old @toy) and identical(@touching, old @touching)
+  }
+
+  // It's free, and leaves the hand and the call's waiting cord alone.
+  claim @attempt?.twirls_left == old @attempt?.twirls_left
+    and @attempt?.ticks == old @attempt?.ticks
+  claim @attempt?.solved_at == old @attempt?.solved_at
+  claim @on_hold.done == old @on_hold.done and identical(@on_hold.seconds, old @on_hold.seconds)
+  claim if old @attempt is not none { identical(@on_hold, old @on_hold) }
+  claim identical(@carrying, old @carrying) and identical(@set_aside, old @set_aside)
 
   if not @toy.can_undo() { return }
 
@@ -326,6 +339,7 @@ pub fn undo() {
 // A puzzle has to be solved with its own cord, and a new one would meet some goals at once.
 pub fn new_cord() {
   claim if old @attempt is none { @toy.winding.is_held_at(0) } else { identical(@toy, old @toy) }
+  claim if old @attempt is none { @toy.remembers_nothing() }
 
   if @attempt is not none { return }
   @carrying = none
@@ -340,6 +354,7 @@ pub fn start(puzzle: Puzzle) {
   claim @toy.winding.is_held_at(puzzle.turns) and @attempt == Attempt(puzzle)
   claim is_within_limits(@attempt, @toy.winding)
   claim last Puzzle.cord(puzzle) returned fresh and identical(@toy, fresh)
+  claim @toy.remembers_nothing()
   claim @carrying is none and @touching is none and @wheel_travel == 0.0
 
   // The call is kept as it is, however many puzzles follow.
@@ -348,6 +363,7 @@ pub fn start(puzzle: Puzzle) {
     @set_aside is some(kept)
       and kept.winding == old @toy.winding
       and identical(kept.rod, old @toy.rod)
+      and kept.before_move == old @toy.before_move
   } else {
     identical(@set_aside, old @set_aside)
   }

@@ -40,6 +40,7 @@ fn Puzzle.reversed(self) -> List<Coils> {
 
 pub fn Puzzle.cord(self) -> Cord {
   claim result.winding.is_held_at(@turns) and result.finger == :away
+  claim result.remembers_nothing()
 
   Cord.wound(Winding.holding(@turns, Spiral.reversed_at(@reversed())))
 }

@@ -136,10 +136,18 @@ pub fn Winding.pick_up(edit self) {
   if @grip == :hanging { @grip = :held((@turned + one_turn / 2).floor_div(one_turn)) }
 }
 
-// Whether the cord can take the twist of being wound as it was earlier, at the turns that it has now.
+// Whether the cord can take the twist of being wound as it was earlier, at the turns that it has
+// now.
 pub fn Winding.can_restore(self, earlier: Winding) -> Bool {
   // Only turns that have come or gone since can stand in the way, and only in a held cord.
   claim if @grip == :hanging or @grip == earlier.grip { result }
+
+  // It's refused just when the cord would be left with over twelve turns, and more than it had.
+  claim if @grip is :held(turns) {
+    had = earlier.twist + earlier.writhe + earlier.lag()
+    left = turns * one_turn + earlier.spiral.left_count() * per_reversed_piece
+    result == (left.abs() <= 12 * one_turn or left.abs() <= had.abs())
+  }
 
   :held(turns) = @grip else return true
   strain = turns * one_turn + Int(earlier.spiral.left_count()) * per_reversed_piece
