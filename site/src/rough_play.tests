@@ -88,7 +88,7 @@ test "the picture of each puzzle's cord keeps the rules, from its first frame an
   }
 }
 
-test "the picture keeps the rules all the way to a cord that's inside out" {
+test "the picture keeps the rules all the way to a cord that's inside out, and back by Undo" {
   set_time_limit(120s)
   var cord = Puzzle.inside_out.cord()
   cord.let_go()
@@ -104,6 +104,18 @@ test "the picture keeps the rules all the way to a cord that's inside out" {
   cord.run(3 * second)
   expect cord.winding.is_held_at(-160)
   check_picture(cord)
+
+  // That's the longest move there is. Held, the cord would be left with 154 turns of twist.
+  expect not cord.can_undo()
+  cord.let_go()
+  cord.undo()
+  cord.carry_to(together)
+  for _ in 0..10 {
+    check_picture(cord)
+    cord.run(second / 5)
+  }
+
+  expect cord.winding.is_held_at(-6) and cord.winding.spiral.kinks() == [36]
 }
 
 test "steering kinks from afar breaks no rule, however the cord is carried meanwhile" {
