@@ -265,7 +265,7 @@ pub spec fn is_taken_back(then: Winding, before: Winding, after: Winding) -> Boo
 
 // Only the winding goes back. The rod finds its own way from where it is, by safe steps.
 pub fn Cord.undo(edit self) {
-  claim if (old self).can_undo() and old @before_move is some(before) {
+  claim if old @before_move is some(before) and (old @winding).can_restore(before) {
     is_taken_back(before, old @winding, @winding) and @finger.kink() is none
   } else {
     identical(self, old self)

@@ -313,7 +313,7 @@ pub fn shoo_a_kink() {
 
 pub fn undo() {
   claim keeps_turns(old @toy.winding, @toy.winding)
-  claim if (old @toy).can_undo() and old @toy.before_move is some(before) {
+  claim if old @toy.before_move is some(before) and (old @toy.winding).can_restore(before) {
     is_taken_back(before, old @toy.winding, @toy.winding) and not @toy.can_undo()
   } else {
     identical(@toy, old @toy) and identical(@touching, old @touching)
