@@ -1,0 +1,58 @@
+# Reviews
+
+## 2027-01-09, at 494091b
+
+I played the built page in headless Chromium by mouse, touch and keys: Undo in the middle of a drag,
+after twirls and on a hanging cord, odd addresses, a reload just after solving, two tabs solving
+together, and storage that's blocked. I checked the call and each puzzle in 70 window sizes, and
+made 1,350 random inputs while watching the ledger. On the cord alone, 170 sessions of rough play
+with 434 Undos compared the picture's turns and kinks with the ledger. None of the spec's three
+rules broke, and no best time was lost.
+
+### Bugs
+
+Both are at 1280 by 800, on a freshly opened page.
+
+**1. If the key c is held down, Undo can't take the chase back.**
+
+- *Input:* open `?puzzle=1`. Hold c for two and a half seconds, so that it repeats, and the kinks go
+  off the end. Let go, press Undo, and wait five seconds.
+- *Right:* "2 kinks" and "3 coils reversed", at coils 39 to 41. One press of the key is one use of
+  Chase a kink, and Undo "puts back the kinks and the gold as they were just before the last move".
+- *Seen:* "0.1 coils reversed" for a moment, and then "No kinks", with Undo disabled. The move is
+  lost. If c is held for just one second, the gold comes back in the wrong place, at about coils 19
+  to 22.
+
+**2. A twirl that the cord refuses still takes gold off it.**
+
+- *Input:* in the call, press Pull straight, wait five seconds, press Chase a kink, and wait four.
+  Press Twirl right twelve times, wait five seconds, and press Undo. The turns are +6, with
+  "2 kinks" and "3 coils reversed", and they stay so. Twirl right is disabled, since the cord is at
+  its limit. Press the key d, or scroll one notch down.
+- *Right:* nothing changes, as with the disabled button. README.md says that the kinks stay "until
+  the cord is twirled or pulled afresh", and it has been neither.
+- *Seen:* the turns stay at +6, but within a second there are "No kinks", Twist has gone from +12.0
+  to +6.0, and Undo is disabled.
+- *Without Undo:* pull straight, drag the first kink until the gold just reaches the phone, and
+  drag back until it stalls at "1 kink" and "9 coils reversed". Let go, and press d. The turns stay
+  at −6, but there are now "2 kinks" and "5 coils reversed".
+
+### For the owner to decide
+
+- **Undo can be out of reach in a puzzle.** In puzzle 2, drag the first gold to the phone and back,
+  until there are "8 coils reversed". Press Chase a kink, and then twirl right four times. Undo is
+  disabled. README.md says to let it hang or twirl back, and How it works says to let it hang, but
+  the puzzle allows neither.
+- **A stalled chase keeps a puzzle from being solved, and nothing says why.** In puzzle 6, drag the
+  second gold to the receiver, leaving two or three coils, and press Chase a kink. It stalls with
+  gold at both ends, which is the goal, and twenty seconds later it's still unsolved. README.md does
+  count that finger as one on a kink.
+- **Chase a kink can take a lone kink to the further end.** In puzzle 8, lead the kink to coil 68,
+  and press it. The kink goes back toward the phone, undoing the player's work. README.md says "the
+  nearer end", which is true of the gold but not of the kink.
+- **A double click on Chase a kink is two moves.** In puzzle 1, with the clicks a fifth of a second
+  apart, Undo puts the gold at coils 35 to 37, and there's no way back to 39 to 41.
+- **Undo after a twirl doesn't bring back the same Twist and Braids,** as the ticket asks, since that
+  would change the turns in a held cord. README.md says so, and keeps the spec's rule.
+- **On a small phone, the bubble can cover a kink's label.** At 568 by 320, three seconds after Pull
+  straight in the call, "(A chair creaks.)" hides one, just as the advice says to drag a kink.
