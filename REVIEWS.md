@@ -56,3 +56,5 @@ Both are at 1280 by 800, on a freshly opened page.
   would change the turns in a held cord. README.md says so, and keeps the spec's rule.
 - **On a small phone, the bubble can cover a kink's label.** At 568 by 320, three seconds after Pull
   straight in the call, "(A chair creaks.)" hides one, just as the advice says to drag a kink.
+- **On a phone that's 280 wide,** at 280 by 653, Undo is below the foot of the screen. It was in
+  sight at every size that I tried from 320 wide up.
