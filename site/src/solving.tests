@@ -5,6 +5,7 @@ import ./camera { Camera }
 import ./cord { Cord }
 import ./finger
 import ./geometry { Spot }
+import ./paint/marks
 import ./picture { canvas, stage_of }
 import ./puzzle { Puzzle }
 import ./visit {
@@ -46,7 +47,11 @@ fn Player.pause(edit self, time: Duration) {
 
 fn Player.take_kink(edit self, index: Int) {
   place = finger.place_of(@twin.rod.path, @twin.winding.spiral.kinks()[index])
-  pixel = @view.to_stage(place)
+  @press_at(@view.to_stage(place))
+  @twin.touch(place, 5.0)
+}
+
+fn Player.press_at(edit self, pixel: Spot) {
   if @is_touch {
     @tab.finger_down(canvas, pixel.x, pixel.y)
   } else {
@@ -54,7 +59,6 @@ fn Player.take_kink(edit self, index: Int) {
     @tab.pointer_down()
   }
 
-  @twin.touch(place, 5.0)
   @is_dragging = true
 }
 
@@ -165,6 +169,52 @@ test "3 is solved by reversing more coils, with no turns at all" {
   expect tenths(shares(tab)[1]) >= 30
 }
 
+// In puzzle 3, drags the ring in the glass on to the receiver, and keeps the pointer down.
+fn dragging_from_the_glass() -> Player {
+  var player = either_player(:from_nothing)
+  player.press("Pull straight")
+  player.twin.carry_to(picture.pulled_twin(player.tab).goal)
+  player.pause(4s)
+  loupe = marks.loupe_for(player.twin, player.view) else panic("the view is far back")
+  player.press_at(loupe.camera.to_stage(finger.place_of(player.twin.rod.path, 12)))
+  player.move_to(player.twin.receiver())
+  player
+}
+
+// The frames are a tenth of a second apart.
+fn expect_solved_in_a_second(tab: BrowserTab) {
+  wait(800ms)
+  expect not is_solved(tab)
+  wait(300ms)
+  expect is_solved(tab)
+}
+
+test "3 is solved with a kink that was dropped on the receiver, and has stalled" {
+  set_time_limit(180s)
+  var player = dragging_from_the_glass()
+  tab = player.tab
+  player.let_go()
+  wait(3s)
+  expect strip(tab) == ["1 kink", "6 coils reversed"] and shares(tab)[0] == "+12.0"
+  expect not is_solved(tab)
+  player.press("Ends together")
+  expect becomes_true(8s, () => tenths(shares(tab)[1]) >= 30)
+  expect_solved_in_a_second(tab)
+  expect is_fixed_at(tab, "0")
+}
+
+test "3 isn't solved while the pointer holds a kink that has stalled" {
+  set_time_limit(180s)
+  var player = dragging_from_the_glass()
+  tab = player.tab
+  wait(3s)
+  tab.press("e")
+  wait(8s)
+  expect tenths(shares(tab)[1]) >= 30 and not is_solved(tab)
+  player.let_go()
+  expect_solved_in_a_second(tab)
+}
+
 test "4 isn't solved until the kink is let go, and then stays solved" {
   set_time_limit(180s)
   var player = either_player(:round_them_up)
@@ -230,6 +280,7 @@ test "5 stalls until it's let hang, and isn't solved until it's picked up" {
   player.press("Chase a kink")
   wait(5s)
   expect is_fixed_at(tab, "−24") and strip(tab) == ["1 kink", "6 coils reversed"]
+  expect not is_solved(tab)
   player.press("Let it hang")
   wait(20s)
   expect strip(tab) == ["No kinks"] and shares(tab)[0] == "0.0" and not is_solved(tab)
@@ -258,6 +309,21 @@ test "6 is solved by dragging one stretch to each end" {
   )
 
   expect strip(tab)[0] == "2 kinks" and is_solved(tab)
+}
+
+test "6 is solved a second after a chase stalls with gold at both ends" {
+  set_time_limit(180s)
+  var player = either_player(:gold_tips)
+  tab = player.tab
+  player.pause(3s)
+  player.take_kink(2)
+  player.lead(55, 78)
+  player.let_go()
+  expect 77 * 12 <= kinks(tab)[2] <= 78 * 12
+  player.press("Chase a kink")
+  expect becomes_true(5s, () => strip(tab) == ["2 kinks", "4 coils reversed"])
+  expect_solved_in_a_second(tab)
+  expect is_fixed_at(tab, "−20") and strip(tab) == ["2 kinks", "4 coils reversed"]
 }
 
 test "7 is solved by two pulls, with five twirls between them" {
