@@ -1,4 +1,8 @@
+import random
+
 import ./cord { at_ease, together }
+import ./finger
+import ./geometry { spot }
 import ./spiral { Coils, Spiral }
 
 const second = 240
@@ -74,4 +78,64 @@ test "a cord that's being watched moves just as any other does" {
   attempt.run(edit watched, 2 * second)
   other.run(2 * second)
   expect watched == other
+}
+
+// Returns whether a pointer is down afterward.
+fn fidget(edit cord: Cord, edit dice: random.Rng, is_down: Bool) -> Bool {
+  kinks = cord.winding.spiral.kinks()
+  match dice.below(10) {
+    0..=2 if not kinks.is_empty() => {
+      kink = kinks[dice.below(kinks.size)]
+      tip = [spot(0.0, -140.0), cord.receiver(), finger.place_of(cord.rod.path, 480)][dice.below(3)]
+      cord.take_kink(kink)
+      cord.steer_kink(kink, spot(900.0, 600.0), tip, 60.0)
+      return true
+    }
+    3 | 4 => {
+      cord.shoo_a_kink()
+      return false
+    }
+    5 => cord.twirl(if dice.below(2) == 0 { :left } else { :right })
+    6 => if cord.is_held() { cord.let_go() } else { cord.carry_to(at_ease) }
+    _ if is_down => {
+      cord.lift_finger()
+      return false
+    }
+    else => cord.carry_to(at_ease)
+  }
+
+  is_down
+}
+
+// The model watches from outside. It knows when its pointer is down, and sees if a kink shifts.
+test "in any play, a goal is solved a second after the player lets go and the kinks stop" {
+  set_time_limit(120s)
+  var dice = random.new(each(0..4)), solved_under_a_finger = 0
+  for puzzle in [Puzzle.twins, :gold_tips, :twins, :gold_tips] {
+    // There's too much gold at either end to be chased off a held cord.
+    gold = [(1, 9), (30, 31), (50, 51), (72, 80)].map(((first, last)) => Coils { first, last })
+    var cord = Cord.wound(Winding.holding(-44, Spiral.reversed_at(gold)))
+    var attempt = Attempt(puzzle), is_down = false, calm_ticks = 0
+    for _ in 0..12 {
+      is_down = fidget(edit cord, edit dice, is_down)
+      attempt.notice(cord)
+      for _ in 0..=dice.below(3 * second) {
+        (has_kink, spiral) = (cord.finger.kink() is not none, copy cord.winding.spiral)
+        attempt.run(edit cord, 1)
+        is_calm = cord.is_held()
+          and cord.winding.lag() == 0
+          and not (has_kink and (is_down or cord.winding.spiral != spiral))
+          and puzzle.is_met_by(cord.winding)
+        calm_ticks = if is_calm { calm_ticks + 1 } else { 0 }
+        expect if attempt.is_solved() { calm_ticks >= second } else { calm_ticks <= second }
+        if attempt.is_solved() {
+          if has_kink { solved_under_a_finger += 1 }
+          attempt = Attempt(puzzle)
+          calm_ticks = 0
+        }
+      }
+    }
+  }
+
+  expect solved_under_a_finger > 0
 }
