@@ -70,17 +70,19 @@ pub fn Attempt.spend_twirl(edit self, winding: Winding, hand: Hand) -> Bool {
   true
 }
 
-// The cord meets the goal, with the receiver held and caught up, and no finger on a kink.
+// The cord meets the goal, with the receiver held and caught up. No pointer is holding a kink, and
+// no finger is still moving one by itself.
 fn is_resting_on_goal(puzzle: Puzzle, cord: Cord) -> Bool {
   claim result
     == (cord.winding.grip is :held(turns)
       and cord.winding.is_held_at(turns)
-      and cord.finger is :away | :hooking(_, _)
+      and cord.finger is not :chasing(_, _)
+      and (cord.finger is not :shooing(_, _) or cord.finger.is_stalled(cord.winding))
       and puzzle.is_met_by(cord.winding))
 
   cord.is_held()
     and cord.winding.lag() == 0
-    and cord.finger.kink() is none
+    and (cord.finger.kink() is none or cord.finger.is_stalled(cord.winding))
     and puzzle.is_met_by(cord.winding)
 }
 

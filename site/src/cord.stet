@@ -299,6 +299,11 @@ pub fn Cord.tick(edit self) {
     @before_move == old @before_move and @before_touch == old @before_touch
   }
 
+  // With the receiver at rest, a finger that's going by itself shifts its kink unless it's stalled.
+  claim if old @finger is :shooing(_, _) and old @is_held() and old @winding.lag() == 0 {
+    (@winding.spiral == old @winding.spiral) == (old @finger).is_stalled(old @winding)
+  }
+
   torque = elastic.torque(in_turns(@winding.twist))
   @move_hand()
   @turn_receiver(torque)

@@ -58,6 +58,11 @@ pub fn Finger.kink(self) -> Int? {
   }
 }
 
+// It's going by itself, but has to wait until the cord can take more twist.
+pub fn Finger.is_stalled(self, winding: Winding) -> Bool {
+  self is :shooing(kink, way) and kinking.is_blocked(winding, kink, way)
+}
+
 pub fn Finger.move_to(edit self, tip: Spot) {
   match self {
     :hooking(node, _) => self = :hooking(node, tip)

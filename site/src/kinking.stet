@@ -60,6 +60,17 @@ pub fn reversed_beside(winding: Winding, kink: Int) -> Stretch {
   winding.spiral.stretch_at(if winding.spiral.hands[kink] == :left { kink } else { kink - 1 })
 }
 
+// Whether pushing a kink this way would add to the twist of a cord that can take no more.
+pub fn is_blocked(winding: Winding, kink: Int, way: Way) -> Bool {
+  claim if result { (winding.twist + winding.writhe).abs() >= 12 * one_turn }
+
+  stretch = reversed_beside(winding, kink)
+  (has_start, has_end) = (stretch.from > 0, stretch.to < piece_count)
+  if has_start == has_end { return false }
+  is_growing = has_end == (way == :to_receiver)
+  (if is_growing { winding.strain() } else { -winding.strain() }) >= most_strain
+}
+
 // Pushes a kink along by one piece, and returns where it has got to.
 //
 // If the reversed stretch has a kink at its other end, that one comes too, and the twist doesn't
@@ -68,15 +79,9 @@ pub fn push(edit winding: Winding, kink: Int, way: Way) -> Int {
   require 0 < kink < piece_count
   claim has_same_turns(winding, old winding)
 
+  if is_blocked(winding, kink, way) { return kink }
   stretch = reversed_beside(winding, kink)
   (has_start, has_end) = (stretch.from > 0, stretch.to < piece_count)
-  if has_start != has_end {
-    is_growing = has_end == (way == :to_receiver)
-    if (if is_growing { winding.strain() } else { -winding.strain() }) >= most_strain {
-      return kink
-    }
-  }
-
   if way == :to_receiver {
     if has_start { winding.wind(stretch.from, :right) }
     if has_end { winding.wind(stretch.to, :left) }
