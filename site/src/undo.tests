@@ -6,8 +6,8 @@ import ./geometry { spot }
 import ./picture { canvas, stage_of }
 import ./puzzle { Puzzle }
 import ./visit {
-  choose, click_times, is_fixed_at, kinks, open, open_on_touch_screen, shares, solved_in, strip,
-  tenths, timer, total,
+  choose, click_times, hold, is_fixed_at, kinks, open, open_on_touch_screen, shares, solved_in,
+  strip, tenths, timer, total,
 }
 
 with test_tabs
@@ -65,6 +65,34 @@ test "the key u goes back one move only, and spends no twirl" {
     expect strip(tab) == ["2 kinks", "3 coils reversed"] and is_gold_only_at(tab, 50, 52)
     expect strain(tab) == 20 and tab.is_visible("4 twirls left")
   }
+}
+
+test "Undo takes back the whole of a press of c that's held until it repeats" {
+  set_time_limit(120s)
+  tab = open("/?puzzle=1")
+  hold(tab, "c", each(1s, 2500ms))
+  undo(tab)
+  expect strip(tab) == ["2 kinks", "3 coils reversed"] and is_gold_only_at(tab, 39, 41)
+}
+
+test "c chases only the first gold, however long it's held" {
+  set_time_limit(120s)
+  tab = open("/?puzzle=4")
+  before = kinks(tab)
+  hold(tab, "c", 5s)
+  expect strip(tab) == ["4 kinks", "4 coils reversed"] and kinks(tab) == before[2..]
+  undo(tab)
+  expect kinks(tab) == before
+}
+
+test "two presses of c are two moves" {
+  set_time_limit(120s)
+  tab = open("/?puzzle=4")
+  before = kinks(tab)
+  for _ in 0..2 { hold(tab, "c", 3s) }
+  expect kinks(tab) == before[4..]
+  undo(tab)
+  expect kinks(tab) == before[2..]
 }
 
 test "Undo ends a chase that has stalled" {

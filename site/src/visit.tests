@@ -62,3 +62,15 @@ pub fn choose(tab: BrowserTab, puzzle: Int) {
   tab.click("Puzzles")
   tab.click(css(".puzzle-list li:nth-child({puzzle}) button"))
 }
+
+// Holds a key down for this long. As on most keyboards, it starts to repeat after half a second.
+pub fn hold(tab: BrowserTab, key: Str, time: Duration) {
+  tab.key_down(key)
+  wait(500ms)
+  for _ in 5..time.ms() / 100 {
+    tab.key_repeat(key)
+    wait(100ms)
+  }
+
+  tab.key_up(key)
+}
