@@ -64,9 +64,7 @@ view Page() {
 
   fn press(event: KeyEvent) {
     action = @keys.press(event, commands.all) else return
-
-    // A key that's held down would drop the receiver and snatch it back, over and over.
-    if not (event.repeat and action == :hang) { commands.run(action) }
+    commands.run(action, event.repeat)
   }
 
   <main class="dark" class.puzzling={play.puzzle is not none} on.keydown={press(event)}>

@@ -28,7 +28,7 @@ pub const all: List<Command<Action>> = [
   Command { id: :nudge(0, 1), label: "Carry it down", keys: "down" },
 ]
 
-pub fn run(action: Action) {
+pub fn run(action: Action, is_repeat: Bool) {
   claim before play.twirl(hand) {
     action == if hand == :left { :twirl_left } else { :twirl_right }
   }
@@ -37,6 +37,14 @@ pub fn run(action: Action) {
   claim before play.hang_or_pick_up() { action == :hang }
   claim before play.undo() { action == :undo }
 
+  // However long its key is held, one press starts one move, or drops the receiver once.
+  claim if is_repeat {
+    play.shoo_a_kink never called and play.hang_or_pick_up never called
+  }
+
+  claim if action == :chase and not is_repeat { play.shoo_a_kink.calls.size == 1 }
+
+  if is_repeat and action == :hang { return }
   match action {
     :twirl_left => play.twirl(:left)
     :twirl_right => play.twirl(:right)
