@@ -44,7 +44,7 @@ pub fn run(action: Action, is_repeat: Bool) {
 
   claim if action == :chase and not is_repeat { play.shoo_a_kink.calls.size == 1 }
 
-  if is_repeat and action == :hang { return }
+  if is_repeat and action is :chase | :hang { return }
   match action {
     :twirl_left => play.twirl(:left)
     :twirl_right => play.twirl(:right)
