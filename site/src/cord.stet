@@ -184,6 +184,9 @@ pub fn Cord.carry_to(edit self, place: Spot) {
 pub fn Cord.twirl(edit self, hand: Hand) {
   claim is_twirled(old @winding, @winding, hand)
 
+  // One that's refused leaves no trace, and so can't change what the cord does later.
+  claim if @winding.grip == old @winding.grip { identical(self, old self) }
+
   @winding.twirl(hand)
   @is_smoothed = false
 }

@@ -220,6 +220,7 @@ const notch = 90.0
 pub fn turn_wheel(travel: F64) {
   claim keeps_turns(old @toy.winding, @toy.winding)
     or any hand: Hand { is_twirled(old @toy.winding, @toy.winding, hand) }
+  claim if @toy.winding.grip == old @toy.winding.grip { identical(@toy, old @toy) }
 
   // Whatever came before it, a whole notch twirls a receiver that's at rest, and its own way.
   claim if travel.abs() >= notch and old @toy.winding.lag() == 0 and allows_twirls(old @attempt) {
@@ -250,6 +251,9 @@ pub fn twirl(hand: Hand) {
   claim if is_within_limits(old @attempt, old @toy.winding) {
     is_within_limits(@attempt, @toy.winding)
   }
+
+  // Whatever it's refused for, a twirl that doesn't move the hand leaves the whole cord alone.
+  claim if @toy.winding.grip == old @toy.winding.grip { identical(@toy, old @toy) }
 
   // In a puzzle, a twirl costs one just when it moves the hand.
   claim if old @attempt is some(before) {
