@@ -187,6 +187,7 @@ pub fn Cord.twirl(edit self, hand: Hand) {
   // One that's refused leaves no trace, and so can't change what the cord does later.
   claim if @winding.grip == old @winding.grip { identical(self, old self) }
 
+  if not @winding.can_twirl(hand) { return }
   @winding.twirl(hand)
   @is_smoothed = false
 }
