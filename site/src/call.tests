@@ -1,7 +1,9 @@
 import ./cord { reach, together }
 import ./finger
 import ./geometry { spot }
+import ./spiral { Spiral }
 import ./tangles
+import ./winding { Winding }
 
 fn pass(edit call: Call, edit cord: Cord, seconds: Int) {
   for _ in 0..10 * seconds {
@@ -44,6 +46,36 @@ test "kinks that are twirled away, or thrown out with their cord, weren't chased
 
   pass(edit call, edit cord, 3)
   expect cord.winding.spiral.kinks().is_empty() and call.done == [:kink]
+}
+
+// A straight cord whose only gold is a few pieces, which a finger has left there.
+fn left_with_gold(from: Int, to: Int) -> Cord {
+  var winding = Winding.holding(-6, Spiral())
+  for piece in from..to { winding.wind(piece, :left) }
+  var cord = Cord.wound(winding)
+  cord.take_kink(cord.winding.spiral.kinks()[0])
+  cord.carry_to(spot(reach, 0.0))
+  cord.run(3 * 240)
+  cord.lift_finger()
+  cord
+}
+
+fn pass_a_second(edit call: Call, edit cord: Cord, frames: Int) {
+  for _ in 0..frames {
+    cord.run(240 / frames)
+    call.watch(cord, 1.0 / F64(frames))
+  }
+}
+
+test "chasing off the last of the gold counts, at a steady 60 frames a second or a steady 10" {
+  (pieces, tenths) = each((3, 3), (1, 1))
+  var call = Call(), cord = left_with_gold(0, pieces)
+  pass(edit call, edit cord, 2)
+  expect cord.winding.reversed_coils() == tenths and call.done == [:kink]
+  cord.shoo_a_kink()
+  pass_a_second(edit call, edit cord, each(60, 10))
+  expect cord.winding.reversed_coils() == 0 and call.done == [:kink, :chase]
+  expect call.advice(cord) == "Now let it hang."
 }
 
 test "dangling counts only if there was twist, and it's left to unwind" {

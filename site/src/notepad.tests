@@ -1,6 +1,7 @@
 import test_tabs { BrowserTab, becomes_true, css, role, wait }
 
-import ./visit { click_times, is_inside, open, shares, total }
+import ./picture { point }
+import ./visit { click_times, is_inside, kinks, open, shares, strip, total }
 
 with test_tabs
 
@@ -46,6 +47,48 @@ test "following the advice ticks off the whole notepad, and somebody finally spe
   expect is_heard(tab, "“So—” you both say.") and total(tab) == "0" and ticked(tab).size == 6
   expect is_heard(tab, "“No, you.”") and is_heard(tab, "…")
   expect advice(tab) == "They’re still there. Press Puzzles for eight more things to try."
+}
+
+// Pulls the cord straight, and drags its second kink until only this many pieces of gold are left.
+fn open_with_a_sliver(pieces: Int) -> BrowserTab {
+  tab = open()
+  pixels = picture.pull_straight(tab)
+  point(tab, pixels[kinks(tab)[1]])
+  tab.pointer_down()
+  point(tab, pixels[12])
+  wait(2s)
+
+  // The last coil is taken in steps that are shorter than a piece.
+  var tip = pixels[12]
+  while kinks(tab)[0] > pieces {
+    tip += (pixels[0] - pixels[12]) / 20.0
+    point(tab, tip)
+    wait(100ms)
+  }
+
+  tab.pointer_up()
+  wait(2s)
+  tab
+}
+
+// Here a click is followed by a frame that takes no time, so call.tests has the steady frames.
+test "chasing off the last of the gold is ticked" {
+  set_time_limit(180s)
+  (pieces, coils) = each((3, "0.3"), (1, "0.1"))
+  tab = open_with_a_sliver(pieces)
+  expect strip(tab) == ["1 kink", "{coils} coils reversed"] and ticked(tab).size == 1
+  tab.click("Chase a kink")
+  wait(300ms)
+  expect strip(tab) == ["No kinks"] and advice(tab) == "Now let it hang."
+  expect ticked(tab) == ["Pull it until it kinks", "Chase the kinks off the end"]
+}
+
+test "the last of the gold isn't ticked as chased if it springs back by itself" {
+  set_time_limit(120s)
+  tab = open_with_a_sliver(3)
+  tab.click("Ends together")
+  wait(2s)
+  expect strip(tab) == ["No kinks"] and ticked(tab) == ["Pull it until it kinks"]
 }
 
 test "the timer counts the call, and a new cord keeps it and the notepad" {
