@@ -1,7 +1,7 @@
 import ./cord { reach, together }
 import ./finger
 import ./geometry { spot }
-import ./spiral { Spiral }
+import ./spiral { Spiral, piece_count }
 import ./tangles
 import ./winding { Winding }
 
@@ -61,8 +61,8 @@ fn left_with_gold(from: Int, to: Int) -> Cord {
 }
 
 fn pass_a_second(edit call: Call, edit cord: Cord, frames: Int) {
-  for _ in 0..frames {
-    cord.run(240 / frames)
+  for frame in 0..frames {
+    cord.run(240 * (frame + 1) / frames - 240 * frame / frames)
     call.watch(cord, 1.0 / F64(frames))
   }
 }
@@ -76,6 +76,41 @@ test "chasing off the last of the gold counts, at a steady 60 frames a second or
   pass_a_second(edit call, edit cord, each(60, 10))
   expect cord.winding.reversed_coils() == 0 and call.done == [:kink, :chase]
   expect call.advice(cord) == "Now let it hang."
+}
+
+// Anything longer wouldn't spring back.
+type Sliver = Int where 1 <= it <= 8
+type FramesASecond = Int where 10 <= it <= 240
+type Riddance = button | drag | drop_from_glass | slack
+
+test "gold that goes is ticked as chased just when a finger took it off, at any frame rate" (
+  pieces: Sliver,
+  is_at_phone: Bool,
+  frames: FramesASecond,
+  how: Riddance,
+) {
+  from = if is_at_phone { 0 } else { piece_count - pieces }
+  var call = Call(), cord = left_with_gold(from, from + pieces)
+  pass(edit call, edit cord, 2)
+  kink = cord.winding.spiral.kinks()[0]
+  end = if is_at_phone { spot(-20.0, -140.0) } else { cord.receiver() }
+  match how {
+    :button => cord.shoo_a_kink()
+    :drag => {
+      cord.touch(finger.place_of(cord.rod.path, kink), 5.0)
+      cord.move_finger(end)
+    }
+    :drop_from_glass => {
+      cord.take_kink(kink)
+      cord.steer_kink(kink, spot(900.0, 300.0), end, 60.0)
+      cord.lift_finger()
+    }
+    :slack => cord.carry_to(together)
+  }
+
+  for _ in 0..2 { pass_a_second(edit call, edit cord, frames) }
+  expect cord.winding.reversed_coils() == 0
+  expect call.done.has(:chase) == (how != :slack)
 }
 
 test "dangling counts only if there was twist, and it's left to unwind" {
