@@ -27,7 +27,6 @@ pub type Call {
 
 // What has been done to this cord. A new one starts afresh, so swapping cords ticks nothing off.
 data History {
-  chased_at: F64? = none,
   // The cord was strained when it was last in the hand, or has been since.
   is_wound_up: Bool = false,
   was_spoiled: Bool = false,
@@ -63,7 +62,6 @@ fn Call.listen(edit self, seconds: F64) {
 }
 
 fn Call.remember(edit self, cord: Cord) {
-  if cord.finger.kink() is not none { @history.chased_at = @seconds }
   @history.is_wound_up = is_strained(cord) or @is_unwinding(cord)
   if is_strained(cord) or reversed_pieces(cord) > 0 { @history.was_spoiled = true }
 }
@@ -76,8 +74,7 @@ fn reversed_pieces(cord: Cord) -> Int { cord.winding.spiral.left_count() }
 fn Call.is_achieved(self, pastime: Pastime, cord: Cord) -> Bool {
   match pastime {
     :kink => not cord.winding.spiral.kinks().is_empty()
-    :chase =>
-      reversed_pieces(cord) == 0 and @history.chased_at is some(then) and @seconds - then < 1.0
+    :chase => reversed_pieces(cord) == 0 and cord.was_just_chased()
     :dangle => @is_unwinding(cord) and cord.winding.strain().abs() < one_turn / 3
     :braid => cord.winding.tally().braids >= 30
     :reverse_coils => reversed_pieces(cord) >= 10 * pieces_per_coil

@@ -7,7 +7,7 @@ import ./finger { Finger }
 import ./geometry { Spot, Vector, limited, spot, vector }
 import ./kinking { Way }
 import ./path { Path, is_safe_step }
-import ./rod { Load, Rod, tick_seconds }
+import ./rod { Load, Rod, tick_seconds, ticks_per_second }
 import ./spiral { Hand, Piece, coil_count, piece_count, pieces_per_coil }
 import ./winding { Winding, one_turn }
 
@@ -47,6 +47,8 @@ pub type Cord {
   // A cord that a finger has smoothed won't kink again until it's twirled, or pulled afresh.
   pub readonly is_smoothed: Bool = false,
   ticks: Int = 0,
+  // The last tick that had a finger on a kink. One can come and go between two frames.
+  chased_at: Int? = none,
   // How this cord was wound just before its last move, which is what Undo goes back to.
   pub readonly before_move: Winding? = none,
   // How it was wound when a finger last took a kink, until that finger shifts one and makes a move.
@@ -255,6 +257,10 @@ pub fn Cord.lift_finger(edit self) {
 
 pub fn Cord.shoo_a_kink(edit self) { @put_finger(finger.shooing(@winding)) }
 
+pub fn Cord.was_just_chased(self) -> Bool {
+  @chased_at is some(then) and @ticks - then < ticks_per_second
+}
+
 pub fn Cord.can_undo(self) -> Bool {
   @before_move is some(before) and @winding.can_restore(before)
 }
@@ -349,6 +355,7 @@ fn Cord.rewind_spiral(edit self) {
       @before_move = @before_touch.take()
     }
 
+    @chased_at = @ticks
     @is_smoothed = true
     return
   }
