@@ -65,6 +65,8 @@ h1, h2, p { margin: 0 }
 
 .to-puzzles {
   grid-area: puzzles;
+  /* This keeps its foot above the padding of the buttons below. */
+  position: relative;
   align-self: center;
   height: 2.25rem;
   min-height: 0;
@@ -110,17 +112,18 @@ aside footer button { color: var(--dim) }
 .help b { color: var(--gold) }
 .help .shortcuts { display: block; columns: 14rem; column-gap: 2rem }
 
-@media (max-width: 1150px) {
+/* Windows are measured in ems, here and in the other sheets, since larger text needs more room. */
+@media (width <= 71.875em) {
   .controls button { flex-direction: column; gap: 0.1rem; min-height: 3.25rem; padding-inline: 0.2rem; font-size: 0.8rem }
 }
 
-@media (max-height: 740px) {
+@media (height <= 46.25em) {
   .masthead { padding-block: 0.6rem }
   aside { gap: 0.6rem }
 }
 
 /* Where there's room, a puzzle goes by the ledger, as the notepad does. */
-@media (min-width: 821px) and (min-height: 620px) {
+@media (width > 51.25em) and (height >= 38.75em) {
   main.puzzling {
     grid-template:
       "stage masthead" auto
@@ -131,7 +134,7 @@ aside footer button { color: var(--dim) }
   }
 }
 
-@media (max-width: 820px) {
+@media (width <= 51.25em) {
   main {
     /* The stage leaves room for everything down to the buttons. */
     grid-template:
@@ -163,14 +166,14 @@ aside footer button { color: var(--dim) }
 }
 
 /* A puzzle needs more room than the advice, and takes it from the subtitle and the stage. */
-@media (max-width: 820px) {
+@media (width <= 51.25em) {
   main.puzzling { grid-template-rows: auto max(min(60svh, 100svh - 19.25rem), 10rem) }
   .puzzling .masthead p { display: none }
   .puzzling .controls { padding-top: 0.4rem }
 }
 
 /* A small phone on its side is short, so the buttons take one row and the summary goes by the title. */
-@media (min-width: 480px) and (max-width: 820px) and (max-height: 560px) {
+@media (width >= 30em) and (width <= 51.25em) and (height <= 35em) {
   main {
     grid-template:
       "masthead summary summary"
@@ -197,7 +200,7 @@ aside footer button { color: var(--dim) }
   .controls button { flex-direction: column; gap: 0.1rem }
 }
 
-@media (max-width: 400px) {
+@media (width <= 25em) {
   .controls { gap: 0.35rem; padding-inline: 0.5rem }
   .controls button { font-size: 0.75rem }
   .to-puzzles { margin-right: 0.5rem; padding-inline: 0.5rem; font-size: 0.8rem }
@@ -205,6 +208,12 @@ aside footer button { color: var(--dim) }
 }
 
 /* There's no room here for an icon beside its label. */
-@media (max-width: 479px) {
+@media (width < 30em) {
   .controls button { flex-direction: column; gap: 0.1rem }
+}
+
+/* Large text leaves a phone with less room than the narrowest has otherwise, so rows wrap. */
+@media (320px <= width < 20em) {
+  .controls button:nth-child(n) { flex-basis: 30% }
+  aside footer { flex-wrap: wrap }
 }

@@ -57,9 +57,14 @@ function draw(least, most) {
   return least + (seed % (most - least + 1));
 }
 
-const windows = () => [
+const windows = (text) => [
   [1280, 800], [1280, 700], [1200, 800], [850, 800], [821, 800], [390, 800], [320, 640],
   [320, 320], [1400, 320], [1400, 1000],
+  // A layout has the least room just past the width at which it begins.
+  ...[20, 25, 30, 51.25, 71.875]
+    .flatMap((ems) => [Math.ceil(ems * text), Math.floor(ems * text) + 1])
+    .filter((width) => width <= 1400)
+    .flatMap((width) => [[width, 480], [width, 1000]]),
   ...Array.from({ length: 15 }, () => [draw(320, 1400), draw(320, 1000)]),
 ];
 
@@ -75,7 +80,7 @@ await withTab(async (tab) => {
     if (scene === "a solved puzzle") assert.ok(await tab.run(() => !!document.querySelector(".result button")));
     for (let text = 16; text <= 24; text++) {
       await tab.send("Page.setFontSizes", { fontSizes: { standard: text } });
-      for (const [width, height] of windows()) {
+      for (const [width, height] of windows(text)) {
         await tab.resize(width, height);
         const found = await tab.run(faultsOf, text);
         faults.push(...found.map((fault) => `${scene}, ${text}-pixel text, ${width} by ${height}: ${fault}`));

@@ -55,6 +55,13 @@ circle { fill: none; stroke: var(--cream); stroke-width: 6 }
 .summary dd { font-size: 1.1rem; font-weight: 600 }
 .summary .turns { border-right: 1px solid #27535a }
 
-@media (max-width: 820px) {
+@media (width <= 51.25em) {
   .summary { display: grid }
+}
+
+/* This is a phone with large text. */
+@media (320px <= width < 20em) {
+  .ledger { padding-inline: 0.5rem }
+  h2, .summary dt { white-space: normal }
+  .summary { align-items: end }
 }

@@ -89,11 +89,11 @@ li {
 
 .leftward .bubble { border-radius: 1rem 1rem 0.1rem 1rem }
 
-@media (max-height: 740px) {
+@media (height <= 46.25em) {
   li { padding: 0.12rem 0 }
 }
 
-@media (max-width: 820px) {
+@media (width <= 51.25em) {
   .advice { display: grid; place-items: center; min-height: 2.9rem; padding-top: 0.4rem; font-size: 0.92rem; line-height: 1.25 }
   .bubble { font-size: 0.9rem }
 }

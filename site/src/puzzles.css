@@ -76,7 +76,7 @@ small { grid-column: 1; color: var(--dim) }
 .result p { white-space: nowrap; padding: 0.55rem 0.75rem; font: italic 700 1.1rem/1.25 var(--font-heading) }
 .result :global(button) { margin: 0.25rem 0.25rem 0.25rem 0; border: 0; background: var(--night); color: var(--cream); pointer-events: auto }
 
-@media (min-width: 821px) and (min-height: 620px) {
+@media (width > 51.25em) and (height >= 38.75em) {
   .brief {
     gap: 0.7rem;
     margin: 0 1.25rem 1rem;
@@ -95,14 +95,23 @@ small { grid-column: 1; color: var(--dim) }
 }
 
 /* On a small phone on its side, it's beside the stage. */
-@media (min-width: 480px) and (max-width: 820px) and (max-height: 560px) {
+@media (width >= 30em) and (width <= 51.25em) and (height <= 35em) {
   .brief { align-content: space-between; margin: 0 0.4rem }
   .words { grid-template-columns: 1fr; gap: 0.15rem }
   .goal { order: 0 }
   .actions { display: grid; grid-template-columns: auto auto }
 }
 
-@media (max-width: 400px) {
+@media (width <= 25em) {
   .brief { margin-inline: 0.5rem; padding-inline: 0.35rem }
   .actions > :global(button) { padding-inline: 0.2rem; font-size: 0.75rem }
+}
+
+/* This is a phone with large text. */
+@media (320px <= width < 20em) {
+  .words { grid-template-columns: 1fr }
+  .actions { display: grid; grid-template-columns: auto auto }
+  .result { flex-direction: column }
+  .result p { padding-block: 0.25rem 0 }
+  .result :global(button) { margin-left: 0.25rem }
 }
