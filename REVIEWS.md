@@ -1,5 +1,8 @@
 # Reviews
 
+The five bugs below have since been fixed, and so has the stalled chase. README.md says what holds
+today, and gives the limits that the owner chose to keep.
+
 ## 2027-01-09, at 494091b
 
 I played the built page in headless Chromium by mouse, touch and keys: Undo in the middle of a drag,
