@@ -2,7 +2,7 @@
 import test_tabs { css, wait }
 
 import ./commands
-import ./visit { hold, kinks, open, total }
+import ./visit { hold, is_fixed_at, kinks, open, total }
 
 with test_tabs
 
@@ -46,4 +46,14 @@ test "d twirls again at each of three repeats" {
   hold(tab, "d", 800ms)
   wait(1s)
   expect total(tab) == "−2"
+}
+
+test "an arrow key picks up a hanging receiver" {
+  set_time_limit(120s)
+  tab = open()
+  tab.click("Let it hang")
+  wait(15s)
+  tab.press("right")
+  wait(3s)
+  expect is_fixed_at(tab, "0") and tab.is_visible("Let it hang")
 }

@@ -114,6 +114,36 @@ test "the list gives each puzzle's goal, and choosing one starts it" {
   expect tab.texts(css("[aria-current] b")) == ["1. Hidden braid"]
 }
 
+test "choosing the puzzle that's being played starts it again" {
+  set_time_limit(120s)
+  tab = open("/?puzzle=2")
+  tab.click("Twirl right")
+  tab.click("Chase a kink")
+  wait(10s)
+  expect is_fixed_at(tab, "−3") and strip(tab)[0] == "2 kinks" and tab.is_visible("3 twirls left")
+  choose(tab, 2)
+  expect is_fixed_at(tab, "−4") and strip(tab) == ["4 kinks", "5 coils reversed"]
+  expect tab.is_visible("4 twirls left") and timer(tab) == "On hold 0:00"
+  expect tab.is_disabled("Undo")
+}
+
+test "a solved puzzle keeps its limits and its time, and the help leads back to it" {
+  set_time_limit(120s)
+  tab = open("/?puzzle=1")
+  for button in ["Chase a kink", "Ends together"] {
+    tab.click(button)
+    wait(5s)
+  }
+
+  result = visit.solved_in(tab) else panic("it isn't solved")
+  for key in ["a", "h", "s"] { tab.press(key) }
+  wait(5s)
+  expect is_fixed_at(tab, "−6") and strip(tab) == ["2 kinks", "3 coils reversed"]
+  expect visit.solved_in(tab) == result
+  tab.click("How it works")
+  expect tab.texts(css("dialog footer button")) == ["Back to the puzzle"]
+}
+
 test "leaving brings back the call's cord, notepad and timer, however many puzzles came between" {
   set_time_limit(120s)
   tab = open()

@@ -38,3 +38,13 @@ test "after part of a scroll either way, a twirl takes 90 in one direction, and 
     }
   }
 }
+
+test "New cord doesn't forget part of a scroll" {
+  set_time_limit(90s)
+  tab = open()
+  tab.scroll_by(canvas, 0.0, 60.0)
+  tab.click("New cord")
+  tab.scroll_by(canvas, 0.0, 60.0)
+  wait(2s)
+  expect total(tab) == "+1"
+}
