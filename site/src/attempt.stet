@@ -76,8 +76,8 @@ fn is_resting_on_goal(puzzle: Puzzle, cord: Cord) -> Bool {
   claim result
     == (cord.winding.grip is :held(turns)
       and cord.winding.is_held_at(turns)
-      and cord.finger is not :chasing(_, _)
-      and (cord.finger is not :shooing(_, _) or cord.finger.is_stalled(cord.winding))
+      and cord.finger is not :dragging_kink(_, _)
+      and (cord.finger is not :chasing(_, _) or cord.finger.is_stalled(cord.winding))
       and puzzle.is_met_by(cord.winding))
 
   cord.is_held()

@@ -17,7 +17,7 @@ test "a goal has to hold for a whole second, and then the timer stops" {
   attempt.run(edit cord, 1)
   expect attempt.is_solved() and attempt.seconds() == 1
 
-  cord.shoo_a_kink()
+  cord.chase_a_kink()
   attempt.run(edit cord, 5 * second)
   expect cord.winding.spiral.kinks().size == 2
   expect attempt.is_solved() and attempt.seconds() == 1
@@ -56,12 +56,12 @@ test "a drop, a twirl or a finger on a kink starts the second again, however bri
   expect attempt.is_solved()
 }
 
-test "carrying the receiver, or hooking the cord, doesn't break the second" {
+test "carrying the receiver, or dragging the cord, doesn't break the second" {
   var attempt = Attempt(:twins), cord = four_kinks()
   cord.carry_to(together)
   cord.touch(cord.rod.path.place(9).xy(), 5.0)
   attempt.run(edit cord, second + 1)
-  expect cord.finger is :hooking(_, _) and attempt.is_solved()
+  expect cord.finger is :dragging_cord(_, _) and attempt.is_solved()
 }
 
 test "a twirl either way spends one, and one that the cord refuses costs nothing" {
@@ -92,7 +92,7 @@ fn fidget(edit cord: Cord, edit dice: random.Rng, is_down: Bool) -> Bool {
       return true
     }
     3 | 4 => {
-      cord.shoo_a_kink()
+      cord.chase_a_kink()
       return false
     }
     5 => cord.twirl(if dice.below(2) == 0 { :left } else { :right })

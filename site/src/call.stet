@@ -74,7 +74,7 @@ fn reversed_pieces(cord: Cord) -> Int { cord.winding.spiral.left_count() }
 fn Call.is_achieved(self, pastime: Pastime, cord: Cord) -> Bool {
   match pastime {
     :kink => not cord.winding.spiral.kinks().is_empty()
-    :chase => reversed_pieces(cord) == 0 and cord.was_just_chased()
+    :chase => reversed_pieces(cord) == 0 and cord.just_had_finger_on_kink()
     :dangle => @is_unwinding(cord) and cord.winding.strain().abs() < one_turn / 3
     :braid => cord.winding.tally().braids >= 30
     :reverse_coils => reversed_pieces(cord) >= 10 * pieces_per_coil

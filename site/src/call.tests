@@ -38,7 +38,7 @@ test "kinks that are twirled away, or thrown out with their cord, weren't chased
   if each(true, false) {
     twirl(edit cord, 6)
   } else {
-    cord.shoo_a_kink()
+    cord.chase_a_kink()
     call.watch(cord, 0.1)
     cord = Cord()
     call.change_cord()
@@ -72,7 +72,7 @@ test "chasing off the last of the gold counts, at a steady 60 frames a second or
   var call = Call(), cord = left_with_gold(0, pieces)
   pass(edit call, edit cord, 2)
   expect cord.winding.reversed_coils() == tenths and call.done == [:kink]
-  cord.shoo_a_kink()
+  cord.chase_a_kink()
   pass_a_second(edit call, edit cord, each(60, 10))
   expect cord.winding.reversed_coils() == 0 and call.done == [:kink, :chase]
   expect call.advice(cord) == "Now let it hang."
@@ -95,7 +95,7 @@ test "gold that goes is ticked as chased just when a finger took it off, at any 
   kink = cord.winding.spiral.kinks()[0]
   end = if is_at_phone { spot(-20.0, -140.0) } else { cord.receiver() }
   match how {
-    :button => cord.shoo_a_kink()
+    :button => cord.chase_a_kink()
     :drag => {
       cord.touch(finger.place_of(cord.rod.path, kink), 5.0)
       cord.move_finger(end)
@@ -154,7 +154,7 @@ test "a straight cord that's been smoothed and can't be twirled left has to be p
   twirl(edit cord, -12)
   cord.carry_to(spot(reach, 0.0))
   pass(edit call, edit cord, 6)
-  cord.shoo_a_kink()
+  cord.chase_a_kink()
   pass(edit call, edit cord, 5)
   expect cord.winding.spiral.kinks().is_empty() and not cord.winding.can_twirl(:left)
   expect call.advice(cord)
@@ -177,7 +177,7 @@ test "a cord that's too twisted for its kink to be chased off is left hanging un
     pass(edit call, edit cord, 4)
   }
 
-  cord.shoo_a_kink()
+  cord.chase_a_kink()
   pass(edit call, edit cord, 4)
   expect call.advice(cord) == "The cord can’t take any more twist. Let it hang for a while."
   cord.let_go()

@@ -39,10 +39,10 @@ pub fn run(action: Action, is_repeat: Bool) {
 
   // However long its key is held, one press starts one move, or drops the receiver once.
   claim if is_repeat {
-    play.shoo_a_kink never called and play.hang_or_pick_up never called
+    play.chase_a_kink never called and play.hang_or_pick_up never called
   }
 
-  claim if action == :chase and not is_repeat { play.shoo_a_kink.calls.size == 1 }
+  claim if action == :chase and not is_repeat { play.chase_a_kink.calls.size == 1 }
 
   if is_repeat and action is :chase | :hang { return }
   match action {
@@ -50,7 +50,7 @@ pub fn run(action: Action, is_repeat: Bool) {
     :twirl_right => play.twirl(:right)
     :pull => play.pull_straight()
     :together => play.bring_together()
-    :chase => play.shoo_a_kink()
+    :chase => play.chase_a_kink()
     :hang => play.hang_or_pick_up()
     :undo => play.undo()
     :nudge(right, down) => play.nudge(spot(F64(right), F64(down)) * 70.0)

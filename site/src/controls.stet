@@ -16,7 +16,7 @@ pub view Controls() {
       <Icon name={icons.fold_horizontal}/>
       "Ends together"
     </button>
-    <button disabled={play.kinks.is_empty()} on.click={play.shoo_a_kink()}>
+    <button disabled={play.kinks.is_empty()} on.click={play.chase_a_kink()}>
       <Icon name={icons.pointer}/>
       "Chase a kink"
     </button>

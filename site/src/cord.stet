@@ -48,7 +48,7 @@ pub type Cord {
   pub readonly is_smoothed: Bool = false,
   ticks: Int = 0,
   // The last tick that had a finger on a kink. One can come and go between two frames.
-  chased_at: Int? = none,
+  finger_on_kink_at: Int? = none,
   // How this cord was wound just before its last move, which is what Undo goes back to.
   pub readonly before_move: Winding? = none,
   // How it was wound when a finger last took a kink, until that finger shifts one and makes a move.
@@ -226,15 +226,16 @@ pub fn Cord.take_kink(edit self, kink: Int) {
   proved require @winding.spiral.changes_hand_at(kink)
   claim @finger.kink() == kink
 
-  @put_finger(:chasing(kink, :beside(kink, spot(0.0, 0.0))))
+  @put_finger(:dragging_kink(kink, :beside(kink, spot(0.0, 0.0))))
 }
 
 // A kink that was taken from afar, at this bead, goes as far from there as the pointer has gone
 // from where it was pressed. So it doesn't slide when the cord or the view moves.
 pub fn Cord.steer_kink(edit self, bead: Int, pressed: Spot, tip: Spot, reach_of_tip: F64) {
-  :chasing(kink, _) = @finger else return
+  :dragging_kink(kink, _) = @finger else return
   end = @end_dragged_onto(pressed, tip, reach_of_tip)
-  @finger = :chasing(kink, if end is some(way) { :off(way) } else { :beside(bead, tip - pressed) })
+  @finger =
+    :dragging_kink(kink, if end is some(way) { :off(way) } else { :beside(bead, tip - pressed) })
 }
 
 // The glass can lie over the phone or the receiver, so being on one isn't enough. The pointer has
@@ -252,13 +253,13 @@ fn Cord.end_dragged_onto(self, pressed: Spot, tip: Spot, reach_of_tip: F64) -> W
 
 // A kink that's dropped on the phone or the receiver goes the rest of the way by itself.
 pub fn Cord.lift_finger(edit self) {
-  @finger = if @finger is :chasing(kink, :off(way)) { :shooing(kink, way) } else { :away }
+  @finger = if @finger is :dragging_kink(kink, :off(way)) { :chasing(kink, way) } else { :away }
 }
 
-pub fn Cord.shoo_a_kink(edit self) { @put_finger(finger.shooing(@winding)) }
+pub fn Cord.chase_a_kink(edit self) { @put_finger(finger.chasing(@winding)) }
 
-pub fn Cord.was_just_chased(self) -> Bool {
-  @chased_at is some(then) and @ticks - then < ticks_per_second
+pub fn Cord.just_had_finger_on_kink(self) -> Bool {
+  @finger_on_kink_at is some(then) and @ticks - then < ticks_per_second
 }
 
 pub fn Cord.can_undo(self) -> Bool {
@@ -310,7 +311,7 @@ pub fn Cord.tick(edit self) {
   }
 
   // With the receiver at rest, a finger that's going by itself shifts its kink unless it's stalled.
-  claim if old @finger is :shooing(_, _) and old @is_held() and old @winding.lag() == 0 {
+  claim if old @finger is :chasing(_, _) and old @is_held() and old @winding.lag() == 0 {
     (@winding.spiral == old @winding.spiral) == (old @finger).is_stalled(old @winding)
   }
 
@@ -319,8 +320,8 @@ pub fn Cord.tick(edit self) {
   @turn_receiver(torque)
   @rewind_spiral()
   hand = if @is_held() { Vector.of(@hand, 0.0) } else { none }
-  hook = if @finger is :hooking(node, tip) { (node, Vector.of(tip, 0.0)) } else { none }
-  @rod.tick(Load { torque, hand, hook, openings: @openings() })
+  pull = if @finger is :dragging_cord(node, tip) { (node, Vector.of(tip, 0.0)) } else { none }
+  @rod.tick(Load { torque, hand, finger: pull, openings: @openings() })
   @winding.writhe_to(from_turns(elastic.writhe(@rod.path.places(), in_turns(@winding.writhe))))
 }
 
@@ -350,12 +351,12 @@ fn Cord.rewind_spiral(edit self) {
   @ticks += 1
   if @finger.kink() is not none {
     @finger.push(@rod.path, edit @winding)
-    if @finger is :chasing(_, _) { @finger.push(@rod.path, edit @winding) }
+    if @finger is :dragging_kink(_, _) { @finger.push(@rod.path, edit @winding) }
     if @before_touch is some(before) and before.spiral != @winding.spiral {
       @before_move = @before_touch.take()
     }
 
-    @chased_at = @ticks
+    @finger_on_kink_at = @ticks
     @is_smoothed = true
     return
   }

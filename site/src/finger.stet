@@ -1,4 +1,4 @@
-// The player's other hand, which can hook the cord or chase a kink along it.
+// The player's other hand, which can drag the cord, or move a kink along it.
 import ./geometry { Spot }
 import ./kinking { Way, has_same_turns }
 import ./path { Path }
@@ -6,14 +6,15 @@ import ./rod { plug, socket }
 import ./spiral { piece_count, pieces_per_coil }
 import ./winding { Winding }
 
-// A finger that's chasing follows the pointer. One that's shooing goes to the end by itself.
+// A finger that's dragging follows a pointer. One that's chasing goes to the end by itself, as it
+// does after Chase a kink.
 pub type Finger =
   | away
-  | hooking(node: Int, tip: Spot)
-  | chasing(kink: Int, aim: Aim)
-  | shooing(kink: Int, way: Way)
+  | dragging_cord(node: Int, tip: Spot)
+  | dragging_kink(kink: Int, aim: Aim)
+  | chasing(kink: Int, way: Way)
 
-// Where a kink is being chased to: a place, a step away from one of the cord's own beads, or right
+// Where a kink is being dragged to: a place, a step away from one of the cord's own beads, or right
 // off one end.
 pub type Aim = at(tip: Spot) | beside(bead: Int, step: Spot) | off(Way)
 
@@ -28,46 +29,46 @@ pub fn place_of(path: Path, bead: Int) -> Spot {
 pub fn touching(path: Path, winding: Winding, tip: Spot, reach: F64) -> Finger {
   kinks = winding.spiral.kinks()
   if kinks.min_by(kink => (place_of(path, kink) - tip).length()) is some(kink) {
-    if (place_of(path, kink) - tip).length() <= reach { return :chasing(kink, :at(tip)) }
+    if (place_of(path, kink) - tip).length() <= reach { return :dragging_kink(kink, :at(tip)) }
   }
 
   distances = path.places()[socket + 1..plug].map(place => (place.xy() - tip).length())
   nearest = distances.min() else return :away
   if nearest <= reach and distances.find(nearest) is some(i) {
-    :hooking(socket + 1 + i, tip)
+    :dragging_cord(socket + 1 + i, tip)
   } else {
     :away
   }
 }
 
 // A finger that will push a reversed stretch off the nearer end of the cord, from behind.
-pub fn shooing(winding: Winding) -> Finger {
+pub fn chasing(winding: Winding) -> Finger {
   first = winding.spiral.kinks().first() else return :away
   stretch = kinking.reversed_beside(winding, first)
   if stretch.from <= piece_count - stretch.to {
-    :shooing(stretch.to, :to_phone)
+    :chasing(stretch.to, :to_phone)
   } else {
-    :shooing(stretch.from, :to_receiver)
+    :chasing(stretch.from, :to_receiver)
   }
 }
 
 pub fn Finger.kink(self) -> Int? {
   match self {
-    :chasing(kink, _) | :shooing(kink, _) => kink
-    :away | :hooking(_, _) => none
+    :dragging_kink(kink, _) | :chasing(kink, _) => kink
+    :away | :dragging_cord(_, _) => none
   }
 }
 
 // It's going by itself, but has to wait until the cord can take more twist.
 pub fn Finger.is_stalled(self, winding: Winding) -> Bool {
-  self is :shooing(kink, way) and kinking.is_blocked(winding, kink, way)
+  self is :chasing(kink, way) and kinking.is_blocked(winding, kink, way)
 }
 
 pub fn Finger.move_to(edit self, tip: Spot) {
   match self {
-    :hooking(node, _) => self = :hooking(node, tip)
-    :chasing(kink, _) => self = :chasing(kink, :at(tip))
-    :away | :shooing(_, _) => return
+    :dragging_cord(node, _) => self = :dragging_cord(node, tip)
+    :dragging_kink(kink, _) => self = :dragging_kink(kink, :at(tip))
+    :away | :chasing(_, _) => return
   }
 }
 
@@ -84,16 +85,16 @@ pub fn Finger.push(edit self, path: Path, edit winding: Winding) {
   // When its own kink goes off the end or meets another, the finger moves on to the one behind.
   kinks = winding.spiral.kinks()
   self = match (self, [moved, other].first_where(at => kinks.has(at))) {
-    (:chasing(_, aim), some(next)) => :chasing(next, aim)
-    (:shooing(_, _), some(next)) => :shooing(next, way)
+    (:dragging_kink(_, aim), some(next)) => :dragging_kink(next, aim)
+    (:chasing(_, _), some(next)) => :chasing(next, way)
     else => :away
   }
 }
 
 // A kink goes whichever way along the cord takes it nearer to the fingertip.
 fn Finger.way(self, path: Path) -> Way? {
-  if self is :shooing(_, way) { return way }
-  :chasing(kink, aim) = self else return none
+  if self is :chasing(_, way) { return way }
+  :dragging_kink(kink, aim) = self else return none
   tip = match aim {
     :at(place) => place
     :beside(bead, step) => place_of(path, bead) + step

@@ -21,7 +21,7 @@ test "a finger takes a kink if it can, or else the cord, or else nothing" {
   cord = kinked()
   expect cord.finger_at(first_kink(cord) - spot(25.0, 0.0), 30.0).kink()
     == cord.winding.spiral.kinks()[0]
-  expect cord.finger_at(cord.rod.path.place(9).xy(), 30.0) is :hooking(9, _)
+  expect cord.finger_at(cord.rod.path.place(9).xy(), 30.0) is :dragging_cord(9, _)
   expect cord.finger_at(first_kink(cord) + spot(0.0, 40.0), 30.0) == :away
 }
 
@@ -46,23 +46,23 @@ test "a finger that goes past the end of the cord takes both kinks off it" {
   expect cord.winding.is_held_at(-6) and cord.winding.tally().reversed == 0
 }
 
-test "a hanging receiver doesn't get rid of kinks, until they're shooed off" {
+test "a hanging receiver doesn't get rid of kinks, until they're chased off" {
   var cord = kinked()
   cord.let_go()
   cord.run(8 * second)
   expect cord.winding.spiral.kinks().size == 2 and cord.winding.tally().total == -60
-  cord.shoo_a_kink()
+  cord.chase_a_kink()
   cord.run(16 * second)
   expect cord.winding.spiral.kinks().is_empty() and cord.winding.tally().total == 0
 }
 
-test "there's nothing to shoo on a cord with no kinks" { expect shooing(Winding()) == :away }
+test "there's nothing to chase on a cord with no kinks" { expect chasing(Winding()) == :away }
 
 test "kinks that are chased off a straight cord stay off, until it's twirled again" {
   var cord = kinked()
   cord.carry_to(spot(3000.0, 0.0))
   cord.run(2 * second)
-  cord.shoo_a_kink()
+  cord.chase_a_kink()
   cord.run(4 * second)
   expect cord.is_nearly_straight() and cord.winding.spiral.kinks().is_empty()
   cord.twirl(:left)

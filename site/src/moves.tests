@@ -9,7 +9,7 @@ import ./winding { Winding, one_turn }
 const second = 240
 
 fn chase(edit cord: Cord) {
-  cord.shoo_a_kink()
+  cord.chase_a_kink()
   cord.run(3 * second)
 }
 
@@ -108,10 +108,10 @@ test "twist that has been spun away comes back only to a receiver that's hanging
   expect cord.winding.tally().total == -240
 }
 
-test "Undo leaves a finger that has hooked the cord" {
+test "Undo leaves a finger that's dragging the cord" {
   var cord = Puzzle.hidden_braid.cord()
   chase(edit cord)
   cord.touch(finger.place_of(cord.rod.path, 120), 5.0)
   undo(edit cord)
-  expect is_wound_as(cord, :hidden_braid) and cord.finger is :hooking(_, _)
+  expect is_wound_as(cord, :hidden_braid) and cord.finger is :dragging_cord(_, _)
 }

@@ -307,11 +307,11 @@ pub fn hang_or_pick_up() {
   tell_puzzle()
 }
 
-pub fn shoo_a_kink() {
+pub fn chase_a_kink() {
   claim keeps_turns(old @toy.winding, @toy.winding)
 
   @touching = none
-  @toy.shoo_a_kink()
+  @toy.chase_a_kink()
   tell_puzzle()
 }
 
@@ -334,7 +334,7 @@ pub fn undo() {
   if not @toy.can_undo() { return }
 
   // A pointer that's only pulling the cord about isn't making a move, and can go on.
-  if @toy.finger is not :hooking(_, _) { @touching = none }
+  if @toy.finger is not :dragging_cord(_, _) { @touching = none }
   @toy.undo()
   if @attempt is none { @on_hold.forget_strain() }
   tell_puzzle()

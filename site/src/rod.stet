@@ -34,8 +34,8 @@ pub data Load {
   torque: F64 = 0.0,
   // Where a hand is holding the receiver, if one is.
   hand: Vector? = none,
-  // A node that a finger has hooked, and where the finger is.
-  hook: (Int, Vector)? = none,
+  // A node that a finger is dragging, and where the finger is.
+  finger: (Int, Vector)? = none,
   // How much longer than usual each coil would like to be.
   openings: List<F64> = List.filled(coil_count, 0.0),
 }
@@ -133,11 +133,11 @@ fn Rod.gather_forces(self, load: Load, contacts: [Contact], edit forces: List<Ve
   @bump_into_bodies(edit forces)
   for touch in contacts { touch.push(@places, @velocities, edit forces) }
   if load.hand is some(hand) { @hold(hand, edit forces) }
-  if load.hook is some((node, finger)) { @hook(node, finger, edit forces) }
+  if load.finger is some((node, finger)) { @pull_aside(node, finger, edit forces) }
 }
 
 // A finger is about five coils wide.
-fn Rod.hook(self, middle: Int, finger: Vector, edit forces: List<Vector>) {
+fn Rod.pull_aside(self, middle: Int, finger: Vector, edit forces: List<Vector>) {
   pull =
     limited(vector(finger.x - @places[middle].x, finger.y - @places[middle].y) * 1200.0, 45_000.0)
   for node in max(middle - 2, socket)..=min(middle + 2, plug) {

@@ -21,7 +21,7 @@ test "a receiver that's let go ends up under the phone, upside down" {
 
 test "a finger pulls the cord aside, but not behind the receiver" {
   var rod = Rod()
-  run(edit rod, Load { hand: vector(300.0, -112.0), hook: (41, vector(700.0, -100.0)) }, 2.0)
+  run(edit rod, Load { hand: vector(300.0, -112.0), finger: (41, vector(700.0, -100.0)) }, 2.0)
   places = rod.path.places()
 
   // The finger is only so strong, but it gets the cord well past the receiver.

@@ -29,7 +29,7 @@ fn fidget(edit cord: Cord, edit dice: random.Rng) {
       cord.touch(finger.place_of(cord.rod.path, dice.below(piece_count)), 80.0)
       cord.move_finger(anywhere(edit dice))
     }
-    10 => cord.shoo_a_kink()
+    10 => cord.chase_a_kink()
     else => cord.lift_finger()
   }
 }
@@ -64,7 +64,7 @@ test "rough play breaks no rule, and leaves nothing that can't be undone" {
   cord.run(2 * second)
   cord.let_go()
   for _ in 0..12 {
-    cord.shoo_a_kink()
+    cord.chase_a_kink()
     cord.run(3 * second)
   }
 
@@ -160,7 +160,7 @@ test "Undo in rough play goes back to before the last move, and breaks no rule" 
       }
       0 | 1 => {
         touched = cord.winding
-        cord.shoo_a_kink()
+        cord.chase_a_kink()
       }
       2 => cord.lift_finger()
       3 => cord.carry_to(anywhere(edit dice))
@@ -249,16 +249,16 @@ test "a cord that's wound tight round either body stays outside it, wherever its
   cord.carry_to(spot(reach, 0.0))
   cord.run(4 * second)
   for end in [36, piece_count - 12] {
-    var chased = copy cord
-    start = chased.winding.spiral.kinks().last() else panic("a pull leaves kinks")
+    var dragged = copy cord
+    start = dragged.winding.spiral.kinks().last() else panic("a pull leaves kinks")
     for step in 1..=30 {
-      tangles.leave_kink_at(edit chased, start + (end - start) * step / 30)
+      tangles.leave_kink_at(edit dragged, start + (end - start) * step / 30)
       for _ in 0..second / 2 {
-        chased.tick()
-        expect_outside_bodies(chased)
+        dragged.tick()
+        expect_outside_bodies(dragged)
       }
 
-      check_picture(chased)
+      check_picture(dragged)
     }
   }
 }

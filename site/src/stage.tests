@@ -230,7 +230,7 @@ test "a stretch that runs off either end is gold to that end, and is marked only
     and not colors_across(tab, pixels[480]).any(is_gold)
 }
 
-test "the marks follow a pair of kinks that's chased up the cord, and stay with it as it hangs" {
+test "the marks follow a pair of kinks that's dragged up the cord, and stay with it as it hangs" {
   set_time_limit(120s)
   tab = open()
   pixels = pull_straight(tab)

@@ -193,7 +193,7 @@ test "Undo doesn't take the receiver or the cord from the fingers that have them
   set_time_limit(120s)
   tab = open_on_touch_screen("/?puzzle=1")
   var twin = Puzzle.hidden_braid.cord()
-  twin.shoo_a_kink()
+  twin.chase_a_kink()
   twin.run(2400)
   chase(tab)
   place = each(twin.receiver(), spot(5.0, 25.0))

@@ -74,7 +74,7 @@ fn limb(pen: Pen, from: (F64, F64), to: (F64, F64), width: F64) {
 }
 
 fn fingertip(cord: Cord) -> Spot? {
-  if cord.finger is :hooking(node, _) { return cord.rod.path.place(node).xy() }
+  if cord.finger is :dragging_cord(node, _) { return cord.rod.path.place(node).xy() }
   finger.place_of(cord.rod.path, try cord.finger.kink())
 }
 
