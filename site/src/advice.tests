@@ -4,11 +4,11 @@ import random
 import ./call { Call, Pastime }
 import ./cord { Cord, at_ease, reach, together }
 import ./geometry { spot }
-import ./spiral { Hand }
+import ./spiral { Handedness }
 import ./tangles
 
 type Move =
-  | twirl(Hand)
+  | twirl(Handedness)
   | twirl_toward_zero
   | pull
   | together
@@ -53,7 +53,7 @@ type Player { call: Call = Call(), cord: Cord = Cord() }
 // A button that's grayed out does nothing.
 fn Player.make(edit self, move: Move) {
   match move {
-    :twirl(hand) => if @cord.winding.can_twirl(hand) { @cord.twirl(hand) }
+    :twirl(handedness) => if @cord.winding.can_twirl(handedness) { @cord.twirl(handedness) }
     :twirl_toward_zero => if @cord.winding.grip is :held(turns) and turns != 0 {
       @make(:twirl(if turns > 0 { :left } else { :right }))
     }
@@ -121,11 +121,11 @@ fn expect_a_way_back(stray: fn(edit Player)) {
 
 test "following the advice gets each pastime done, from any pose of a cord that's twirled to its limit" {
   set_time_limit(120s)
-  hand = each(Hand.left, :right)
+  handedness = each(Handedness.left, :right)
   pose: List<Move> = each([:together], [:pull], [:pull, :chase], [:pull, :hang])
   expect_a_way_back((edit player) => {
     player.make(:pick_up)
-    while player.cord.winding.can_twirl(hand) { player.make(:twirl(hand)) }
+    while player.cord.winding.can_twirl(handedness) { player.make(:twirl(handedness)) }
     for move in pose {
       player.make(move)
       player.wait(300)

@@ -2,7 +2,7 @@
 import ./cord { Cord, is_as_ticked, keeps_turns }
 import ./puzzle { Puzzle }
 import ./rod { ticks_per_second }
-import ./spiral { Hand }
+import ./spiral { Handedness }
 import ./winding { Winding }
 
 // Time is counted in the cord's own ticks, so that no moment goes unwatched between two frames.
@@ -61,12 +61,13 @@ pub fn is_within_limits(attempt: Attempt?, winding: Winding) -> Bool {
 }
 
 // Pays for a twirl, unless the cord is going to refuse it. Returns false if there's none left.
-pub fn Attempt.spend_twirl(edit self, winding: Winding, hand: Hand) -> Bool {
+pub fn Attempt.spend_twirl(edit self, winding: Winding, handedness: Handedness) -> Bool {
   claim result == (old @twirls_left > 0)
-  claim @twirls_left == old @twirls_left - if result and winding.can_twirl(hand) { 1 } else { 0 }
+  claim @twirls_left
+    == old @twirls_left - if result and winding.can_twirl(handedness) { 1 } else { 0 }
 
   if @twirls_left == 0 { return false }
-  if winding.can_twirl(hand) { @twirls_left -= 1 }
+  if winding.can_twirl(handedness) { @twirls_left -= 1 }
   true
 }
 

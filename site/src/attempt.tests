@@ -68,7 +68,10 @@ test "a twirl either way spends one, and one that the cord refuses costs nothing
   var attempt = Attempt(:office_phone)
   strained = Winding.holding(12, Spiral())
   expect attempt.spend_twirl(strained, :right) and attempt.twirls_left == 4
-  for hand in [Hand.left, :right, :right, :left] { expect attempt.spend_twirl(Winding(), hand) }
+  for handedness in [Handedness.left, :right, :right, :left] {
+    expect attempt.spend_twirl(Winding(), handedness)
+  }
+
   expect attempt.twirls_left == 0
   expect not attempt.spend_twirl(Winding(), :left) and attempt.twirls_left == 0
 }

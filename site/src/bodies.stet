@@ -8,10 +8,10 @@ pub data Body { from: Vector, to: Vector, radius: F64 }
 pub const phone = Body { from: vector(0.0, -200.0), to: vector(0.0, -80.0), radius: 76.0 }
 
 // The distance from the cord's plug to the middle of the receiver, where the hand holds it.
-pub const plug_to_grip = 112.0
+pub const plug_to_handle = 112.0
 
-pub fn receiver(plug: Vector, grip: Vector) -> Body {
-  Body { from: plug.mix(grip, 0.3), to: plug.mix(grip, 1.7), radius: 34.0 }
+pub fn receiver(plug: Vector, handle: Vector) -> Body {
+  Body { from: plug.mix(handle, 0.3), to: plug.mix(handle, 1.7), radius: 34.0 }
 }
 
 // How far outside the body this point is. It's negative inside.

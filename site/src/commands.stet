@@ -29,8 +29,8 @@ pub const all: List<Command<Action>> = [
 ]
 
 pub fn run(action: Action, is_repeat: Bool) {
-  claim before play.twirl(hand) {
-    action == if hand == :left { :twirl_left } else { :twirl_right }
+  claim before play.twirl(handedness) {
+    action == if handedness == :left { :twirl_left } else { :twirl_right }
   }
 
   claim play.twirl.calls.size <= 1

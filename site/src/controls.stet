@@ -2,12 +2,12 @@
 import icons { Icon }
 
 import ./play
-import ./spiral { Hand }
+import ./spiral { Handedness }
 
 pub view Controls() {
   <div class="controls" role="group" aria-label="Play with the cord">
-    <TwirlButton hand={:left}/>
-    <TwirlButton hand={:right}/>
+    <TwirlButton handedness={:left}/>
+    <TwirlButton handedness={:right}/>
     <button on.click={play.pull_straight()}>
       <Icon name={icons.unfold_horizontal}/>
       "Pull straight"
@@ -28,12 +28,12 @@ pub view Controls() {
 // Each button that can change the turns or take back a move is a view of its own, so that
 // app.stet's claims can name it.
 
-view TwirlButton(hand: Hand) {
-  live can_twirl = play.has_twirls and play.toy.winding.can_twirl(hand)
+view TwirlButton(handedness: Handedness) {
+  live can_twirl = play.has_twirls and play.toy.winding.can_twirl(handedness)
 
-  <button disabled={not @can_twirl} on.click={play.twirl(hand)}>
-    <Icon name={if hand == :left { icons.rotate_ccw } else { icons.rotate_cw }}/>
-    "Twirl {hand.name}"
+  <button disabled={not @can_twirl} on.click={play.twirl(handedness)}>
+    <Icon name={if handedness == :left { icons.rotate_ccw } else { icons.rotate_cw }}/>
+    "Twirl {handedness.name}"
   </button>
 }
 

@@ -1,20 +1,20 @@
 // The whole toy, a tick at a time: the rod that moves, and the ledger of its turns.
 import math { tau }
 
-import ./bodies { Body, phone, plug_to_grip }
+import ./bodies { Body, phone, plug_to_handle }
 import ./elastic { coil_pitch }
 import ./finger { Finger }
 import ./geometry { Spot, Vector, limited, spot, vector }
 import ./kinking { Way }
 import ./path { Path, is_safe_step }
 import ./rod { Load, Rod, tick_seconds, ticks_per_second }
-import ./spiral { Hand, Piece, coil_count, piece_count, pieces_per_coil }
+import ./spiral { Handedness, Piece, coil_count, piece_count, pieces_per_coil }
 import ./winding { Winding, one_turn }
 
 const rest_length = coil_pitch * F64(coil_count)
 
 // How far from the socket a hand can take the receiver.
-pub const reach = 2.3 * rest_length + plug_to_grip
+pub const reach = 2.3 * rest_length + plug_to_handle
 
 pub const at_ease = spot(480.0, -120.0)
 pub const together = spot(165.0, -112.0)
@@ -36,9 +36,9 @@ const spin_drag = 1.1
 pub type Cord {
   pub readonly rod: Rod,
   pub readonly winding: Winding,
-  // Where the hand is, and where it's going.
-  pub readonly hand: Spot = at_ease,
-  pub readonly goal: Spot = at_ease,
+  // Where the hand that holds the receiver is, and where it's going.
+  pub readonly hand_place: Spot = at_ease,
+  pub readonly hand_target: Spot = at_ease,
   // How fast a hanging receiver is spinning, in turns a second.
   pub readonly spin: F64 = 0.0,
   pub readonly finger: Finger = :away,
@@ -57,7 +57,7 @@ pub type Cord {
   // While both ends are held, the turns in the cord stay fixed, however it coils.
   claim every method except [twirl, let_go] { keeps_turns(old @winding, @winding) }
   // A finger that's on a kink is on a real one, and so is the magnifying glass that follows it.
-  claim if @finger.kink() is some(kink) { @winding.spiral.changes_hand_at(kink) }
+  claim if @finger.kink() is some(kink) { @winding.spiral.changes_handedness_at(kink) }
   // Only the passing of time moves the cord.
   claim every method except [tick, run] { @rod.path == old @rod.path }
   // What a cord remembers is only ever its own winding, and only passing time makes that a move.
@@ -86,10 +86,10 @@ pub spec fn keeps_turns(before: Winding, after: Winding) -> Bool {
 }
 
 // The hand has gone round by just one turn this way, or not at all if the cord couldn't take it.
-pub spec fn is_twirled(before: Winding, after: Winding, hand: Hand) -> Bool {
-  if before.can_twirl(hand) and before.grip is :held(turns) {
+pub spec fn is_twirled(before: Winding, after: Winding, handedness: Handedness) -> Bool {
+  if before.can_twirl(handedness) and before.grip is :held(turns) {
     after.grip is :held(now)
-      and now == turns + (if hand == :right { 1 } else { -1 })
+      and now == turns + (if handedness == :right { 1 } else { -1 })
       and after.turned == before.turned
   } else {
     identical(after, before)
@@ -115,7 +115,7 @@ fn from_turns(turns: F64) -> Int { (turns * F64(one_turn)).round().to_int_clampe
 pub fn Cord.is_held(self) -> Bool { @winding.grip != :hanging }
 
 // Where the middle of the receiver is.
-pub fn Cord.receiver(self) -> Spot { @rod.path.place(rod.grip).xy() }
+pub fn Cord.receiver(self) -> Spot { @rod.path.place(rod.handle).xy() }
 
 pub fn Cord.earpiece(self) -> Spot { @rod.path.place(rod.plug).xy().mix(@receiver(), 1.66) }
 
@@ -129,12 +129,12 @@ pub fn Cord.is_on_receiver(self, tip: Spot, reach_of_tip: F64) -> Bool {
 fn Cord.body_at(self, end: Way) -> Body {
   match end {
     :to_phone => phone
-    :to_receiver => bodies.receiver(@rod.path.place(rod.plug), @rod.path.place(rod.grip))
+    :to_receiver => bodies.receiver(@rod.path.place(rod.plug), @rod.path.place(rod.handle))
   }
 }
 
 pub fn Cord.tilt(self) -> F64 {
-  rod.tilt(@rod.path.place(rod.plug), @rod.path.place(rod.grip))
+  rod.tilt(@rod.path.place(rod.plug), @rod.path.place(rod.handle))
 }
 
 // The distance between the cord's ends, where 1 is its length at rest.
@@ -176,21 +176,21 @@ pub fn Cord.carry_to(edit self, place: Spot) {
 
   if not @is_held() {
     @winding.pick_up()
-    @hand = @receiver()
+    @hand_place = @receiver()
     @spin = 0.0
   }
 
-  @goal = allowed(place)
+  @hand_target = allowed(place)
 }
 
-pub fn Cord.twirl(edit self, hand: Hand) {
-  claim is_twirled(old @winding, @winding, hand)
+pub fn Cord.twirl(edit self, handedness: Handedness) {
+  claim is_twirled(old @winding, @winding, handedness)
 
   // One that's refused leaves no trace, and so can't change what the cord does later.
   claim if @winding.grip == old @winding.grip { identical(self, old self) }
 
-  if not @winding.can_twirl(hand) { return }
-  @winding.twirl(hand)
+  if not @winding.can_twirl(handedness) { return }
+  @winding.twirl(handedness)
   @is_smoothed = false
 }
 
@@ -211,7 +211,7 @@ pub fn Cord.touch(edit self, tip: Spot, reach_of_tip: F64) {
 
 // A finger comes down afresh. If it's on a kink, this may be the start of a move.
 fn Cord.put_finger(edit self, fresh: Finger) {
-  proved require if fresh.kink() is some(kink) { @winding.spiral.changes_hand_at(kink) }
+  proved require if fresh.kink() is some(kink) { @winding.spiral.changes_handedness_at(kink) }
   claim identical(self, Cord { ..old self, finger: fresh, before_touch: @before_touch })
   claim if fresh.kink() is not none { @before_touch == @winding }
 
@@ -223,7 +223,7 @@ pub fn Cord.move_finger(edit self, tip: Spot) { @finger.move_to(tip) }
 
 // Takes a kink from afar, as by its ring in the magnifying glass. It stays put until it's steered.
 pub fn Cord.take_kink(edit self, kink: Int) {
-  proved require @winding.spiral.changes_hand_at(kink)
+  proved require @winding.spiral.changes_handedness_at(kink)
   claim @finger.kink() == kink
 
   @put_finger(:dragging_kink(kink, :beside(kink, spot(0.0, 0.0))))
@@ -282,7 +282,9 @@ pub fn Cord.undo(edit self) {
     identical(self, old self)
   }
 
-  claim not @can_undo() and identical(@hand, old @hand) and identical(@goal, old @goal)
+  claim not @can_undo()
+    and identical(@hand_place, old @hand_place)
+    and identical(@hand_target, old @hand_target)
 
   before = @before_move else return
   if not @winding.can_restore(before) { return }
@@ -319,18 +321,18 @@ pub fn Cord.tick(edit self) {
   @move_hand()
   @turn_receiver(torque)
   @rewind_spiral()
-  hand = if @is_held() { Vector.of(@hand, 0.0) } else { none }
+  hand = if @is_held() { Vector.of(@hand_place, 0.0) } else { none }
   pull = if @finger is :dragging_cord(node, tip) { (node, Vector.of(tip, 0.0)) } else { none }
   @rod.tick(Load { torque, hand, finger: pull, openings: @openings() })
   @winding.writhe_to(from_turns(elastic.writhe(@rod.path.places(), in_turns(@winding.writhe))))
 }
 
 fn Cord.move_hand(edit self) {
-  step = limited(Vector.of(@goal - @hand, 0.0) * 22.0, hand_speed) * tick_seconds
-  next = @hand + step.xy()
+  step = limited(Vector.of(@hand_target - @hand_place, 0.0) * 22.0, hand_speed) * tick_seconds
+  next = @hand_place + step.xy()
 
   // A hand that has just picked the receiver up may still be somewhere that it couldn't have gone.
-  @hand = next + limited(Vector.of(allowed(next) - next, 0.0), hand_speed * tick_seconds).xy()
+  @hand_place = next + limited(Vector.of(allowed(next) - next, 0.0), hand_speed * tick_seconds).xy()
 }
 
 fn Cord.turn_receiver(edit self, torque: F64) {
@@ -345,8 +347,8 @@ fn Cord.turn_receiver(edit self, torque: F64) {
   }
 }
 
-// Left to itself, a piece changes its hand only every few ticks, so that the eye can follow. While
-// a finger is on a kink, nothing else moves one.
+// Left to itself, a piece changes its handedness only every few ticks, so that the eye can follow.
+// While a finger is on a kink, nothing else moves one.
 fn Cord.rewind_spiral(edit self) {
   @ticks += 1
   if @finger.kink() is not none {

@@ -13,7 +13,7 @@ fn braided(turns: Int) -> Cord {
   cord
 }
 
-test "twist turns into a braid of the same hand when the ends come together" {
+test "twist turns into a braid of the same handedness when the ends come together" {
   right = braided(6).winding.tally()
   expect right.total == 60 and right.braids > 30
   left = braided(-6).winding.tally()

@@ -21,8 +21,8 @@ pub fn give_way(edit winding: Winding, weak_spot: Piece) {
   strain = winding.strain()
   weak = winding.spiral.stretch_at(weak_spot)
   if strain > 4 * one_turn {
-    if winding.spiral.hands.find(:left) is some(piece) { winding.wind(piece, :right) }
-  } else if weak.hand == :left {
+    if winding.spiral.pieces.find(:left) is some(piece) { winding.wind(piece, :right) }
+  } else if weak.handedness == :left {
     enough = if weak.size() < shortest_new { 7 * one_turn / 2 } else { 0 }
     if strain < enough { lengthen(edit winding, weak, weak_spot) }
   } else if strain
@@ -46,7 +46,7 @@ pub fn spring_back(edit winding: Winding) {
 
   stretches = winding.spiral.stretches()
   sliver =
-    stretches.first_where(it => it.hand == :left and it.size() < shortest_lasting) else return
+    stretches.first_where(it => it.handedness == :left and it.size() < shortest_lasting) else return
   winding.wind(sliver.from, :right)
 }
 
@@ -57,7 +57,7 @@ pub table Way | step: Int {
 
 // The reversed stretch that this kink is at one end of.
 pub fn reversed_beside(winding: Winding, kink: Int) -> Stretch {
-  winding.spiral.stretch_at(if winding.spiral.hands[kink] == :left { kink } else { kink - 1 })
+  winding.spiral.stretch_at(if winding.spiral.pieces[kink] == :left { kink } else { kink - 1 })
 }
 
 // Whether pushing a kink this way would add to the twist of a cord that can take no more.

@@ -91,7 +91,7 @@ view Strip() {
     }
     <svg viewBox="-20 -20 {piece_count + 40} 40" aria-hidden="true">
       for i, stretch in @stretches key i {
-        <line class={stretch.hand.name} x1={stretch.from} x2={stretch.to}/>
+        <line class={stretch.handedness.name} x1={stretch.from} x2={stretch.to}/>
       }
       for i, kink in play.kinks key i { <circle cx={kink} r="15"/> }
     </svg>

@@ -2,10 +2,11 @@
 // made, so that tests can hold the picture to the rules.
 import ./cord { Cord }
 import ./geometry { Vector }
-import ./rod { grip, plug }
+import ./rod { handle, plug }
 import ./wire { Bead }
 
-// 1 or -1 if the two lines cross as seen from the front, by the hand of the crossing, or else 0.
+// 1 or -1 if the two lines cross as seen from the front, by the handedness of the crossing, or
+// else 0.
 fn crossing(a: Vector, b: Vector, c: Vector, d: Vector) -> Int {
   (first, second, apart) = ((b - a).xy(), (d - c).xy(), (c - a).xy())
   slant = first.cross(second)
@@ -28,7 +29,7 @@ fn beyond(end: Bead, along: Vector, distance: F64) -> Bead {
 pub fn linking_number(cord: Cord) -> F64 {
   (drawn, path) = (wire.beads(cord), cord.rod.path.places())
   first = beyond(drawn[0], (path[1] - path[0]).normalize_or_zero(), -60.0)
-  last = beyond(drawn[drawn.size - 1], (path[grip] - path[plug]).normalize_or_zero(), 60.0)
+  last = beyond(drawn[drawn.size - 1], (path[handle] - path[plug]).normalize_or_zero(), 60.0)
   beads = [first] + drawn + [last]
 
   // On a cord with no twist, some beads are exactly in front of the middle, unless they're nudged.
@@ -125,7 +126,7 @@ pub fn is_right_handed(beads: [Bead], at: Int) -> Bool {
 }
 
 // The beads at which the wire stops going round one way and starts going round the other.
-pub fn changes_of_hand(beads: [Bead]) -> List<Int> {
+pub fn changes_of_handedness(beads: [Bead]) -> List<Int> {
   var changes = List<Int>()
   for at in 1..beads.size - 1 {
     if is_right_handed(beads, at - 1) != is_right_handed(beads, at) { changes.push(at) }

@@ -8,7 +8,7 @@ import ./geometry { Spot, spot }
 import ./paint/marks { magnified_kink }
 import ./puzzle { Puzzle }
 import ./rod { tick_seconds }
-import ./spiral { Hand }
+import ./spiral { Handedness }
 import ./times { Time }
 import ./winding { one_turn }
 
@@ -219,7 +219,7 @@ const notch = 90.0
 // up, so that the receiver stops soon after the wheel does.
 pub fn turn_wheel(travel: F64) {
   claim keeps_turns(old @toy.winding, @toy.winding)
-    or any hand: Hand { is_twirled(old @toy.winding, @toy.winding, hand) }
+    or any handedness: Handedness { is_twirled(old @toy.winding, @toy.winding, handedness) }
   claim if @toy.winding.grip == old @toy.winding.grip { identical(@toy, old @toy) }
 
   // Whatever came before it, a whole notch twirls a receiver that's at rest, and its own way.
@@ -241,9 +241,9 @@ pub fn turn_wheel(travel: F64) {
 
 // The buttons and keys. One that needs the receiver or the finger takes it from the pointer.
 
-pub fn twirl(hand: Hand) {
+pub fn twirl(handedness: Handedness) {
   claim if allows_twirls(old @attempt) {
-    is_twirled(old @toy.winding, @toy.winding, hand)
+    is_twirled(old @toy.winding, @toy.winding, handedness)
   } else {
     identical(@toy, old @toy)
   }
@@ -261,8 +261,8 @@ pub fn twirl(hand: Hand) {
     @attempt is some(after) and after.twirls_left == before.twirls_left - cost
   }
 
-  if edit @attempt is some(attempt) and not attempt.spend_twirl(@toy.winding, hand) { return }
-  @toy.twirl(hand)
+  if edit @attempt is some(attempt) and not attempt.spend_twirl(@toy.winding, handedness) { return }
+  @toy.twirl(handedness)
   tell_puzzle()
 }
 
@@ -282,7 +282,7 @@ pub fn pull_straight() {
 pub fn nudge(step: Spot) {
   claim keeps_turns(old @toy.winding, @toy.winding)
 
-  send_hand((if @is_held { @toy.goal } else { @toy.receiver() }) + step)
+  send_hand((if @is_held { @toy.hand_target } else { @toy.receiver() }) + step)
 }
 
 fn send_hand(place: Spot) {

@@ -95,11 +95,13 @@ pub fn Puzzle.is_met_by(self, winding: Winding) -> Bool {
 
   // Not one piece of wire is overlooked.
   claim if self is :office_phone | :too_tight {
-    result == (winding.is_held_at(0) and every hand in winding.spiral.hands { hand == :right })
+    result
+      == (winding.is_held_at(0)
+        and every handedness in winding.spiral.pieces { handedness == :right })
   }
 
   claim if self == :inside_out {
-    result == every hand in winding.spiral.hands { hand == :left }
+    result == every handedness in winding.spiral.pieces { handedness == :left }
   }
 
   spiral = winding.spiral
@@ -108,7 +110,7 @@ pub fn Puzzle.is_met_by(self, winding: Winding) -> Bool {
     :office_phone | :too_tight => winding.is_as_new()
     :from_nothing => winding.tally().braids >= 30
     :round_them_up => spiral.kinks().size == 2 and spiral.left_count() >= 6 * pieces_per_coil
-    :gold_tips => spiral.hands[0] == :left and spiral.hands[piece_count - 1] == :left
+    :gold_tips => spiral.pieces[0] == :left and spiral.pieces[piece_count - 1] == :left
     :twins => spiral.kinks().size >= 4
     :inside_out => spiral.left_count() == piece_count
   }

@@ -16,7 +16,7 @@ test "each puzzle starts held where a new cord is, with its own turns and revers
     start = Puzzle.all[i].cord()
     expect start.winding.is_held_at(turns) and start.winding.spiral.left_count() == 12 * reversed
     expect start.winding.spiral.kinks() == kinks.map(coil => 12 * coil)
-    expect start.rod.path == Cord().rod.path and start.goal == Cord().goal
+    expect start.rod.path == Cord().rod.path and start.hand_target == Cord().hand_target
   }
 }
 
@@ -76,7 +76,7 @@ test "each goal is met right at its edge, and not one piece short of it" {
   expect not Puzzle.inside_out.is_met_by(wound(-160, [(0, 959)]))
 }
 
-test "a braid counts just when the ledger shows 3.0 of its own hand" {
+test "a braid counts just when the ledger shows 3.0 of its own handedness" {
   (puzzle, sign) = each((Puzzle.hidden_braid, -1), (Puzzle.from_nothing, 1))
   for (hundredths, is_met) in [(294, false), (296, true), (500, true), (-500, false)] {
     var braided = Winding()

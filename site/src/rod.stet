@@ -1,7 +1,7 @@
 // The cord's motion. Forces propose where each node goes next, and the path decides if it may.
 import math { pi }
 
-import ./bodies { Body, phone, plug_to_grip }
+import ./bodies { Body, phone, plug_to_handle }
 import ./contact { Contact, cord_radius }
 import ./elastic { coil_pitch }
 import ./geometry { Vector, approach, limited, ramp, share_nearest, vector }
@@ -15,10 +15,10 @@ const sliding_attempts = 10
 const stopping_attempts = 6
 
 // Node 0 is inside the phone, the coils run from the socket to the plug, and the last node is the
-// middle of the receiver.
+// middle of the receiver's handle.
 pub const socket = 1
 pub const plug = socket + coil_count
-pub const grip = plug + 1
+pub const handle = plug + 1
 
 const gravity = 1500.0
 const air_drag = 1.7
@@ -26,7 +26,7 @@ const inner_drag = 90.0
 const top_speed = 2600.0
 
 const plug_mass = 7.0
-const grip_mass = 15.0
+const handle_mass = 15.0
 const receiver_stiffness = 400_000.0
 
 // What acts on the rod from outside during one tick.
@@ -56,7 +56,7 @@ pub fn Rod.new() -> Rod {
   }
 
   places[plug].z = 0.0
-  places.push(places[plug] - vector(0.0, plug_to_grip))
+  places.push(places[plug] - vector(0.0, plug_to_handle))
   path = Path.through(places) else panic("a half circle doesn't touch itself")
   Rod { path, places, velocities: List.filled(link_count + 1, vector(0.0, 0.0)) }
 }
@@ -114,11 +114,11 @@ fn Rod.stop(edit self, node: Int, place: Vector) {
 }
 
 fn mass(node: Int) -> F64 {
-  if node == grip { grip_mass } else if node == plug { plug_mass } else { 1.0 }
+  if node == handle { handle_mass } else if node == plug { plug_mass } else { 1.0 }
 }
 
 fn Rod.accelerate(edit self, forces: [Vector], seconds: F64) {
-  for node in socket + 1..=grip {
+  for node in socket + 1..=handle {
     acceleration = forces[node] / mass(node) + vector(0.0, gravity) - @velocities[node] * air_drag
     var velocity = limited(@velocities[node] + acceleration * seconds, top_speed)
     if node >= plug { velocity.z = 0.0 }
@@ -150,7 +150,7 @@ fn Rod.spring_back(self, load: Load, edit forces: List<Vector>) {
   for node in socket..=plug {
     edge = elastic.edge(@places[node], @places[node + 1])
     tension = if node == plug {
-      receiver_stiffness * (edge.length - plug_to_grip)
+      receiver_stiffness * (edge.length - plug_to_handle)
     } else {
       elastic.tension(edge.length - coil_pitch - load.openings[node - socket])
     }
@@ -170,7 +170,7 @@ const plugged_coils = 3
 const long_link = 3.0 * coil_pitch
 
 fn Rod.bump_into_bodies(self, edit forces: List<Vector>) {
-  receiver = bodies.receiver(@places[plug], @places[grip])
+  receiver = bodies.receiver(@places[plug], @places[handle])
   for node in socket + plugged_coils..=plug {
     if phone.way_out(@places[node], cord_radius) is some(out) {
       forces[node] += out * contact.stiffness
@@ -187,7 +187,7 @@ fn Rod.bump_into_bodies(self, edit forces: List<Vector>) {
     @bump_long_link(link, receiver, edit forces)
   }
 
-  for end in [receiver.from, @places[grip], receiver.to] {
+  for end in [receiver.from, @places[handle], receiver.to] {
     out = phone.way_out(end, receiver.radius) else continue
     @push_receiver(end, out * contact.stiffness, edit forces)
   }
@@ -208,27 +208,30 @@ fn Rod.bump_long_link(self, link: Int, receiver: Body, edit forces: List<Vector>
 
 // Shares a force between the receiver's two nodes, as a lever would.
 fn Rod.push_receiver(self, at: Vector, force: Vector, edit forces: List<Vector>) {
-  far_end = @places[plug].mix(@places[grip], 2.0)
+  far_end = @places[plug].mix(@places[handle], 2.0)
   share = 2.0 * share_nearest(@places[plug], far_end, at)
   forces[plug] += force * (1.0 - share)
-  forces[grip] += force * share
+  forces[handle] += force * share
 }
 
 // The hand is strong, but not so strong as to crush the cord, and the wrist likes to be upright.
 fn Rod.hold(self, hand: Vector, edit forces: List<Vector>) {
-  forces[grip] += limited((hand - @places[grip]) * 80_000.0 - @velocities[grip] * 1500.0, 800_000.0)
+  forces[handle] += limited(
+    (hand - @places[handle]) * 80_000.0 - @velocities[handle] * 1500.0,
+    800_000.0,
+  )
 
-  down = (@places[plug] - @places[grip]) / plug_to_grip
+  down = (@places[plug] - @places[handle]) / plug_to_handle
   clockwise = vector(-down.y, down.x)
-  swing = (@velocities[plug] - @velocities[grip]).dot(clockwise)
-  wrist = clockwise * (-110_000.0 * tilt(@places[plug], @places[grip]) - 160.0 * swing)
+  swing = (@velocities[plug] - @velocities[handle]).dot(clockwise)
+  wrist = clockwise * (-110_000.0 * tilt(@places[plug], @places[handle]) - 160.0 * swing)
   forces[plug] += wrist
-  forces[grip] -= wrist
+  forces[handle] -= wrist
 }
 
 // How far the receiver leans clockwise from upright. One that's upside down counts as clockwise,
 // so that it's turned back with its plug toward the phone.
-pub fn tilt(plug_at: Vector, grip_at: Vector) -> F64 {
-  angle = (grip_at.x - plug_at.x).atan2(plug_at.y - grip_at.y)
+pub fn tilt(plug_at: Vector, handle_at: Vector) -> F64 {
+  angle = (handle_at.x - plug_at.x).atan2(plug_at.y - handle_at.y)
   if angle < -pi / 2.0 { angle + 2.0 * pi } else { angle }
 }

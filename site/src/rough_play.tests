@@ -7,7 +7,7 @@ import ./finger
 import ./geometry { Spot, spot }
 import ./measure
 import ./puzzle { Puzzle }
-import ./rod { grip, plug, socket }
+import ./rod { handle, plug, socket }
 import ./spiral { coil_count, piece_count }
 import ./tangles
 import ./winding { Winding }
@@ -36,7 +36,7 @@ fn fidget(edit cord: Cord, edit dice: random.Rng) {
 
 fn check_picture(cord: Cord) {
   beads = wire.beads(cord)
-  expect measure.changes_of_hand(beads) == cord.winding.spiral.kinks()
+  expect measure.changes_of_handedness(beads) == cord.winding.spiral.kinks()
 
   // A ring is centered by `place_of`, which has to be well within its radius of the drawn wire's
   // middle.
@@ -174,7 +174,7 @@ test "Undo in rough play goes back to before the last move, and breaks no rule" 
         if expected is some(then) and fits(then, was.winding) {
           expect cord.winding.spiral == then.spiral and cord.finger == :away
           expect cord.winding.turned == (if was.is_held() { was.winding } else { then }).turned
-          expect cord.winding.grip == was.winding.grip and cord.goal == was.goal
+          expect cord.winding.grip == was.winding.grip and cord.hand_target == was.hand_target
           expected = none
           undone += 1
         } else {
@@ -215,7 +215,7 @@ test "the wire keeps clear at every tick of rough play, and doesn't cross itself
       beads = wire.beads(cord)
       measure.expect_clear(beads)
       expect measure.near_miss(before, beads, 6, 2.0) is none
-      expect measure.changes_of_hand(beads) == cord.winding.spiral.kinks()
+      expect measure.changes_of_handedness(beads) == cord.winding.spiral.kinks()
       before = beads
     }
   }
@@ -225,7 +225,7 @@ test "the wire keeps clear at every tick of rough play, and doesn't cross itself
 // that are plugged into them. So it can't have got from one side of a body to the other.
 fn expect_outside_bodies(cord: Cord) {
   places = cord.rod.path.places().map(place => geometry.vector(place.x, place.y))
-  receiver = bodies.receiver(places[plug], places[grip])
+  receiver = bodies.receiver(places[plug], places[handle])
   for body in [bodies.phone, receiver] {
     expect every link in socket + 3..plug - 3 {
       geometry.approach(places[link], places[link + 1], body.from, body.to).between.length()

@@ -173,7 +173,7 @@ test "3 is solved by reversing more coils, with no turns at all" {
 fn dragging_from_the_glass() -> Player {
   var player = either_player(:from_nothing)
   player.press("Pull straight")
-  player.twin.carry_to(picture.pulled_twin(player.tab).goal)
+  player.twin.carry_to(picture.pulled_twin(player.tab).hand_target)
   player.pause(4s)
   loupe = marks.loupe_for(player.twin, player.view) else panic("the view is far back")
   player.press_at(loupe.camera.to_stage(finger.place_of(player.twin.rod.path, 12)))

@@ -8,15 +8,16 @@ pub const coil_count = 80
 pub const pieces_per_coil = 12
 pub const piece_count = coil_count * pieces_per_coil
 
-pub type Hand = left | right
+// Which way wire is wound, or the receiver is twirled.
+pub type Handedness = left | right
 pub type Piece = Int where 0 <= it < piece_count
 
-// The pieces run from the phone to the receiver.
-pub type Spiral { pub readonly hands: List<Hand> }
-  claim @hands.size == piece_count
+// How each piece is wound, from the phone to the receiver.
+pub type Spiral { pub readonly pieces: List<Handedness> }
+  claim @pieces.size == piece_count
 
 // The pieces `from..to`, which are all wound the same way.
-pub data Stretch { from: Int, to: Int, hand: Hand }
+pub data Stretch { from: Int, to: Int, handedness: Handedness }
 
 pub fn Stretch.size(self) -> Int { @to - @from }
 
@@ -24,7 +25,7 @@ pub fn Stretch.size(self) -> Int { @to - @from }
 pub fn Spiral.new() -> Spiral {
   claim result.left_count() == 0
 
-  Spiral { hands: List.filled(piece_count, Hand.right) }
+  Spiral { pieces: List.filled(piece_count, Handedness.right) }
 }
 
 // A run of whole coils, which are numbered from 1 at the phone.
@@ -32,39 +33,41 @@ pub data Coils { first: Int, last: Int }
 
 pub fn Spiral.reversed_at(runs: [Coils]) -> Spiral {
   Spiral {
-    hands: List.filled_by(piece_count, piece => {
+    pieces: List.filled_by(piece_count, piece => {
       coil = piece / pieces_per_coil + 1
-      if runs.any(run => run.first <= coil <= run.last) { Hand.left } else { :right }
+      if runs.any(run => run.first <= coil <= run.last) { Handedness.left } else { :right }
     }),
   }
 }
 
-pub fn Spiral.left_count(self) -> Size { @hands.count(hand => hand == :left) }
+pub fn Spiral.left_count(self) -> Size { @pieces.count(handedness => handedness == :left) }
 
-pub fn Spiral.wind(edit self, piece: Piece, hand: Hand) {
-  claim @hands[piece] == hand
-  claim every other in 0..piece_count { other == piece or @hands[other] == old @hands[other] }
+pub fn Spiral.wind(edit self, piece: Piece, handedness: Handedness) {
+  claim @pieces[piece] == handedness
+  claim every other in 0..piece_count { other == piece or @pieces[other] == old @pieces[other] }
 
-  @hands[piece] = hand
+  @pieces[piece] = handedness
 }
 
 // A left-handed stretch meets a right-handed one at this bead.
-pub spec fn Spiral.changes_hand_at(self, bead: Int) -> Bool {
-  0 < bead < piece_count and @hands[bead - 1] != @hands[bead]
+pub spec fn Spiral.changes_handedness_at(self, bead: Int) -> Bool {
+  0 < bead < piece_count and @pieces[bead - 1] != @pieces[bead]
 }
 
 // Each kink is given as the piece that follows it.
 pub fn Spiral.kinks(self) -> List<Int> {
   // A kink is marked only where a left-handed stretch meets a right-handed one.
-  claim every kink in result { 0 < kink < piece_count and @hands[kink - 1] != @hands[kink] }
+  claim every kink in result {
+    0 < kink < piece_count and @pieces[kink - 1] != @pieces[kink]
+  }
 
   // Every such place is marked, and none is marked twice.
-  claim every at in 1..piece_count { @hands[at - 1] == @hands[at] or result.has(at) }
+  claim every at in 1..piece_count { @pieces[at - 1] == @pieces[at] or result.has(at) }
   claim every i in 1..result.size { result[i - 1] < result[i] }
 
   var kinks = List<Int>()
   for at in 1..piece_count {
-    if @hands[at - 1] != @hands[at] { kinks.push(at) }
+    if @pieces[at - 1] != @pieces[at] { kinks.push(at) }
   }
 
   kinks
@@ -86,16 +89,16 @@ pub fn Spiral.kinkiness(self) -> List<F64> {
 // The longest stretch that has this piece in it.
 pub fn Spiral.stretch_at(self, piece: Piece) -> Stretch {
   claim 0 <= result.from <= piece < result.to <= piece_count
-  claim every at in result.from..result.to { @hands[at] == result.hand }
-  claim result.from == 0 or @hands[result.from - 1] != result.hand
-  claim result.to == piece_count or @hands[result.to] != result.hand
+  claim every at in result.from..result.to { @pieces[at] == result.handedness }
+  claim result.from == 0 or @pieces[result.from - 1] != result.handedness
+  claim result.to == piece_count or @pieces[result.to] != result.handedness
 
-  hand = @hands[piece]
+  handedness = @pieces[piece]
   var from: Int = piece, to: Int = piece + 1
-  while from > 0 and @hands[from - 1] == hand { from -= 1 }
-  while to < piece_count and @hands[to] == hand { to += 1 }
+  while from > 0 and @pieces[from - 1] == handedness { from -= 1 }
+  while to < piece_count and @pieces[to] == handedness { to += 1 }
 
-  Stretch { from, to, hand }
+  Stretch { from, to, handedness }
 }
 
 pub fn Spiral.stretches(self) -> List<Stretch> { ([0] + @kinks()).map(start => @stretch_at(start)) }

@@ -2,7 +2,7 @@
 // as writhe (the cord's loops and braids), or in coils that have been reversed.
 //
 // Amounts are whole numbers, so that nothing leaks away by rounding. Right-handed is positive.
-import ./spiral { Hand, Piece, Spiral, pieces_per_coil }
+import ./spiral { Handedness, Piece, Spiral, pieces_per_coil }
 
 pub const one_turn = 120_000
 
@@ -62,38 +62,42 @@ pub fn Winding.writhe_to(edit self, writhe: Int) {
 }
 
 // Winds one piece of the spiral this way, and the twist makes up the difference.
-pub fn Winding.wind(edit self, piece: Piece, hand: Hand) {
-  claim @spiral.hands[piece] == hand
+pub fn Winding.wind(edit self, piece: Piece, handedness: Handedness) {
+  claim @spiral.pieces[piece] == handedness
   claim @grip == old @grip and @turned == old @turned and @writhe == old @writhe
 
-  if @spiral.hands[piece] == hand { return }
-  @spiral.wind(piece, hand)
-  @twist += if hand == :left { per_reversed_piece } else { -per_reversed_piece }
+  if @spiral.pieces[piece] == handedness { return }
+  @spiral.wind(piece, handedness)
+  @twist += if handedness == :left { per_reversed_piece } else { -per_reversed_piece }
 }
 
 // Whether the cord can take one more turn this way, on top of those that are on their way in.
-pub fn Winding.can_twirl(self, hand: Hand) -> Bool {
+pub fn Winding.can_twirl(self, handedness: Handedness) -> Bool {
   // A twirl is refused only if the receiver is hanging, or if it would pass the twelfth turn.
   claim if @grip is :held(turns) {
     wanted = turns * one_turn + @spiral.left_count() * per_reversed_piece
-    result == ((if hand == :right { wanted } else { -wanted }) <= 11 * one_turn)
+    result == ((if handedness == :right { wanted } else { -wanted }) <= 11 * one_turn)
   } else {
     not result
   }
 
   :held(turns) = @grip else return false
   strain = @strain() + turns * one_turn - @turned
-  if hand == :right { strain + one_turn <= most_strain } else { strain - one_turn >= -most_strain }
+  if handedness == :right {
+    strain + one_turn <= most_strain
+  } else {
+    strain - one_turn >= -most_strain
+  }
 }
 
-pub fn Winding.twirl(edit self, hand: Hand) {
-  claim if not (old self).can_twirl(hand) { identical(self, old self) }
-  claim if (old self).can_twirl(hand) and old @grip is :held(turns) {
-    @grip == :held(if hand == :right { turns + 1 } else { turns - 1 })
+pub fn Winding.twirl(edit self, handedness: Handedness) {
+  claim if not (old self).can_twirl(handedness) { identical(self, old self) }
+  claim if (old self).can_twirl(handedness) and old @grip is :held(turns) {
+    @grip == :held(if handedness == :right { turns + 1 } else { turns - 1 })
   }
 
-  if @can_twirl(hand) and @grip is :held(turns) {
-    @grip = :held(if hand == :right { turns + 1 } else { turns - 1 })
+  if @can_twirl(handedness) and @grip is :held(turns) {
+    @grip = :held(if handedness == :right { turns + 1 } else { turns - 1 })
   }
 }
 

@@ -80,7 +80,7 @@ fn room_at_bead(places: [Vector], rooms: [F64], bead: Int, center: Vector) -> F6
     (socket + bead / pieces_per_coil, F64(bead % pieces_per_coil) / F64(pieces_per_coil))
   room = rooms[node] * (1.0 - share) + rooms[node + 1] * share
 
-  // A coil with no radius would have no hand.
+  // A coil with no radius would have no handedness.
   max(room - (center - places[node].mix(places[node + 1], share)).length(), 1.0)
 }
 
@@ -132,13 +132,15 @@ fn frame_at(places: [Vector], edges: [Edge], normals: [Vector], coils: F64) -> F
 }
 
 // How many turns the wire has made at each bead. It goes round more slowly near a kink, which
-// rounds off the hairpin there, but each piece still goes the way of its own hand. Whatever that
-// leaves over is shared out along with the twist, so the wire meets the receiver at the right
+// rounds off the hairpin there, but each piece still goes the way of its own handedness. Whatever
+// that leaves over is shared out along with the twist, so the wire meets the receiver at the right
 // angle.
 fn turns_along(spiral: Spiral, twist: F64) -> List<F64> {
   kinks = spiral.kinks()
   paces = List.filled_by(piece_count, piece => pace_at(piece, kinks))
-  steps = spiral.hands.map(hand => (if hand == :right { 1.0 } else { -1.0 }) / F64(pieces_per_coil))
+  steps = spiral.pieces.map(
+    handedness => (if handedness == :right { 1.0 } else { -1.0 }) / F64(pieces_per_coil)
+  )
   shared = (twist + steps.sum() - math.dot(paces, steps)) / paces.sum()
 
   var turns: List<F64> = [0.0]

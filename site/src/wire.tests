@@ -28,7 +28,7 @@ test "the turns that were put in can be counted in the picture as it braids" {
   }
 }
 
-test "the wire changes its hand at each kink and nowhere else, and keeps its turns" {
+test "the wire changes its handedness at each kink and nowhere else, and keeps its turns" {
   var cord = Cord()
   for _ in 0..8 { cord.twirl(:left) }
   cord.run(900)
@@ -37,7 +37,7 @@ test "the wire changes its hand at each kink and nowhere else, and keeps its tur
     cord.run(900)
     wire = beads(cord)
     expect cord.winding.spiral.kinks().size == 2
-    expect measure.changes_of_hand(wire) == cord.winding.spiral.kinks()
+    expect measure.changes_of_handedness(wire) == cord.winding.spiral.kinks()
     expect measure.linking_number(cord) == 72.0
   }
 }
@@ -57,8 +57,8 @@ test "even a sliver of a reversed stretch is drawn reversed, however twisted the
   var twisted = Winding()
   for piece in 435..435 + each(1, 3, 20) { twisted.wind(piece, :left) }
   turns = turns_along(twisted.spiral, each(-16.0, 0.0, 16.0))
-  for piece, hand in twisted.spiral.hands {
-    expect (turns[piece + 1] > turns[piece]) == (hand == :right)
+  for piece, handedness in twisted.spiral.pieces {
+    expect (turns[piece + 1] > turns[piece]) == (handedness == :right)
   }
 }
 
@@ -86,7 +86,7 @@ test "two kinks don't overlap, even where their strands are as near as the path 
   pressed.writhe_to(2 * Int(twist))
   wire = wound_round(crossed(20.7), pressed, 1.0)
   measure.expect_clear(wire)
-  expect measure.changes_of_hand(wire) == pressed.spiral.kinks()
+  expect measure.changes_of_handedness(wire) == pressed.spiral.kinks()
 }
 
 test "coils give only where another strand presses on them, and no more than they have to" {

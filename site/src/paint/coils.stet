@@ -2,7 +2,7 @@
 import browser
 
 import ../geometry { Vector, ramp }
-import ../spiral { Hand, Spiral, coil_count, piece_count, pieces_per_coil }
+import ../spiral { Handedness, Spiral, coil_count, piece_count, pieces_per_coil }
 import ../wire { Bead, thickness }
 import ./pen { Pen, outline, red, shadow }
 
@@ -58,21 +58,21 @@ pub fn paint_shadow(pen: Pen, beads: [Bead]) {
 }
 
 pub fn paint(pen: Pen, beads: [Bead], spiral: Spiral) {
-  // Each piece is tinted by its own hand, so red meets gold only at a kink.
-  claim before paint_arc(_, _, arc, hand, _) {
-    every piece in arc.first..min(arc.last, piece_count) { spiral.hands[piece] == hand }
+  // Each piece is tinted by its own handedness, so red meets gold only at a kink.
+  claim before paint_arc(_, _, arc, handedness, _) {
+    every piece in arc.first..min(arc.last, piece_count) { spiral.pieces[piece] == handedness }
   }
 
   shades = shade_of_coils(beads)
   for arc in arcs_of(beads, spiral.kinks()) {
     piece = (arc.first + arc.last) / 2
-    paint_arc(pen, beads, arc, spiral.hands[piece], shades[piece / pieces_per_coil])
+    paint_arc(pen, beads, arc, spiral.pieces[piece], shades[piece / pieces_per_coil])
   }
 }
 
 // Left-handed wire is tinted gold, so that it can be seen from across the room.
-fn paint_arc(pen: Pen, beads: [Bead], arc: Arc, hand: Hand, shade: F64) {
-  hue = if hand == :left { 42 } else { 8 }
+fn paint_arc(pen: Pen, beads: [Bead], arc: Arc, handedness: Handedness, shade: F64) {
+  hue = if handedness == :left { 42 } else { 8 }
   trace_wire(pen, beads[arc.first..=arc.last])
 
   // A square end keeps the dark edge from drawing a seam across the next arc.

@@ -30,14 +30,14 @@ spec fn shows_bead(pixel: Spot, cord: Cord, camera: Camera, bead: Int) -> Bool {
 // This pixel shows a place where a left-handed stretch meets a right-handed one.
 spec fn shows_a_kink(pixel: Spot, cord: Cord, camera: Camera) -> Bool {
   any bead in 0..=piece_count {
-    cord.winding.spiral.changes_hand_at(bead) and shows_bead(pixel, cord, camera, bead)
+    cord.winding.spiral.changes_handedness_at(bead) and shows_bead(pixel, cord, camera, bead)
   }
 }
 
 pub fn paint_rings(pen: Pen, cord: Cord, camera: Camera) {
   claim before paint_ring(_, center, _) { shows_a_kink(center, cord, camera) }
   claim every bead in 0..=piece_count {
-    if cord.winding.spiral.changes_hand_at(bead) {
+    if cord.winding.spiral.changes_handedness_at(bead) {
       any paint_ring(_, center, _) returned _ { shows_bead(center, cord, camera, bead) }
     }
   }
@@ -57,7 +57,7 @@ fn paint_ring(pen: Pen, center: Spot, radius: F64) {
 pub fn paint_labels(pen: Pen, cord: Cord, camera: Camera) {
   claim before paint_label(_, ring, _, _) { shows_a_kink(ring, cord, camera) }
   claim every bead in 0..=piece_count {
-    if cord.winding.spiral.changes_hand_at(bead) {
+    if cord.winding.spiral.changes_handedness_at(bead) {
       any paint_label(_, ring, _, _) returned _ { shows_bead(ring, cord, camera, bead) }
     }
   }
@@ -123,9 +123,9 @@ pub fn magnified_kink(cord: Cord, camera: Camera, pixel: Spot) -> Int? {
 
 fn Loupe.kink_at(self, cord: Cord, pixel: Spot) -> Int? {
   claim if result is some(kink) { @has_ring_at(cord, kink, pixel) }
-  claim if result is some(kink) { cord.winding.spiral.changes_hand_at(kink) }
+  claim if result is some(kink) { cord.winding.spiral.changes_handedness_at(kink) }
   claim every bead in 0..=piece_count {
-    if cord.winding.spiral.changes_hand_at(bead) and @has_ring_at(cord, bead, pixel) {
+    if cord.winding.spiral.changes_handedness_at(bead) and @has_ring_at(cord, bead, pixel) {
       result is some(kink)
         and not (@distance_to_ring(cord, bead, pixel) < @distance_to_ring(cord, kink, pixel))
     }

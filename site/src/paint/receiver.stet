@@ -2,7 +2,7 @@
 import browser
 import math { pi, tau }
 
-import ../bodies { plug_to_grip }
+import ../bodies { plug_to_handle }
 import ../cord { Cord, in_turns }
 import ../rod
 import ./pen { Pen, bar, outline, red, shadow, sheen }
@@ -27,8 +27,8 @@ fn facing_of(cord: Cord) -> Facing {
 
 // Puts the origin in the middle of the handle, with the plug straight below it.
 pub fn place_pen(pen: Pen, cord: Cord) {
-  grip = cord.rod.path.place(rod.grip)
-  pen.translate(grip.x, grip.y)
+  handle = cord.rod.path.place(rod.handle)
+  pen.translate(handle.x, handle.y)
   pen.rotate(cord.tilt())
 }
 
@@ -50,7 +50,7 @@ pub fn paint(pen: Pen, cord: Cord) {
   facing = facing_of(cord)
   pen.save()
   place_pen(pen, cord)
-  bar(pen, (0.0, cup_offset), (0.0, plug_to_grip + 2.0), 15.0, red.edge)
+  bar(pen, (0.0, cup_offset), (0.0, plug_to_handle + 2.0), 15.0, red.edge)
   if facing.outward > 0.0 { paint_handle(pen, facing) }
   paint_cup(pen, facing, -cup_offset)
   paint_cup(pen, facing, cup_offset)
