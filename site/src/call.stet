@@ -69,7 +69,7 @@ fn Call.remember(edit self, cord: Cord) {
 fn Call.is_unwinding(self, cord: Cord) -> Bool { @history.is_wound_up and not cord.is_held() }
 
 fn is_strained(cord: Cord) -> Bool { cord.winding.strain().abs() >= 2 * one_turn }
-fn reversed_pieces(cord: Cord) -> Int { cord.winding.spiral.left_count() }
+fn reversed_pieces(cord: Cord) -> Int { cord.winding.spiral.reversed_pieces() }
 
 fn Call.is_achieved(self, pastime: Pastime, cord: Cord) -> Bool {
   match pastime {

@@ -223,7 +223,7 @@ test "a lone kink can reverse the whole of a hanging cord, and the advice gets i
   while cord.winding.spiral.kinks().size == 2 { cord.tick() }
   cord.move_finger(spot(0.0, 3000.0))
   cord.run(60 * 240)
-  expect cord.winding.spiral.left_count() == 960 and Call().advice(cord).contains("whole cord")
+  expect cord.winding.spiral.reversed_pieces() == 960 and Call().advice(cord).contains("whole cord")
 
   cord.carry_to(spot(reach, 0.0))
   twirl(edit cord, 7)

@@ -29,7 +29,7 @@ pub view Controls() {
 // app.stet's claims can name it.
 
 view TwirlButton(handedness: Handedness) {
-  live can_twirl = play.has_twirls and play.toy.winding.can_twirl(handedness)
+  live can_twirl = play.has_twirls and play.cord.winding.can_twirl(handedness)
 
   <button disabled={not @can_twirl} on.click={play.twirl(handedness)}>
     <Icon name={if handedness == :left { icons.rotate_ccw } else { icons.rotate_cw }}/>

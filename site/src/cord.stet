@@ -1,4 +1,4 @@
-// The whole toy, a tick at a time: the rod that moves, and the ledger of its turns.
+// The whole cord, a tick at a time: the rod that moves, and the ledger of its turns.
 import math { tau }
 
 import ./bodies { Body, phone, plug_to_handle }
@@ -19,7 +19,7 @@ pub const reach = 2.3 * rest_length + plug_to_handle
 pub const at_ease = spot(480.0, -120.0)
 pub const together = spot(165.0, -112.0)
 
-// Past this stretch the cord is nearly straight, and can kink.
+// Past this extension the cord is nearly straight, and can kink.
 const nearly_straight = 2.0
 
 // The spiral opens up at a kink, by this much.
@@ -138,9 +138,9 @@ pub fn Cord.tilt(self) -> F64 {
 }
 
 // The distance between the cord's ends, where 1 is its length at rest.
-pub fn Cord.stretch(self) -> F64 { @rod.path.place(rod.plug).length() / rest_length }
+pub fn Cord.extension(self) -> F64 { @rod.path.place(rod.plug).length() / rest_length }
 
-pub fn Cord.is_nearly_straight(self) -> Bool { @stretch() >= nearly_straight }
+pub fn Cord.is_nearly_straight(self) -> Bool { @extension() >= nearly_straight }
 
 pub fn Cord.is_wound_round_phone(self) -> Bool { @goes_round(phone.from.mix(phone.to, 0.5).xy()) }
 pub fn Cord.is_wound_round_receiver(self) -> Bool { @goes_round(@receiver()) }
@@ -271,7 +271,7 @@ pub spec fn is_taken_back(then: Winding, before: Winding, after: Winding) -> Boo
   kept_turns = if before.grip == :hanging { 0 } else { before.turned - then.turned }
   after.spiral == then.spiral
     and after.grip == before.grip
-    and after.twist + after.writhe == then.twist + then.writhe + kept_turns
+    and after.twist + after.braids == then.twist + then.braids + kept_turns
 }
 
 // Only the winding goes back. The rod finds its own way from where it is, by safe steps.
@@ -324,7 +324,7 @@ pub fn Cord.tick(edit self) {
   hand = if @is_held() { Vector.of(@hand_place, 0.0) } else { none }
   pull = if @finger is :dragging_cord(node, tip) { (node, Vector.of(tip, 0.0)) } else { none }
   @rod.tick(Load { torque, hand, finger: pull, openings: @openings() })
-  @winding.writhe_to(from_turns(elastic.writhe(@rod.path.places(), in_turns(@winding.writhe))))
+  @winding.braid_to(from_turns(elastic.braids(@rod.path.places(), in_turns(@winding.braids))))
 }
 
 fn Cord.move_hand(edit self) {

@@ -24,14 +24,14 @@ const most_torque = 2_100_000.0
 // Grows like `x` while that's small, and never reaches `limit`.
 fn softened(x: F64, limit: F64) -> F64 { x * limit / (limit * limit + x * x).sqrt() }
 
-pub fn tension(stretch: F64) -> F64 {
-  force = stretch_stiffness * stretch
+pub fn tension(extension: F64) -> F64 {
+  force = stretch_stiffness * extension
 
   // Pushed together, the coils soon touch.
-  if force < 0.0 { return force * (1.0 + min(-stretch, 4.0)) }
+  if force < 0.0 { return force * (1.0 + min(-extension, 4.0)) }
 
   // Once the coils have been pulled out, the wire itself takes the load.
-  softened(force, most_tension) + stretch_stiffness * max(stretch - 0.75 * coil_pitch, 0.0)
+  softened(force, most_tension) + stretch_stiffness * max(extension - 0.75 * coil_pitch, 0.0)
 }
 
 pub fn torque(twist_in_turns: F64) -> F64 {
@@ -47,7 +47,7 @@ pub fn edge(from: Vector, to: Vector) -> Edge {
 }
 
 // The forces on the far ends of two links that meet. The joint between them takes the opposite of
-// both. Bending straightens the joint, and torque trades the cord's twist for writhe.
+// both. Bending straightens the joint, and torque trades the cord's twist for braids.
 pub fn joint_forces(first: Edge, second: Edge, torque: F64) -> (Vector, Vector) {
   (a, b) = (first.along, second.along)
   cosine = a.dot(b)
@@ -77,9 +77,10 @@ pub fn edges(places: [Vector]) -> List<Edge> {
   List.filled_by(places.size - 1, i => edge(places[i], places[i + 1]))
 }
 
-// The rod's writhe, in turns. It's how far a normal has turned by the time that it's been carried
-// to the end. That only gives the fraction, so the whole turns come from the writhe a moment ago.
-pub fn writhe(places: [Vector], a_moment_ago: F64) -> F64 {
+// The turns in the rod's braids, which a knot theorist would call its writhe. It's how far a normal
+// has turned by the time that it's been carried to the end. That only gives the fraction, so the
+// whole turns come from the answer a moment ago.
+pub fn braids(places: [Vector], a_moment_ago: F64) -> F64 {
   links = edges(places)
   normal = normals(links)[links.size - 1]
   sine = into_the_wall.cross(normal).dot(links[links.size - 1].along)

@@ -23,7 +23,7 @@ fn bending_energy(places: [Vector]) -> F64 {
   energy
 }
 
-test "a joint's forces are the slope of the energy, in which writhe relieves torque" {
+test "a joint's forces are the slope of the energy, in which braiding relieves torque" {
   held_torque = 900_000.0
   links = edges(crooked())
   (_, from_before) = joint_forces(links[1], links[2], held_torque)
@@ -34,13 +34,13 @@ test "a joint's forces are the slope of the energy, in which writhe relieves tor
   for nudge in [vector(1e-6, 0.0), vector(0.0, 1e-6), vector(0.0, 0.0, 1e-6)] {
     var moved = crooked()
     moved[3] += nudge
-    relieved = held_torque * tau * (writhe(moved, 0.0) - writhe(crooked(), 0.0))
+    relieved = held_torque * tau * (braids(moved, 0.0) - braids(crooked(), 0.0))
     work = bending_energy(crooked()) - bending_energy(moved) + relieved
     expect (work - force.dot(nudge)).abs() < 1e-5
   }
 }
 
-test "a flat rod has no writhe, beyond the whole turns that it had" {
+test "a flat rod has no braids, beyond the whole turns that it had" {
   flat = crooked().map(place => vector(place.x, place.y))
-  expect writhe(flat, 0.3) == 0.0 and writhe(flat, -2.8) == -3.0
+  expect braids(flat, 0.3) == 0.0 and braids(flat, -2.8) == -3.0
 }

@@ -25,11 +25,11 @@ data Sights { glass: Spot, rings: List<Spot>, phone: Spot, receiver: Spot }
 
 fn sights_of(tab: BrowserTab, settled: Cord) -> Sights {
   camera = Camera(settled, stage_of(tab))
-  loupe = marks.loupe_for(settled, camera) else panic("the view is far back")
-  rings = kinks(tab).map(kink => loupe.camera.to_stage(finger.place_of(settled.rod.path, kink)))
-  expect rings.all(ring => is_ringed(tab, ring, radius: 5.0 + 15.0 * loupe.camera.zoom))
+  glass = marks.glass_for(settled, camera) else panic("the view is far back")
+  rings = kinks(tab).map(kink => glass.camera.to_stage(finger.place_of(settled.rod.path, kink)))
+  expect rings.all(ring => is_ringed(tab, ring, radius: 5.0 + 15.0 * glass.camera.zoom))
   Sights {
-    glass: loupe.center,
+    glass: glass.center,
     rings,
     phone: camera.to_stage(spot(0.0, -140.0)),
     receiver: camera.to_stage(settled.receiver()),
@@ -192,7 +192,7 @@ test "a drag goes on after the glass has gone" {
   tab.resize(1280, 1000)
   wait(500ms)
   camera = Camera(picture.twin(together), stage_of(tab))
-  expect kinks(tab) == start and marks.loupe_for(kinked_twin(tab, 6), camera) is none
+  expect kinks(tab) == start and marks.glass_for(kinked_twin(tab, 6), camera) is none
   point(tab, camera.to_stage(spot(0.0, -140.0)))
   wait(2s)
   expect tab.is_visible("No kinks") and tab.is_visible(css("canvas.dragging"))

@@ -26,7 +26,7 @@ pub fn give_way(edit winding: Winding, weak_spot: Piece) {
     enough = if weak.size() < shortest_new { 7 * one_turn / 2 } else { 0 }
     if strain < enough { lengthen(edit winding, weak, weak_spot) }
   } else if strain
-      <= (if winding.spiral.left_count() == 0 { one_turn / 2 } else { -2 * one_turn }) {
+      <= (if winding.spiral.reversed_pieces() == 0 { one_turn / 2 } else { -2 * one_turn }) {
     winding.wind(weak_spot, :left)
   }
 }
@@ -62,7 +62,7 @@ pub fn reversed_beside(winding: Winding, kink: Int) -> Stretch {
 
 // Whether pushing a kink this way would add to the twist of a cord that can take no more.
 pub fn is_blocked(winding: Winding, kink: Int, way: Way) -> Bool {
-  claim if result { (winding.twist + winding.writhe).abs() >= 12 * one_turn }
+  claim if result { (winding.twist + winding.braids).abs() >= 12 * one_turn }
 
   stretch = reversed_beside(winding, kink)
   (has_start, has_end) = (stretch.from > 0, stretch.to < piece_count)

@@ -15,7 +15,7 @@ fn counted_coils(tenths: Int) -> Text {
   "{tenths / 10}.{tenths % 10} coils"
 }
 
-live is_fixed = play.is_held and play.toy.winding.lag() == 0
+live is_fixed = play.is_held and play.cord.winding.lag() == 0
 live total = total_figure(play.tally.total, @is_fixed)
 
 fn total_figure(tenths: Int, is_whole: Bool) -> Text {
@@ -79,8 +79,8 @@ view Share(name: Str, tenths: Int, ...div) {
 
 // The cord laid out from the phone to the receiver, to show kinks that a braid has hidden.
 view Strip() {
-  live stretches = play.toy.winding.spiral.stretches()
-  live reversed_coils = play.toy.winding.reversed_coils()
+  live stretches = play.cord.winding.spiral.stretches()
+  live reversed_coils = play.cord.winding.reversed_coils()
 
   <div class="strip">
     <p>

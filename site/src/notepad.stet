@@ -29,8 +29,8 @@ pub fn as_time(seconds: Int) -> Text { "{seconds / 60}:{(seconds % 60).zero_pad(
 
 // A short stage has no room above the receiver, so the bubble goes beside it. If it's narrow too,
 // the timer takes two lines to keep to its corner.
-live is_stage_short = play.view.stage.y < 320.0
-live is_timer_narrow = @is_stage_short and play.view.stage.x < 480.0
+live is_stage_short = play.camera.stage.y < 320.0
+live is_timer_narrow = @is_stage_short and play.camera.stage.x < 480.0
 
 pub view Timer() {
   <p class="timer" class.narrow={@is_timer_narrow} role="timer">
@@ -51,12 +51,17 @@ const beside_earpiece = 56.0
 
 // What comes out of the earpiece. The bubble opens toward the side of the stage that has room.
 pub view Bubble() {
-  live aside = if @is_stage_short and play.is_held { beside_earpiece * play.view.zoom } else { 0.0 }
-  live is_leftward = play.earpiece.x > 0.6 * play.view.stage.x
+  live aside = if @is_stage_short and play.is_held {
+    beside_earpiece * play.camera.zoom
+  } else {
+    0.0
+  }
+
+  live is_leftward = play.earpiece.x > 0.6 * play.camera.stage.x
   live timer_width = if @is_timer_narrow { narrow_timer_width } else { wide_timer_width }
   live width = if play.heard is none { silent_bubble_width } else { widest_bubble }
   live right_edge = play.earpiece.x + if @is_leftward { -@aside } else { @aside + @width }
-  live lowest = play.view.stage.y - result_height
+  live lowest = play.camera.stage.y - result_height
   live foot = if play.attempt?.is_solved() == true {
     min(play.earpiece.y, @lowest)
   } else {
@@ -67,7 +72,7 @@ pub view Bubble() {
   <div
     class="column"
     class.leftward={@is_leftward}
-    class.under-timer={@right_edge > play.view.stage.x - @timer_width}
+    class.under-timer={@right_edge > play.camera.stage.x - @timer_width}
     style.left="{play.earpiece.x.round()}px"
     style.padding-left="{if @is_leftward { 0.0 } else { @aside.round() }}px"
     style.padding-right="{if @is_leftward { @aside.round() } else { 0.0 }}px"

@@ -1,4 +1,4 @@
-// The page's state: the cord, the view of it, the call or a puzzle, and the pointers that are down.
+// The page's state: the cord, the camera, the call or a puzzle, and the pointers that are down.
 import ./address
 import ./attempt { Attempt, allows_hanging, allows_twirls, is_within_limits }
 import ./call { Call }
@@ -15,9 +15,9 @@ import ./winding { one_turn }
 // The puzzle that's being played, if any.
 pub var attempt = address.puzzle().map(puzzle => Attempt(puzzle))
 
-pub var toy = opening_cord()
-pub var view = Camera(@toy, spot(960.0, 720.0))
-var on_hold = Call()
+pub var cord = opening_cord()
+pub var camera = Camera(@cord, spot(960.0, 720.0))
+var call = Call()
 
 // The call's cord waits here during a puzzle. There's none if the page was opened on the puzzle.
 var set_aside: Cord? = none
@@ -42,31 +42,33 @@ var wheel_travel = 0.0
 // Time that has passed, but doesn't yet make a whole tick.
 var seconds_owed = 0.0
 
-pub live tally = @toy.winding.tally()
-pub live kinks = @toy.winding.spiral.kinks()
-pub live is_held = @toy.is_held()
-pub live can_undo = @toy.can_undo()
+pub live tally = @cord.winding.tally()
+pub live kinks = @cord.winding.spiral.kinks()
+pub live is_held = @cord.is_held()
+pub live can_undo = @cord.can_undo()
 
 pub live puzzle = @attempt?.puzzle
 pub live has_twirls = allows_twirls(@attempt)
 pub live can_hang = allows_hanging(@attempt)
 
-tested claim is_within_limits(@attempt, @toy.winding)
+tested claim is_within_limits(@attempt, @cord.winding)
 
-pub live done = @on_hold.done
-pub live next = @on_hold.next()
-pub live heard = if @attempt is some(attempt) { attempt.heard() } else { @on_hold.heard() }
-pub live advice = @on_hold.advice(@toy)
-pub live seconds_on_hold = @attempt?.seconds() else @on_hold.seconds.floor().to_int_clamped()
+pub live done = @call.done
+pub live next = @call.next()
+pub live heard = if @attempt is some(attempt) { attempt.heard() } else { @call.heard() }
+pub live advice = @call.advice(@cord)
+pub live seconds_on_hold = @attempt?.seconds() else @call.seconds.floor().to_int_clamped()
 
 // Where on the stage the call's words come from: above the earpiece, or beside it if it's hanging.
 pub live earpiece =
-  @view.to_stage(@toy.earpiece() + if @is_held { spot(0.0, -48.0) } else { spot(52.0, 0.0) })
+  @camera.to_stage(@cord.earpiece() + if @is_held { spot(0.0, -48.0) } else { spot(52.0, 0.0) })
 
 pub live is_dragging = @carrying is not none or @touching is not none
 
 pub live can_grab = @hovering is some(pixel)
-  and (magnified_kink(@toy, @view, pixel) is not none or is_on_receiver(pixel) or is_on_cord(pixel))
+  and (magnified_kink(@cord, @camera, pixel) is not none
+    or is_on_receiver(pixel)
+    or is_on_cord(pixel))
 
 fn opening_cord() -> Cord { @attempt?.puzzle.cord() else played_with() }
 
@@ -82,18 +84,18 @@ fn played_with() -> Cord {
 // Only this file can change the cord, and each of its pub functions says what becomes of the turns.
 // app.stet says who may call the ones that don't keep them.
 pub fn advance(seconds: F64) -> Time? {
-  claim keeps_turns(old @toy.winding, @toy.winding)
-  claim if is_within_limits(old @attempt, old @toy.winding) {
-    is_within_limits(@attempt, @toy.winding)
+  claim keeps_turns(old @cord.winding, @cord.winding)
+  claim if is_within_limits(old @attempt, old @cord.winding) {
+    is_within_limits(@attempt, @cord.winding)
   }
 
   // One run of ticks takes the cord from the last frame's shape to this one's.
   claim Cord.run.calls.size + Attempt.run.calls.size == 1
-  claim before Cord.run(start, _) { start.rod.path == old @toy.rod.path }
-  claim every Cord.run(end, _) returned _ { end.rod.path == @toy.rod.path }
-  claim before Attempt.run(_, start, _) { start.rod.path == old @toy.rod.path }
-  claim before Attempt.run(_, start, _) { start.winding.spiral == old @toy.winding.spiral }
-  claim every Attempt.run(_, end, _) returned _ { identical(end, @toy) }
+  claim before Cord.run(start, _) { start.rod.path == old @cord.rod.path }
+  claim every Cord.run(end, _) returned _ { end.rod.path == @cord.rod.path }
+  claim before Attempt.run(_, start, _) { start.rod.path == old @cord.rod.path }
+  claim before Attempt.run(_, start, _) { start.winding.spiral == old @cord.winding.spiral }
+  claim every Attempt.run(_, end, _) returned _ { identical(end, @cord) }
 
   // It gives a time just when this frame has solved a puzzle, and that's the time on the page.
   claim if old @attempt is some(before)
@@ -106,10 +108,10 @@ pub fn advance(seconds: F64) -> Time? {
   }
 
   // During a puzzle, the call's notepad and timer stand still, and so does its cord.
-  claim if old @attempt is not none { identical(@on_hold, old @on_hold) }
+  claim if old @attempt is not none { identical(@call, old @call) }
   claim identical(@set_aside, old @set_aside)
 
-  if @carrying is some(drag) { @toy.carry_to(@view.to_world(drag.pixel) + drag.offset) }
+  if @carrying is some(drag) { @cord.carry_to(@camera.to_world(drag.pixel) + drag.offset) }
   if @touching is some(drag) { lead_finger(drag) }
   @seconds_owed += seconds
   ticks = (@seconds_owed / tick_seconds).floor()
@@ -117,80 +119,85 @@ pub fn advance(seconds: F64) -> Time? {
   var solved_in: Time? = none
   if edit @attempt is some(attempt) {
     was_solved = attempt.is_solved()
-    attempt.run(edit @toy, ticks.to_int_clamped())
+    attempt.run(edit @cord, ticks.to_int_clamped())
     if attempt.is_solved() and not was_solved {
       solved_in = Time { puzzle: attempt.puzzle, seconds: attempt.seconds() }
     }
   } else {
-    @toy.run(ticks.to_int_clamped())
-    @on_hold.watch(@toy, seconds)
+    @cord.run(ticks.to_int_clamped())
+    @call.watch(@cord, seconds)
   }
 
-  @view.follow(@toy, seconds, @is_dragging)
+  @camera.follow(@cord, seconds, @is_dragging)
   solved_in
 }
 
 pub fn resize(stage: Spot) {
-  claim keeps_turns(old @toy.winding, @toy.winding)
+  claim keeps_turns(old @cord.winding, @cord.winding)
 
-  if stage != @view.stage { @view = Camera(@toy, stage) }
+  if stage != @camera.stage { @camera = Camera(@cord, stage) }
 }
 
 // A puzzle has to hear of anything that breaks its second, in case that's undone by the next frame.
 fn tell_puzzle() {
-  if edit @attempt is some(attempt) { attempt.notice(@toy) }
+  if edit @attempt is some(attempt) { attempt.notice(@cord) }
 }
 
 // The pointer
 
-fn fingertip() -> F64 { 12.0 + fingertip_pixels / @view.zoom }
+fn fingertip() -> F64 { 12.0 + fingertip_pixels / @camera.zoom }
 
-fn is_on_receiver(pixel: Spot) -> Bool { @toy.is_on_receiver(@view.to_world(pixel), fingertip()) }
-fn is_on_cord(pixel: Spot) -> Bool { @toy.finger_at(@view.to_world(pixel), fingertip()) != :away }
+fn is_on_receiver(pixel: Spot) -> Bool {
+  @cord.is_on_receiver(@camera.to_world(pixel), fingertip())
+}
+
+fn is_on_cord(pixel: Spot) -> Bool {
+  @cord.finger_at(@camera.to_world(pixel), fingertip()) != :away
+}
 
 fn lead_finger(drag: Drag) {
-  tip = @view.to_world(drag.pixel)
+  tip = @camera.to_world(drag.pixel)
   if drag.ring is some(ring) {
-    @toy.steer_kink(ring.bead, @view.to_world(ring.pressed), tip, fingertip())
+    @cord.steer_kink(ring.bead, @camera.to_world(ring.pressed), tip, fingertip())
   } else {
-    @toy.move_finger(tip)
+    @cord.move_finger(tip)
   }
 }
 
 pub fn press(id: Int, pixel: Spot) {
-  claim keeps_turns(old @toy.winding, @toy.winding)
+  claim keeps_turns(old @cord.winding, @cord.winding)
 
   // A ring in the glass takes the kink that it shows, and leaves the receiver alone.
-  claim if old @touching is none and magnified_kink(old @toy, old @view, pixel) is some(kink) {
-    @toy.finger.kink() == kink and identical(@carrying, old @carrying)
+  claim if old @touching is none and magnified_kink(old @cord, old @camera, pixel) is some(kink) {
+    @cord.finger.kink() == kink and identical(@carrying, old @carrying)
   }
 
   // The glass is painted over everything else, so its rings come first.
-  if magnified_kink(@toy, @view, pixel) is some(kink) {
+  if magnified_kink(@cord, @camera, pixel) is some(kink) {
     if @touching is not none { return }
     @touching = Drag { id, pixel, ring: Ring { pressed: pixel, bead: kink } }
-    @toy.take_kink(kink)
+    @cord.take_kink(kink)
     tell_puzzle()
     return
   }
 
-  place = @view.to_world(pixel)
+  place = @camera.to_world(pixel)
 
   // A kink that's right beside the receiver has to be reachable too.
-  is_on_kink = @toy.finger_at(place, fingertip()).kink() is not none
+  is_on_kink = @cord.finger_at(place, fingertip()).kink() is not none
   if is_on_receiver(pixel) and not is_on_kink {
     if @carrying is not none { return }
-    @carrying = Drag { id, pixel, offset: @toy.receiver() - place }
-    @toy.carry_to(@toy.receiver())
+    @carrying = Drag { id, pixel, offset: @cord.receiver() - place }
+    @cord.carry_to(@cord.receiver())
   } else if is_on_cord(pixel) and @touching is none {
     @touching = Drag { id, pixel }
-    @toy.touch(place, fingertip())
+    @cord.touch(place, fingertip())
     tell_puzzle()
   }
 }
 
 pub fn move(id: Int, pixel: Spot) {
-  claim keeps_turns(old @toy.winding, @toy.winding)
+  claim keeps_turns(old @cord.winding, @cord.winding)
 
   @hovering = pixel
   if edit @carrying is some(drag) and drag.id == id { drag.pixel = pixel }
@@ -199,16 +206,16 @@ pub fn move(id: Int, pixel: Spot) {
 
 // Letting go of the pointer doesn't drop the receiver. The hand goes on to where it was sent.
 pub fn release(id: Int) {
-  claim keeps_turns(old @toy.winding, @toy.winding)
+  claim keeps_turns(old @cord.winding, @cord.winding)
 
   if @carrying is some(drag) and drag.id == id {
-    @toy.carry_to(@view.to_world(drag.pixel) + drag.offset)
+    @cord.carry_to(@camera.to_world(drag.pixel) + drag.offset)
     @carrying = none
   }
 
   if @touching is some(drag) and drag.id == id {
     lead_finger(drag)
-    @toy.lift_finger()
+    @cord.lift_finger()
     @touching = none
   }
 }
@@ -218,13 +225,13 @@ const notch = 90.0
 // A notch of a wheel is one twirl, and a trackpad's small steps add up to one. Twirls aren't saved
 // up, so that the receiver stops soon after the wheel does.
 pub fn turn_wheel(travel: F64) {
-  claim keeps_turns(old @toy.winding, @toy.winding)
-    or any handedness: Handedness { is_twirled(old @toy.winding, @toy.winding, handedness) }
-  claim if @toy.winding.grip == old @toy.winding.grip { identical(@toy, old @toy) }
+  claim keeps_turns(old @cord.winding, @cord.winding)
+    or any handedness: Handedness { is_twirled(old @cord.winding, @cord.winding, handedness) }
+  claim if @cord.winding.grip == old @cord.winding.grip { identical(@cord, old @cord) }
 
   // Whatever came before it, a whole notch twirls a receiver that's at rest, and its own way.
-  claim if travel.abs() >= notch and old @toy.winding.lag() == 0 and allows_twirls(old @attempt) {
-    is_twirled(old @toy.winding, @toy.winding, if travel > 0.0 { :right } else { :left })
+  claim if travel.abs() >= notch and old @cord.winding.lag() == 0 and allows_twirls(old @attempt) {
+    is_twirled(old @cord.winding, @cord.winding, if travel > 0.0 { :right } else { :left })
   }
 
   // Scrolling one way forgets any part of a scroll the other way.
@@ -232,7 +239,7 @@ pub fn turn_wheel(travel: F64) {
   if travel != 0.0 and not is_same_way { @wheel_travel = 0.0 }
   @wheel_travel += travel
   if @wheel_travel.abs() < notch { return }
-  if @toy.winding.lag().abs() < 2 * one_turn {
+  if @cord.winding.lag().abs() < 2 * one_turn {
     twirl(if @wheel_travel > 0.0 { :right } else { :left })
   }
 
@@ -243,163 +250,166 @@ pub fn turn_wheel(travel: F64) {
 
 pub fn twirl(handedness: Handedness) {
   claim if allows_twirls(old @attempt) {
-    is_twirled(old @toy.winding, @toy.winding, handedness)
+    is_twirled(old @cord.winding, @cord.winding, handedness)
   } else {
-    identical(@toy, old @toy)
+    identical(@cord, old @cord)
   }
 
-  claim if is_within_limits(old @attempt, old @toy.winding) {
-    is_within_limits(@attempt, @toy.winding)
+  claim if is_within_limits(old @attempt, old @cord.winding) {
+    is_within_limits(@attempt, @cord.winding)
   }
 
   // Whatever it's refused for, a twirl that doesn't move the hand leaves the whole cord alone.
-  claim if @toy.winding.grip == old @toy.winding.grip { identical(@toy, old @toy) }
+  claim if @cord.winding.grip == old @cord.winding.grip { identical(@cord, old @cord) }
 
   // In a puzzle, a twirl costs one just when it moves the hand.
   claim if old @attempt is some(before) {
-    cost = if @toy.winding.grip == old @toy.winding.grip { 0 } else { 1 }
+    cost = if @cord.winding.grip == old @cord.winding.grip { 0 } else { 1 }
     @attempt is some(after) and after.twirls_left == before.twirls_left - cost
   }
 
-  if edit @attempt is some(attempt) and not attempt.spend_twirl(@toy.winding, handedness) { return }
-  @toy.twirl(handedness)
+  if edit @attempt is some(attempt) and not attempt.spend_twirl(@cord.winding, handedness) {
+    return
+  }
+
+  @cord.twirl(handedness)
   tell_puzzle()
 }
 
 pub fn bring_together() {
-  claim keeps_turns(old @toy.winding, @toy.winding)
+  claim keeps_turns(old @cord.winding, @cord.winding)
 
   send_hand(together)
 }
 
 // The pull is toward the far corner of the stage, where there's the most room.
 pub fn pull_straight() {
-  claim keeps_turns(old @toy.winding, @toy.winding)
+  claim keeps_turns(old @cord.winding, @cord.winding)
 
-  send_hand(spot(@view.stage.x, 0.6 * @view.stage.y).normalize_or_zero() * reach)
+  send_hand(spot(@camera.stage.x, 0.6 * @camera.stage.y).normalize_or_zero() * reach)
 }
 
 pub fn nudge(step: Spot) {
-  claim keeps_turns(old @toy.winding, @toy.winding)
+  claim keeps_turns(old @cord.winding, @cord.winding)
 
-  send_hand((if @is_held { @toy.hand_target } else { @toy.receiver() }) + step)
+  send_hand((if @is_held { @cord.hand_target } else { @cord.receiver() }) + step)
 }
 
 fn send_hand(place: Spot) {
   @carrying = none
-  @toy.carry_to(place)
+  @cord.carry_to(place)
 }
 
 pub fn hang_or_pick_up() {
   claim if allows_hanging(old @attempt) {
-    @toy.is_held() != old @toy.is_held() and @toy.winding.turned == old @toy.winding.turned
+    @cord.is_held() != old @cord.is_held() and @cord.winding.turned == old @cord.winding.turned
   } else {
-    identical(@toy, old @toy)
+    identical(@cord, old @cord)
   }
 
-  claim if is_within_limits(old @attempt, old @toy.winding) {
-    is_within_limits(@attempt, @toy.winding)
+  claim if is_within_limits(old @attempt, old @cord.winding) {
+    is_within_limits(@attempt, @cord.winding)
   }
 
   if not allows_hanging(@attempt) { return }
   @carrying = none
-  if @toy.is_held() { @toy.let_go() } else { @toy.carry_to(at_ease) }
+  if @cord.is_held() { @cord.let_go() } else { @cord.carry_to(at_ease) }
   tell_puzzle()
 }
 
 pub fn chase_a_kink() {
-  claim keeps_turns(old @toy.winding, @toy.winding)
+  claim keeps_turns(old @cord.winding, @cord.winding)
 
   @touching = none
-  @toy.chase_a_kink()
+  @cord.chase_a_kink()
   tell_puzzle()
 }
 
 pub fn undo() {
-  claim keeps_turns(old @toy.winding, @toy.winding)
-  claim if old @toy.before_move is some(before) and (old @toy.winding).can_restore(before) {
-    is_taken_back(before, old @toy.winding, @toy.winding) and not @toy.can_undo()
+  claim keeps_turns(old @cord.winding, @cord.winding)
+  claim if old @cord.before_move is some(before) and (old @cord.winding).can_restore(before) {
+    is_taken_back(before, old @cord.winding, @cord.winding) and not @cord.can_undo()
   } else {
-    identical(@toy, old @toy) and identical(@touching, old @touching)
+    identical(@cord, old @cord) and identical(@touching, old @touching)
   }
 
   // It's free, and leaves the hand and the call's waiting cord alone.
   claim @attempt?.twirls_left == old @attempt?.twirls_left
     and @attempt?.ticks == old @attempt?.ticks
   claim @attempt?.solved_at == old @attempt?.solved_at
-  claim @on_hold.done == old @on_hold.done and identical(@on_hold.seconds, old @on_hold.seconds)
-  claim if old @attempt is not none { identical(@on_hold, old @on_hold) }
+  claim @call.done == old @call.done and identical(@call.seconds, old @call.seconds)
+  claim if old @attempt is not none { identical(@call, old @call) }
   claim identical(@carrying, old @carrying) and identical(@set_aside, old @set_aside)
 
-  if not @toy.can_undo() { return }
+  if not @cord.can_undo() { return }
 
   // A pointer that's only pulling the cord about isn't making a move, and can go on.
-  if @toy.finger is not :dragging_cord(_, _) { @touching = none }
-  @toy.undo()
-  if @attempt is none { @on_hold.forget_strain() }
+  if @cord.finger is not :dragging_cord(_, _) { @touching = none }
+  @cord.undo()
+  if @attempt is none { @call.forget_strain() }
   tell_puzzle()
 }
 
 // A puzzle has to be solved with its own cord, and a new one would meet some goals at once.
 pub fn new_cord() {
-  claim if old @attempt is none { @toy.winding.is_held_at(0) } else { identical(@toy, old @toy) }
-  claim if old @attempt is none { @toy.remembers_nothing() }
+  claim if old @attempt is none { @cord.winding.is_held_at(0) } else { identical(@cord, old @cord) }
+  claim if old @attempt is none { @cord.remembers_nothing() }
 
   if @attempt is not none { return }
   @carrying = none
   @touching = none
-  @toy = Cord()
-  @on_hold.change_cord()
+  @cord = Cord()
+  @call.change_cord()
 }
 
 // The puzzles
 
 pub fn start(puzzle: Puzzle) {
-  claim @toy.winding.is_held_at(puzzle.turns) and @attempt == Attempt(puzzle)
-  claim is_within_limits(@attempt, @toy.winding)
-  claim last Puzzle.cord(puzzle) returned fresh and identical(@toy, fresh)
-  claim @toy.remembers_nothing()
+  claim @cord.winding.is_held_at(puzzle.turns) and @attempt == Attempt(puzzle)
+  claim is_within_limits(@attempt, @cord.winding)
+  claim last Puzzle.cord(puzzle) returned fresh and identical(@cord, fresh)
+  claim @cord.remembers_nothing()
   claim @carrying is none and @touching is none and @wheel_travel == 0.0
 
   // The call is kept as it is, however many puzzles follow.
-  claim identical(@on_hold, old @on_hold)
+  claim identical(@call, old @call)
   claim if old @attempt is none {
     @set_aside is some(kept)
-      and kept.winding == old @toy.winding
-      and identical(kept.rod, old @toy.rod)
-      and kept.before_move == old @toy.before_move
+      and kept.winding == old @cord.winding
+      and identical(kept.rod, old @cord.rod)
+      and kept.before_move == old @cord.before_move
   } else {
     identical(@set_aside, old @set_aside)
   }
 
   end_gestures()
-  if @attempt is none { @set_aside = @toy }
+  if @attempt is none { @set_aside = @cord }
   @attempt = Attempt(puzzle)
-  @toy = puzzle.cord()
-  @view = Camera(@toy, @view.stage)
+  @cord = puzzle.cord()
+  @camera = Camera(@cord, @camera.stage)
 }
 
 pub fn leave_puzzle() {
-  claim @attempt is none and identical(@on_hold, old @on_hold)
+  claim @attempt is none and identical(@call, old @call)
   claim if old @attempt is none {
-    identical(@toy, old @toy)
+    identical(@cord, old @cord)
   } else {
     @carrying is none
       and @touching is none
       and @wheel_travel == 0.0
-      and if old @set_aside is some(kept) { identical(@toy, kept) }
+      and if old @set_aside is some(kept) { identical(@cord, kept) }
   }
 
   if @attempt is none { return }
   end_gestures()
   @attempt = none
-  @toy = @set_aside.take() else played_with()
-  @view = Camera(@toy, @view.stage)
+  @cord = @set_aside.take() else played_with()
+  @camera = Camera(@cord, @camera.stage)
 }
 
 // A finger that Chase a kink sent isn't part of a drag, and goes on when the cord comes back.
 fn end_gestures() {
-  if @touching is not none { @toy.lift_finger() }
+  if @touching is not none { @cord.lift_finger() }
   @carrying = none
   @touching = none
   @wheel_travel = 0.0

@@ -89,7 +89,7 @@ pub fn Puzzle.remark(self) -> Str {
 pub fn Puzzle.is_met_by(self, winding: Winding) -> Bool {
   // A braid that counts is really there, to within the ledger's rounding, and a full one counts.
   claim if self is :hidden_braid | :from_nothing {
-    braided = if self == :hidden_braid { -winding.writhe } else { winding.writhe }
+    braided = if self == :hidden_braid { -winding.braids } else { winding.braids }
     if result { 100 * braided >= 295 * one_turn } else { braided < 3 * one_turn }
   }
 
@@ -109,9 +109,9 @@ pub fn Puzzle.is_met_by(self, winding: Winding) -> Bool {
     :hidden_braid => winding.tally().braids <= -30
     :office_phone | :too_tight => winding.is_as_new()
     :from_nothing => winding.tally().braids >= 30
-    :round_them_up => spiral.kinks().size == 2 and spiral.left_count() >= 6 * pieces_per_coil
+    :round_them_up => spiral.kinks().size == 2 and spiral.reversed_pieces() >= 6 * pieces_per_coil
     :gold_tips => spiral.pieces[0] == :left and spiral.pieces[piece_count - 1] == :left
     :twins => spiral.kinks().size >= 4
-    :inside_out => spiral.left_count() == piece_count
+    :inside_out => spiral.reversed_pieces() == piece_count
   }
 }

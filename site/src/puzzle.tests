@@ -14,7 +14,8 @@ test "each puzzle starts held where a new cord is, with its own turns and revers
   expect Puzzle.all.size == starts.size
   for i, (turns, reversed, kinks) in starts {
     start = Puzzle.all[i].cord()
-    expect start.winding.is_held_at(turns) and start.winding.spiral.left_count() == 12 * reversed
+    expect start.winding.is_held_at(turns)
+      and start.winding.spiral.reversed_pieces() == 12 * reversed
     expect start.winding.spiral.kinks() == kinks.map(coil => 12 * coil)
     expect start.rod.path == Cord().rod.path and start.hand_target == Cord().hand_target
   }
@@ -80,7 +81,7 @@ test "a braid counts just when the ledger shows 3.0 of its own handedness" {
   (puzzle, sign) = each((Puzzle.hidden_braid, -1), (Puzzle.from_nothing, 1))
   for (hundredths, is_met) in [(294, false), (296, true), (500, true), (-500, false)] {
     var braided = Winding()
-    braided.writhe_to(sign * hundredths * one_turn / 100)
+    braided.braid_to(sign * hundredths * one_turn / 100)
     expect puzzle.is_met_by(braided) == is_met
   }
 }

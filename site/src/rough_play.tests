@@ -200,7 +200,7 @@ test "Undo in rough play goes back to before the last move, and breaks no rule" 
 // coil.
 fn fits(then: Winding, now: Winding) -> Bool {
   :held(turns) = now.grip else return true
-  now.grip == then.grip or (6 * turns + then.spiral.left_count()).abs() <= 6 * 12
+  now.grip == then.grip or (6 * turns + then.spiral.reversed_pieces()).abs() <= 6 * 12
 }
 
 // With seed 64, a kink is pressed into another strand for a few ticks. With 24, 102, 167 and

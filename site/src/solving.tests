@@ -16,7 +16,13 @@ import ./visit {
 with test_tabs
 
 // The twin is a cord that has the same done to it as the page's, and so tells where that one is.
-type Player { tab: BrowserTab, is_touch: Bool, twin: Cord, view: Camera, is_dragging: Bool = false }
+type Player {
+  tab: BrowserTab,
+  is_touch: Bool,
+  twin: Cord,
+  camera: Camera,
+  is_dragging: Bool = false,
+}
 
 fn either_player(puzzle: Puzzle) -> Player {
   (address, is_touch) = ("/?puzzle={puzzle.number()}", each(false, true))
@@ -26,7 +32,7 @@ fn either_player(puzzle: Puzzle) -> Player {
     tab,
     is_touch,
     twin: puzzle.cord(),
-    view: Camera(puzzle.cord(), stage_of(tab)),
+    camera: Camera(puzzle.cord(), stage_of(tab)),
   }
 
   player.press("Start again")
@@ -41,13 +47,13 @@ fn Player.pause(edit self, time: Duration) {
   wait(time)
   for _ in 0..time.ms() / 100 {
     @twin.run(24)
-    @view.follow(@twin, 0.1, @is_dragging)
+    @camera.follow(@twin, 0.1, @is_dragging)
   }
 }
 
 fn Player.take_kink(edit self, index: Int) {
   place = finger.place_of(@twin.rod.path, @twin.winding.spiral.kinks()[index])
-  @press_at(@view.to_stage(place))
+  @press_at(@camera.to_stage(place))
   @twin.touch(place, 5.0)
 }
 
@@ -63,7 +69,7 @@ fn Player.press_at(edit self, pixel: Spot) {
 }
 
 fn Player.move_to(edit self, place: Spot) {
-  pixel = @view.to_stage(place)
+  pixel = @camera.to_stage(place)
   if @is_touch { @tab.finger_move(canvas, pixel.x, pixel.y) } else { picture.point(@tab, pixel) }
   @twin.move_finger(place)
 }
@@ -175,8 +181,8 @@ fn dragging_from_the_glass() -> Player {
   player.press("Pull straight")
   player.twin.carry_to(picture.pulled_twin(player.tab).hand_target)
   player.pause(4s)
-  loupe = marks.loupe_for(player.twin, player.view) else panic("the view is far back")
-  player.press_at(loupe.camera.to_stage(finger.place_of(player.twin.rod.path, 12)))
+  glass = marks.glass_for(player.twin, player.camera) else panic("the view is far back")
+  player.press_at(glass.camera.to_stage(finger.place_of(player.twin.rod.path, 12)))
   player.move_to(player.twin.receiver())
   player
 }

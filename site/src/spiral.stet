@@ -23,7 +23,7 @@ pub fn Stretch.size(self) -> Int { @to - @from }
 
 // A cord leaves the factory right-handed.
 pub fn Spiral.new() -> Spiral {
-  claim result.left_count() == 0
+  claim result.reversed_pieces() == 0
 
   Spiral { pieces: List.filled(piece_count, Handedness.right) }
 }
@@ -40,7 +40,7 @@ pub fn Spiral.reversed_at(runs: [Coils]) -> Spiral {
   }
 }
 
-pub fn Spiral.left_count(self) -> Size { @pieces.count(handedness => handedness == :left) }
+pub fn Spiral.reversed_pieces(self) -> Size { @pieces.count(handedness => handedness == :left) }
 
 pub fn Spiral.wind(edit self, piece: Piece, handedness: Handedness) {
   claim @pieces[piece] == handedness

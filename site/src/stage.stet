@@ -39,7 +39,7 @@ fn animate(canvas: HTMLCanvasElement) {
     solved_in = play.advance(min(now - last_frame, 100.0) / 1000.0)
     if solved_in is some(time) { best_times.offer(time) }
     last_frame = now
-    scene.paint(pen, play.toy, play.view, sharpness)
+    scene.paint(pen, play.cord, play.camera, sharpness)
   }
 }
 

@@ -186,10 +186,10 @@ fn expect_marks_only_at(tab: BrowserTab, kinks: [Int], settled: Cord) {
     expect is_labeled(tab, pixels[bead], across) == kinks.has(bead)
   }
 
-  loupe =
-    marks.loupe_for(settled, Camera(settled, stage_of(tab))) else panic("the view is far back")
+  glass =
+    marks.glass_for(settled, Camera(settled, stage_of(tab))) else panic("the view is far back")
   for kink in settled.winding.spiral.kinks() {
-    magnified = loupe.camera.to_stage(finger.place_of(settled.rod.path, kink))
+    magnified = glass.camera.to_stage(finger.place_of(settled.rod.path, kink))
     expect is_ringed(tab, magnified, radius: 22.0)
   }
 }

@@ -1,5 +1,5 @@
 // The ledger of turns. Every turn that's put in at the receiver is somewhere in the cord: as twist,
-// as writhe (the cord's loops and braids), or in coils that have been reversed.
+// as braids (along with any looser loops), or in coils that have been reversed.
 //
 // Amounts are whole numbers, so that nothing leaks away by rounding. Right-handed is positive.
 import ./spiral { Handedness, Piece, Spiral, pieces_per_coil }
@@ -9,7 +9,7 @@ pub const one_turn = 120_000
 // A piece that went a twelfth of a turn to the right now goes a twelfth to the left.
 const per_reversed_piece = 2 * one_turn / pieces_per_coil
 
-// The cord won't take more twist and writhe than this from a hand.
+// The cord won't take more twist and braids than this from a hand.
 pub const most_strain = 12 * one_turn
 
 // A hand holds the receiver at a whole number of turns.
@@ -20,15 +20,15 @@ pub type Winding {
   // How far the receiver has turned. It takes a moment to catch up with the grip.
   pub readonly turned: Int,
   pub readonly twist: Int,
-  pub readonly writhe: Int,
+  pub readonly braids: Int,
   pub readonly spiral: Spiral,
 }
-  claim @turned == @twist + @writhe - @spiral.left_count() * per_reversed_piece
+  claim @turned == @twist + @braids - @spiral.reversed_pieces() * per_reversed_piece
 
 pub fn Winding.new() -> Winding {
   claim result.is_held_at(0)
 
-  Winding { grip: :held(0), turned: 0, twist: 0, writhe: 0, spiral: Spiral() }
+  Winding { grip: :held(0), turned: 0, twist: 0, braids: 0, spiral: Spiral() }
 }
 
 // A cord that's held at these turns. What its reversed coils don't hold is twist.
@@ -36,8 +36,8 @@ pub fn Winding.holding(turns: Int, take spiral: Spiral) -> Winding {
   claim result.is_held_at(turns) and result.spiral == spiral
 
   turned = turns * one_turn
-  twist = turned + Int(spiral.left_count()) * per_reversed_piece
-  Winding { grip: :held(turns), turned, twist, writhe: 0, spiral }
+  twist = turned + Int(spiral.reversed_pieces()) * per_reversed_piece
+  Winding { grip: :held(turns), turned, twist, braids: 0, spiral }
 }
 
 // Whether the receiver is held, and has come to rest at this many turns.
@@ -47,24 +47,25 @@ pub fn Winding.is_held_at(self, turns: Int) -> Bool {
   @grip == :held(turns) and @turned % one_turn == 0 and @turned / one_turn == turns
 }
 
-pub fn Winding.is_as_new(self) -> Bool { @is_held_at(0) and @spiral.left_count() == 0 }
+pub fn Winding.is_as_new(self) -> Bool { @is_held_at(0) and @spiral.reversed_pieces() == 0 }
 
 // What's in the cord and trying to get out. Reversed coils are at ease, and don't count.
-pub fn Winding.strain(self) -> Int { @twist + @writhe }
+pub fn Winding.strain(self) -> Int { @twist + @braids }
 
-// The cord has moved into a shape with this much writhe, and its twist makes up the difference.
-pub fn Winding.writhe_to(edit self, writhe: Int) {
-  claim @writhe == writhe
+// The cord has moved into a shape with this many turns of braids, and its twist makes up the
+// difference.
+pub fn Winding.braid_to(edit self, braids: Int) {
+  claim @braids == braids
   claim @grip == old @grip and @turned == old @turned and @spiral == old @spiral
 
-  @twist -= writhe - @writhe
-  @writhe = writhe
+  @twist -= braids - @braids
+  @braids = braids
 }
 
 // Winds one piece of the spiral this way, and the twist makes up the difference.
 pub fn Winding.wind(edit self, piece: Piece, handedness: Handedness) {
   claim @spiral.pieces[piece] == handedness
-  claim @grip == old @grip and @turned == old @turned and @writhe == old @writhe
+  claim @grip == old @grip and @turned == old @turned and @braids == old @braids
 
   if @spiral.pieces[piece] == handedness { return }
   @spiral.wind(piece, handedness)
@@ -75,7 +76,7 @@ pub fn Winding.wind(edit self, piece: Piece, handedness: Handedness) {
 pub fn Winding.can_twirl(self, handedness: Handedness) -> Bool {
   // A twirl is refused only if the receiver is hanging, or if it would pass the twelfth turn.
   claim if @grip is :held(turns) {
-    wanted = turns * one_turn + @spiral.left_count() * per_reversed_piece
+    wanted = turns * one_turn + @spiral.reversed_pieces() * per_reversed_piece
     result == ((if handedness == :right { wanted } else { -wanted }) <= 11 * one_turn)
   } else {
     not result
@@ -103,7 +104,7 @@ pub fn Winding.twirl(edit self, handedness: Handedness) {
 
 // Turns the receiver. One that's held stops where the grip wants it, and goes no other way.
 pub fn Winding.spin(edit self, angle: Int) {
-  claim @grip == old @grip and @writhe == old @writhe and @spiral == old @spiral
+  claim @grip == old @grip and @braids == old @braids and @spiral == old @spiral
   claim if @grip == :hanging { @turned == old @turned + angle }
   claim if @grip is :held(turns) {
     min(old @turned, turns * one_turn) <= @turned <= max(old @turned, turns * one_turn)
@@ -148,26 +149,26 @@ pub fn Winding.can_restore(self, earlier: Winding) -> Bool {
 
   // It's refused just when the cord would be left with over twelve turns, and more than it had.
   claim if @grip is :held(turns) {
-    had = earlier.twist + earlier.writhe + earlier.lag()
-    left = turns * one_turn + earlier.spiral.left_count() * per_reversed_piece
+    had = earlier.twist + earlier.braids + earlier.lag()
+    left = turns * one_turn + earlier.spiral.reversed_pieces() * per_reversed_piece
     result == (left.abs() <= 12 * one_turn or left.abs() <= had.abs())
   }
 
   :held(turns) = @grip else return true
-  strain = turns * one_turn + Int(earlier.spiral.left_count()) * per_reversed_piece
+  strain = turns * one_turn + Int(earlier.spiral.reversed_pieces()) * per_reversed_piece
   strain.abs() <= max(most_strain, (earlier.strain() + earlier.lag()).abs())
 }
 
 // Winds the spiral as it was earlier. A hanging receiver is turned back too. A held one can't be,
 // so the twist makes up for any turns that have come or gone since.
 pub fn Winding.restore(edit self, earlier: Winding) {
-  claim @spiral == earlier.spiral and @grip == old @grip and @writhe == old @writhe
+  claim @spiral == earlier.spiral and @grip == old @grip and @braids == old @braids
   claim @turned == if @grip == :hanging { earlier.turned } else { old @turned }
   claim @strain() == earlier.strain() + @turned - earlier.turned
 
   if @grip == :hanging { @turned = earlier.turned }
   @spiral = earlier.spiral
-  @twist = earlier.strain() + @turned - earlier.turned - @writhe
+  @twist = earlier.strain() + @turned - earlier.turned - @braids
 }
 
 // The ledger as the page shows it, in tenths of a turn.
@@ -182,12 +183,12 @@ pub fn Winding.tally(self) -> Tally {
   claim result.total == result.twist + result.braids + result.reversed
   claim if @grip is :held(turns) and @is_held_at(turns) { result.total == 10 * turns }
   claim (result.total * one_tenth - @turned).abs() <= one_tenth / 2
-  claim (result.braids * one_tenth - @writhe).abs() <= one_tenth / 2
+  claim (result.braids * one_tenth - @braids).abs() <= one_tenth / 2
   claim (result.twist * one_tenth - @twist).abs() <= 3 * one_tenth / 2
 
   total = tenths(@turned)
-  braids = tenths(@writhe)
-  reversed = tenths(-Int(@spiral.left_count()) * per_reversed_piece)
+  braids = tenths(@braids)
+  reversed = tenths(-Int(@spiral.reversed_pieces()) * per_reversed_piece)
   Tally { total, twist: total - braids - reversed, braids, reversed }
 }
 
@@ -195,12 +196,12 @@ pub fn Winding.tally(self) -> Tally {
 pub fn Winding.reversed_coils(self) -> Int {
   // It's the nearest tenth, and halves go up.
   claim -pieces_per_coil
-    < 2 * (result * pieces_per_coil - 10 * @spiral.left_count())
+    < 2 * (result * pieces_per_coil - 10 * @spiral.reversed_pieces())
     <= pieces_per_coil
 
   // No reversed wire goes uncounted, and at two turns a coil the count agrees with the figure.
-  claim (result > 0) == (@spiral.left_count() > 0)
+  claim (result > 0) == (@spiral.reversed_pieces() > 0)
   claim (2 * result + @tally().reversed).abs() <= 1
 
-  (10 * Int(@spiral.left_count()) + pieces_per_coil / 2) / pieces_per_coil
+  (10 * Int(@spiral.reversed_pieces()) + pieces_per_coil / 2) / pieces_per_coil
 }

@@ -15,7 +15,7 @@ test "turns go in as twist" {
 
 test "a braid takes its turns from the twist" {
   var winding = twirled(5)
-  winding.writhe_to(one_turn * 7 / 2)
+  winding.braid_to(one_turn * 7 / 2)
   expect winding.tally() == Tally { total: 50, twist: 15, braids: 35, reversed: 0 }
 }
 

@@ -17,15 +17,15 @@ pub data Bead { place: Vector, center: Vector }
 
 // There's a bead at each end of each piece.
 pub fn beads(cord: Cord) -> List<Bead> {
-  wound_round(cord.rod.path.places(), cord.winding, cord.stretch())
+  wound_round(cord.rod.path.places(), cord.winding, cord.extension())
 }
 
-fn wound_round(places: [Vector], winding: Winding, stretch: F64) -> List<Bead> {
+fn wound_round(places: [Vector], winding: Winding, extension: F64) -> List<Bead> {
   edges = elastic.edges(places)
   normals = elastic.normals(edges)
   turns = turns_along(winding.spiral, in_turns(winding.twist))
   kinkiness = winding.spiral.kinkiness()
-  pulled_radius = coil_radius * (1.0 - 0.66 * ramp(stretch, 1.15, 2.4))
+  pulled_radius = coil_radius * (1.0 - 0.66 * ramp(extension, 1.15, 2.4))
   rooms = room_at_nodes(places, edges)
 
   frames = List.filled_by(

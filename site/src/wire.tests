@@ -83,7 +83,7 @@ test "two kinks don't overlap, even where their strands are as near as the path 
   var pressed = Winding()
   for piece in 120 + first..150 { pressed.wind(piece, :left) }
   for piece in 810..840 + second { pressed.wind(piece, :left) }
-  pressed.writhe_to(2 * Int(twist))
+  pressed.braid_to(2 * Int(twist))
   wire = wound_round(crossed(20.7), pressed, 1.0)
   measure.expect_clear(wire)
   expect measure.changes_of_handedness(wire) == pressed.spiral.kinks()
@@ -111,7 +111,7 @@ fn crushed() -> List<Vector> {
 
 test "the coils inside a crushed bend don't meet, however they're turned" {
   var twisted = Winding()
-  twisted.writhe_to(each(-24..=24) * 10_000)
+  twisted.braid_to(each(-24..=24) * 10_000)
   measure.expect_clear(wound_round(crushed(), twisted, 1.0))
 }
 
@@ -125,6 +125,6 @@ test "the coils by the socket don't meet when the cord is rammed against the pho
   }
 
   var twisted = Winding()
-  twisted.writhe_to(each(-12..=12) * 120_000)
+  twisted.braid_to(each(-12..=12) * 120_000)
   measure.expect_clear(wound_round(places, twisted, 1.0))
 }

@@ -97,9 +97,9 @@ fn paint_label(pen: Pen, ring: Spot, camera: Camera, side: Spot) {
 }
 
 // A magnifying glass, which shows a kink when the view has pulled too far back to make it out.
-pub data Loupe { center: Spot, radius: F64, subject: Spot, camera: Camera }
+pub data Glass { center: Spot, radius: F64, subject: Spot, camera: Camera }
 
-pub fn loupe_for(cord: Cord, camera: Camera) -> Loupe? {
+pub fn glass_for(cord: Cord, camera: Camera) -> Glass? {
   radius = min(100.0, 0.17 * min(camera.stage.x, camera.stage.y))
   zoom = radius / 88.0
   if zoom < 2.0 * camera.zoom { return none }
@@ -113,15 +113,15 @@ pub fn loupe_for(cord: Cord, camera: Camera) -> Loupe? {
   subject = camera.to_stage(place)
   center = (subject + outward(cord, bead) * (radius + 64.0)).max(margin).min(camera.stage - margin)
   closer = Camera { ..camera, zoom, center: place - (center - camera.stage / 2.0) / zoom }
-  Loupe { center, radius, subject, camera: closer }
+  Glass { center, radius, subject, camera: closer }
 }
 
 // The kink whose ring in the glass is at this pixel. Where rings overlap, it's the nearest.
 pub fn magnified_kink(cord: Cord, camera: Camera, pixel: Spot) -> Int? {
-  loupe_for(cord, camera)?.kink_at(cord, pixel)
+  glass_for(cord, camera)?.kink_at(cord, pixel)
 }
 
-fn Loupe.kink_at(self, cord: Cord, pixel: Spot) -> Int? {
+fn Glass.kink_at(self, cord: Cord, pixel: Spot) -> Int? {
   claim if result is some(kink) { @has_ring_at(cord, kink, pixel) }
   claim if result is some(kink) { cord.winding.spiral.changes_handedness_at(kink) }
   claim every bead in 0..=piece_count {
@@ -154,18 +154,18 @@ fn Loupe.kink_at(self, cord: Cord, pixel: Spot) -> Int? {
   nearest
 }
 
-fn Loupe.ring(self, cord: Cord, kink: Int) -> Spot {
+fn Glass.ring(self, cord: Cord, kink: Int) -> Spot {
   claim shows_bead(result, cord, @camera, kink)
 
   @camera.to_stage(place_of(cord.rod.path, kink))
 }
 
-fn Loupe.distance_to_ring(self, cord: Cord, kink: Int, pixel: Spot) -> F64 {
+fn Glass.distance_to_ring(self, cord: Cord, kink: Int, pixel: Spot) -> F64 {
   (@ring(cord, kink) - pixel).length()
 }
 
 // A ring that's smaller than a fingertip can be pressed from just outside, so long as it shows.
-fn Loupe.has_ring_at(self, cord: Cord, kink: Int, pixel: Spot) -> Bool {
+fn Glass.has_ring_at(self, cord: Cord, kink: Int, pixel: Spot) -> Bool {
   (ring, radius) = (@ring(cord, kink), ring_radius(@camera))
   (pixel - @center).length() <= @radius
     and (ring - @center).length() < @radius + radius
@@ -173,7 +173,7 @@ fn Loupe.has_ring_at(self, cord: Cord, kink: Int, pixel: Spot) -> Bool {
 }
 
 // Paints the empty glass, and clips the pen to it.
-pub fn Loupe.open(self, pen: Pen) {
+pub fn Glass.open(self, pen: Pen) {
   near = @subject + (@center - @subject).normalize_or_zero() * 14.0
   bar(pen, (near.x, near.y), (@center.x, @center.y), 1.0, "rgb(246 236 212 / 0.5)")
   disc(pen, @center.x, @center.y, @radius + 3.0, cream)

@@ -1,19 +1,19 @@
 import ../cord { reach }
 
-test "the loupe stays on the stage, has the reversed coils in its middle, and goes when they're near" {
+test "the glass stays on the stage, has the reversed coils in its middle, and goes when they're near" {
   var pulled = Cord()
   stage = each(spot(940.0, 700.0), spot(390.0, 480.0))
-  expect loupe_for(pulled, Camera { stage, center: spot(0.0, 0.0), zoom: 0.2 }) is none
+  expect glass_for(pulled, Camera { stage, center: spot(0.0, 0.0), zoom: 0.2 }) is none
 
   pulled.carry_to(spot(reach, 0.0))
   pulled.run(900)
   [from, to] = pulled.winding.spiral.kinks() else panic("a pull leaves two kinks")
-  loupe = loupe_for(pulled, Camera(pulled, stage)) else panic("the view is far back")
-  expect (loupe.camera.to_stage(place_of(pulled.rod.path, (from + to) / 2)) - loupe.center).length()
+  glass = glass_for(pulled, Camera(pulled, stage)) else panic("the view is far back")
+  expect (glass.camera.to_stage(place_of(pulled.rod.path, (from + to) / 2)) - glass.center).length()
     < 1e-6
-  expect loupe.radius <= loupe.center.x <= stage.x - loupe.radius
-  expect loupe.radius <= loupe.center.y <= stage.y - loupe.radius
-  expect loupe_for(pulled, Camera { stage, center: spot(0.0, 0.0), zoom: 0.8 }) is none
+  expect glass.radius <= glass.center.x <= stage.x - glass.radius
+  expect glass.radius <= glass.center.y <= stage.y - glass.radius
+  expect glass_for(pulled, Camera { stage, center: spot(0.0, 0.0), zoom: 0.8 }) is none
 }
 
 test "a pixel in the glass gives the kink whose ring it's in, and no pixel outside gives any" {
@@ -26,17 +26,17 @@ test "a pixel in the glass gives the kink whose ring it's in, and no pixel outsi
   for _ in 0..each(0, 6, 9, 12) { pulled.twirl(:left) }
   pulled.run(1200)
   stage = each(spot(940.0, 700.0), spot(390.0, 480.0), spot(200.0, 152.0))
-  loupe = loupe_for(pulled, Camera(pulled, stage)) else panic("the view is far back")
-  radius = ring_radius(loupe.camera)
+  glass = glass_for(pulled, Camera(pulled, stage)) else panic("the view is far back")
+  radius = ring_radius(glass.camera)
   for kink in pulled.winding.spiral.kinks() {
-    ring = loupe.camera.to_stage(place_of(pulled.rod.path, kink))
+    ring = glass.camera.to_stage(place_of(pulled.rod.path, kink))
     for i in 0..12 {
       outward = spot((F64(i) * tau / 12.0).cos(), (F64(i) * tau / 12.0).sin())
       inside = ring + outward * (0.6 * radius)
-      is_shown = (inside - loupe.center).length() <= loupe.radius
-      expect loupe.kink_at(pulled, inside) == if is_shown { kink } else { none }
-      expect loupe.kink_at(pulled, ring + outward * (radius + 10.0)) != kink
-      expect loupe.kink_at(pulled, loupe.center + outward * (loupe.radius + 1.0)) is none
+      is_shown = (inside - glass.center).length() <= glass.radius
+      expect glass.kink_at(pulled, inside) == if is_shown { kink } else { none }
+      expect glass.kink_at(pulled, ring + outward * (radius + 10.0)) != kink
+      expect glass.kink_at(pulled, glass.center + outward * (glass.radius + 1.0)) is none
     }
   }
 }

@@ -32,11 +32,11 @@ pub fn paint(pen: Pen, cord: Cord, camera: Camera, sharpness: F64) {
 
   marks.paint_rings(pen, cord, camera)
   marks.paint_labels(pen, cord, camera)
-  if marks.loupe_for(cord, camera) is some(loupe) {
+  if marks.glass_for(cord, camera) is some(glass) {
     pen.save()
-    loupe.open(pen)
-    through(pen, loupe.camera, () => coils.paint(pen, beads, cord.winding.spiral))
-    marks.paint_rings(pen, cord, loupe.camera)
+    glass.open(pen)
+    through(pen, glass.camera, () => coils.paint(pen, beads, cord.winding.spiral))
+    marks.paint_rings(pen, cord, glass.camera)
     pen.restore()
   }
 }
