@@ -61,7 +61,8 @@ pub fn Finger.kink(self) -> Int? {
 
 // It's going by itself, but has to wait until the cord can take more twist.
 pub fn Finger.is_stalled(self, winding: Winding) -> Bool {
-  self is :chasing(kink, way) and kinking.is_blocked(winding, kink, way)
+  self is :chasing(kink, way)
+    and kinking.is_blocked(winding, kinking.reversed_beside(winding, kink), way)
 }
 
 pub fn Finger.move_to(edit self, tip: Spot) {

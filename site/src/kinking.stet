@@ -34,9 +34,9 @@ pub fn give_way(edit winding: Winding, weak_spot: Piece) {
 // Grows a reversed stretch at whichever end is nearer to where it began.
 fn lengthen(edit winding: Winding, stretch: Stretch, origin: Int) {
   is_start_nearer = origin - stretch.from < stretch.to - origin
-  if stretch.from > 0 and (is_start_nearer or stretch.to == piece_count) {
+  if stretch.starts_at_kink() and (is_start_nearer or not stretch.ends_at_kink()) {
     winding.wind(stretch.from - 1, :left)
-  } else if stretch.to < piece_count {
+  } else if stretch.ends_at_kink() {
     winding.wind(stretch.to, :left)
   }
 }
@@ -60,14 +60,13 @@ pub fn reversed_beside(winding: Winding, kink: Int) -> Stretch {
   winding.spiral.stretch_at(if winding.spiral.pieces[kink] == :left { kink } else { kink - 1 })
 }
 
-// Whether pushing a kink this way would add to the twist of a cord that can take no more.
-pub fn is_blocked(winding: Winding, kink: Int, way: Way) -> Bool {
+// Whether pushing this reversed stretch this way would add to the twist of a cord that can take no
+// more.
+pub fn is_blocked(winding: Winding, stretch: Stretch, way: Way) -> Bool {
   claim if result { (winding.twist + winding.braids).abs() >= 12 * one_turn }
 
-  stretch = reversed_beside(winding, kink)
-  (has_start, has_end) = (stretch.from > 0, stretch.to < piece_count)
-  if has_start == has_end { return false }
-  is_growing = has_end == (way == :to_receiver)
+  if stretch.starts_at_kink() == stretch.ends_at_kink() { return false }
+  is_growing = stretch.ends_at_kink() == (way == :to_receiver)
   (if is_growing { winding.strain() } else { -winding.strain() }) >= most_strain
 }
 
@@ -79,15 +78,14 @@ pub fn push(edit winding: Winding, kink: Int, way: Way) -> Int {
   require 0 < kink < piece_count
   claim has_same_turns(winding, old winding)
 
-  if is_blocked(winding, kink, way) { return kink }
   stretch = reversed_beside(winding, kink)
-  (has_start, has_end) = (stretch.from > 0, stretch.to < piece_count)
+  if is_blocked(winding, stretch, way) { return kink }
   if way == :to_receiver {
-    if has_start { winding.wind(stretch.from, :right) }
-    if has_end { winding.wind(stretch.to, :left) }
+    if stretch.starts_at_kink() { winding.wind(stretch.from, :right) }
+    if stretch.ends_at_kink() { winding.wind(stretch.to, :left) }
   } else {
-    if has_start { winding.wind(stretch.from - 1, :left) }
-    if has_end { winding.wind(stretch.to - 1, :right) }
+    if stretch.starts_at_kink() { winding.wind(stretch.from - 1, :left) }
+    if stretch.ends_at_kink() { winding.wind(stretch.to - 1, :right) }
   }
 
   kink + way.step

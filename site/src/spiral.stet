@@ -21,6 +21,10 @@ pub data Stretch { from: Int, to: Int, handedness: Handedness }
 
 pub fn Stretch.size(self) -> Int { @to - @from }
 
+// A stretch has a kink at each of its ends, unless that's an end of the cord.
+pub fn Stretch.starts_at_kink(self) -> Bool { @from > 0 }
+pub fn Stretch.ends_at_kink(self) -> Bool { @to < piece_count }
+
 // A cord leaves the factory right-handed.
 pub fn Spiral.new() -> Spiral {
   claim result.reversed_pieces() == 0
