@@ -6,6 +6,7 @@ import ./elastic { coil_pitch }
 import ./finger { Finger }
 import ./geometry { Spot, Vector, limited, spot, vector }
 import ./kinking { Way }
+import ./memory { Memory }
 import ./path { Path, is_safe_step }
 import ./rod { Load, Rod, tick_seconds, ticks_per_second }
 import ./spiral { Handedness, Piece, coil_count, piece_count, pieces_per_coil }
@@ -25,6 +26,9 @@ const nearly_straight = 2.0
 // The spiral opens up at a kink, by this much.
 const kink_opening = 13.0
 
+// Left to itself, the spiral changes by only one piece in this long, so that the eye can follow.
+const ticks_per_settling = 5
+
 const hand_speed = 1900.0
 
 // These are in turns and seconds.
@@ -42,17 +46,15 @@ pub type Cord {
   // How fast a hanging receiver is spinning, in turns a second.
   pub readonly spin: F64 = 0.0,
   pub readonly finger: Finger = :away,
-  // Where the spiral will give way. It's somewhere else for each pull.
+  // Where the spiral will give way. It wanders while the cord is slack, so each pull differs.
   weak_spot: Piece = piece_count / 2,
-  // A cord that a finger has smoothed won't kink again until it's twirled, or pulled afresh.
+  // The kinks are as a finger or Undo left them. The cord won't give way again until it's twirled,
+  // or pulled afresh.
   pub readonly is_smoothed: Bool = false,
   ticks: Int = 0,
   // The last tick that had a finger on a kink. One can come and go between two frames.
   finger_on_kink_at: Int? = none,
-  // How this cord was wound just before its last move, which is what Undo goes back to.
-  pub readonly before_move: Winding? = none,
-  // How it was wound when a finger last took a kink, until that finger shifts one and makes a move.
-  pub readonly before_touch: Winding? = none,
+  pub readonly memory: Memory = Memory(),
 }
   // While both ends are held, the turns in the cord stay fixed, however it coils.
   claim every method except [twirl, let_go] { keeps_turns(old @winding, @winding) }
@@ -62,15 +64,21 @@ pub type Cord {
   claim every method except [tick, run] { @rod.path == old @rod.path }
   // What a cord remembers is only ever its own winding, and only passing time makes that a move.
   claim every method {
-    @before_touch is none or @before_touch == old @before_touch or @before_touch == old @winding
+    @memory.before_touch is none
+      or @memory.before_touch == old @memory.before_touch
+      or @memory.before_touch == old @winding
   }
-  claim every method except [tick, run, rewind_spiral, undo] { @before_move == old @before_move }
+  claim every method except [tick, run, push_kink, undo] {
+    @memory.before_move == old @memory.before_move
+  }
   // Until a finger has shifted its kink, the gold is as that finger found it.
-  claim if @finger.kink() is not none and @before_touch is some(before) {
+  claim if @finger.kink() is not none and @memory.before_touch is some(before) {
     before.spiral == @winding.spiral
   }
 
-pub spec fn Cord.remembers_nothing(self) -> Bool { @before_move is none and @before_touch is none }
+pub spec fn Cord.remembers_nothing(self) -> Bool {
+  @memory.before_move is none and @memory.before_touch is none
+}
 
 // If the hand was holding the receiver at some number of turns, it still is. A receiver that had
 // come to rest there hasn't turned, and one that was still catching up is no further off.
@@ -209,14 +217,14 @@ pub fn Cord.touch(edit self, tip: Spot, reach_of_tip: F64) {
   @put_finger(@finger_at(tip, reach_of_tip))
 }
 
-// A finger comes down afresh. If it's on a kink, this may be the start of a move.
+// A finger comes down afresh.
 fn Cord.put_finger(edit self, fresh: Finger) {
   proved require if fresh.kink() is some(kink) { @winding.spiral.changes_handedness_at(kink) }
-  claim identical(self, Cord { ..old self, finger: fresh, before_touch: @before_touch })
-  claim if fresh.kink() is not none { @before_touch == @winding }
+  claim identical(self, Cord { ..old self, finger: fresh, memory: @memory })
+  claim if fresh.kink() is not none { @memory.before_touch == @winding }
 
   @finger = fresh
-  @before_touch = if fresh.kink() is none { none } else { @winding }
+  @memory.note_touch(@winding, fresh.kink() is not none)
 }
 
 pub fn Cord.move_finger(edit self, tip: Spot) { @finger.move_to(tip) }
@@ -263,7 +271,7 @@ pub fn Cord.just_had_finger_on_kink(self) -> Bool {
 }
 
 pub fn Cord.can_undo(self) -> Bool {
-  @before_move is some(before) and @winding.can_restore(before)
+  @memory.before_move is some(before) and @winding.can_restore(before)
 }
 
 // The gold is as it was then. So are the twist and braids, unless a hand is holding other turns.
@@ -276,7 +284,7 @@ pub spec fn is_taken_back(then: Winding, before: Winding, after: Winding) -> Boo
 
 // Only the winding goes back. The rod finds its own way from where it is, by safe steps.
 pub fn Cord.undo(edit self) {
-  claim if old @before_move is some(before) and (old @winding).can_restore(before) {
+  claim if old @memory.before_move is some(before) and (old @winding).can_restore(before) {
     is_taken_back(before, old @winding, @winding) and @finger.kink() is none
   } else {
     identical(self, old self)
@@ -286,11 +294,11 @@ pub fn Cord.undo(edit self) {
     and identical(@hand_place, old @hand_place)
     and identical(@hand_target, old @hand_target)
 
-  before = @before_move else return
+  before = @memory.before_move else return
   if not @winding.can_restore(before) { return }
   if @finger.kink() is not none { @finger = :away }
   @winding.restore(before)
-  @before_move = none
+  @memory.forget_move()
   @spin = 0.0
 
   // Otherwise a straight cord could give way at once, and shift the kinks that have just come back.
@@ -306,10 +314,11 @@ pub fn Cord.tick(edit self) {
   // A move begins to count just when a finger first shifts its kink.
   claim if old @finger.kink() is not none
       and @winding.spiral != old @winding.spiral
-      and old @before_touch is some(before) {
-    @before_move == before and @before_touch is none
+      and old @memory.before_touch is some(before) {
+    @memory.before_move == before and @memory.before_touch is none
   } else {
-    @before_move == old @before_move and @before_touch == old @before_touch
+    @memory.before_move == old @memory.before_move
+      and @memory.before_touch == old @memory.before_touch
   }
 
   // With the receiver at rest, a finger that's going by itself shifts its kink unless it's stalled.
@@ -317,13 +326,19 @@ pub fn Cord.tick(edit self) {
     (@winding.spiral == old @winding.spiral) == (old @finger).is_stalled(old @winding)
   }
 
+  @ticks += 1
   torque = elastic.torque(in_turns(@winding.twist))
   @move_hand()
   @turn_receiver(torque)
-  @rewind_spiral()
-  hand = if @is_held() { Vector.of(@hand_place, 0.0) } else { none }
-  pull = if @finger is :dragging_cord(node, tip) { (node, Vector.of(tip, 0.0)) } else { none }
-  @rod.tick(Load { torque, hand, finger: pull, openings: @openings() })
+
+  // While a finger is on a kink, nothing else moves one.
+  if @finger.kink() is not none {
+    @push_kink()
+  } else if @ticks % ticks_per_settling == 0 {
+    @settle_spiral()
+  }
+
+  @rod.tick(@load(torque))
   @winding.braid_to(from_turns(elastic.braids(@rod.path.places(), in_turns(@winding.braids))))
 }
 
@@ -347,29 +362,30 @@ fn Cord.turn_receiver(edit self, torque: F64) {
   }
 }
 
-// Left to itself, a piece changes its handedness only every few ticks, so that the eye can follow.
-// While a finger is on a kink, nothing else moves one.
-fn Cord.rewind_spiral(edit self) {
-  @ticks += 1
-  if @finger.kink() is not none {
-    @finger.push(@rod.path, edit @winding)
-    if @finger is :dragging_kink(_, _) { @finger.push(@rod.path, edit @winding) }
-    if @before_touch is some(before) and before.spiral != @winding.spiral {
-      @before_move = @before_touch.take()
-    }
+fn Cord.push_kink(edit self) {
+  @finger.tick(@rod.path, edit @winding)
+  @memory.note_push(@winding)
+  @finger_on_kink_at = @ticks
+  @is_smoothed = true
+}
 
-    @finger_on_kink_at = @ticks
-    @is_smoothed = true
-    return
-  }
-
-  if @ticks % 5 != 0 { return }
+// Coils spring back on a slack cord, and give way on one that's nearly straight.
+fn Cord.settle_spiral(edit self) {
   if not @is_nearly_straight() {
-    @weak_spot = piece_count / 4 + (@weak_spot + 53) % (piece_count / 2)
+    @weak_spot = kinking.next_weak_spot(@weak_spot)
     @is_smoothed = false
     kinking.spring_back(edit @winding)
   } else if not @is_smoothed {
     kinking.give_way(edit @winding, @weak_spot)
+  }
+}
+
+fn Cord.load(self, torque: F64) -> Load {
+  Load {
+    torque,
+    hand: if @is_held() { Vector.of(@hand_place, 0.0) } else { none },
+    finger: if @finger is :dragging_cord(node, tip) { (node, Vector.of(tip, 0.0)) } else { none },
+    openings: @openings(),
   }
 }
 

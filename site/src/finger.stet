@@ -73,8 +73,17 @@ pub fn Finger.move_to(edit self, tip: Spot) {
   }
 }
 
+// Moves the finger's kink as far as it goes in one tick. A chase goes one piece, which the eye can
+// follow. A drag goes up to two, so that it doesn't lag far behind the pointer.
+pub fn Finger.tick(edit self, path: Path, edit winding: Winding) {
+  claim has_same_turns(winding, old winding)
+
+  @push(path, edit winding)
+  if self is :dragging_kink(_, _) { @push(path, edit winding) }
+}
+
 // Pushes the finger's kink along by a piece, if it has one.
-pub fn Finger.push(edit self, path: Path, edit winding: Winding) {
+fn Finger.push(edit self, path: Path, edit winding: Winding) {
   claim has_same_turns(winding, old winding)
 
   kink = @kink() else return

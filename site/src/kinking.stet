@@ -13,6 +13,18 @@ pub spec fn has_same_turns(a: Winding, b: Winding) -> Bool {
   a.grip == b.grip and a.turned == b.turned
 }
 
+// A cord gives way somewhere in its middle half.
+const first_weak_spot = piece_count / 4
+const weak_spot_count = piece_count / 2
+
+// This is about three fifths of the count, so each spot is far from the last few. It shares no
+// factor with the count, so every spot gets its turn.
+const weak_spot_stride = 293
+
+pub fn next_weak_spot(weak_spot: Piece) -> Piece {
+  first_weak_spot + (weak_spot - first_weak_spot + weak_spot_stride) % weak_spot_count
+}
+
 // A cord that's nearly straight hardly knows which way it was wound, and starts to reverse at its
 // weakest spot. That uses up twist to the left. Enough twist to the right winds it back.
 pub fn give_way(edit winding: Winding, weak_spot: Piece) {

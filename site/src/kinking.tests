@@ -72,3 +72,10 @@ test "a lone kink reverses more of the cord, until the strain stops it" {
   expect winding.spiral.kinks() == [96] and winding.strain() == 12 * one_turn
   expect pushed(winding, 96, :to_phone, 6).spiral.kinks() == [90]
 }
+
+test "the weak spot visits every piece of the middle half, and no other" {
+  var spots: List<Int> = [480]
+  for i in 1..480 { spots.push(next_weak_spot(spots[i - 1])) }
+  expect spots[..4] == [480, 293, 586, 399]
+  expect spots.sorted() == List.filled_by(480, i => 240 + i)
+}

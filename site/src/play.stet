@@ -327,7 +327,7 @@ pub fn chase_a_kink() {
 
 pub fn undo() {
   claim keeps_turns(old @cord.winding, @cord.winding)
-  claim if old @cord.before_move is some(before) and (old @cord.winding).can_restore(before) {
+  claim if old @cord.memory.before_move is some(before) and (old @cord.winding).can_restore(before) {
     is_taken_back(before, old @cord.winding, @cord.winding) and not @cord.can_undo()
   } else {
     identical(@cord, old @cord) and identical(@touching, old @touching)
@@ -377,7 +377,7 @@ pub fn start(puzzle: Puzzle) {
     @set_aside is some(kept)
       and kept.winding == old @cord.winding
       and identical(kept.rod, old @cord.rod)
-      and kept.before_move == old @cord.before_move
+      and kept.memory.before_move == old @cord.memory.before_move
   } else {
     identical(@set_aside, old @set_aside)
   }
