@@ -4,6 +4,7 @@ import ./cord { at_ease, together }
 import ./finger
 import ./geometry { spot }
 import ./spiral { Coils, Spiral }
+import ./steering
 
 const second = 240
 
@@ -91,7 +92,7 @@ fn fidget(edit cord: Cord, edit dice: random.Rng, is_down: Bool) -> Bool {
       kink = kinks[dice.below(kinks.size)]
       tip = [spot(0.0, -140.0), cord.receiver(), finger.place_of(cord.rod.path, 480)][dice.below(3)]
       cord.take_kink(kink)
-      cord.steer_kink(kink, spot(900.0, 600.0), tip, 60.0)
+      steering.steer_kink(edit cord, kink, spot(900.0, 600.0), tip, 60.0)
       return true
     }
     3 | 4 => {

@@ -2,6 +2,7 @@ import ./cord { reach, together }
 import ./finger
 import ./geometry { spot }
 import ./spiral { Spiral, piece_count }
+import ./steering
 import ./tangles
 import ./winding { Winding }
 
@@ -102,7 +103,7 @@ test "gold that goes is ticked as chased just when a finger took it off, at any 
     }
     :drop_from_glass => {
       cord.take_kink(kink)
-      cord.steer_kink(kink, spot(900.0, 300.0), end, 60.0)
+      steering.steer_kink(edit cord, kink, spot(900.0, 300.0), end, 60.0)
       cord.lift_finger()
     }
     :slack => cord.carry_to(together)

@@ -39,6 +39,9 @@ pub fn Camera.new(cord: Cord, stage: Spot) -> Camera { fitted(bounds_of(cord), s
 pub fn Camera.to_stage(self, place: Spot) -> Spot { (place - @center) * @zoom + @stage / 2.0 }
 pub fn Camera.to_world(self, pixel: Spot) -> Spot { (pixel - @stage / 2.0) / @zoom + @center }
 
+// How far a fingertip reaches, in the scene's own units.
+pub fn Camera.reach_of_tip(self) -> F64 { 12.0 + fingertip_pixels / @zoom }
+
 // While something is being dragged the view only widens, since closing in would move the scene
 // under the pointer.
 pub fn Camera.follow(edit self, cord: Cord, seconds: F64, is_dragging: Bool) {

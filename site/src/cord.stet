@@ -3,9 +3,9 @@ import math { tau }
 
 import ./bodies { Body, phone, plug_to_handle }
 import ./elastic { coil_pitch }
-import ./finger { Finger }
+import ./finger { Aim, Finger }
 import ./geometry { Spot, Vector, limited, spot, vector }
-import ./kinking { Way }
+import ./kinking
 import ./memory { Memory }
 import ./path { Path, is_safe_step }
 import ./rod { Load, Rod, tick_seconds, ticks_per_second }
@@ -127,18 +127,8 @@ pub fn Cord.receiver(self) -> Spot { @rod.path.place(rod.handle).xy() }
 
 pub fn Cord.earpiece(self) -> Spot { @rod.path.place(rod.plug).xy().mix(@receiver(), 1.66) }
 
-// The hand that's holding the receiver counts as part of it.
-pub fn Cord.is_on_receiver(self, tip: Spot, reach_of_tip: F64) -> Bool {
-  palm = @receiver() + spot(@tilt().cos(), @tilt().sin()) * 70.0
-  @body_at(:to_receiver).way_out(Vector.of(tip, 0.0), reach_of_tip) is not none
-    or (@is_held() and (tip - palm).length() < 55.0)
-}
-
-fn Cord.body_at(self, end: Way) -> Body {
-  match end {
-    :to_phone => phone
-    :to_receiver => bodies.receiver(@rod.path.place(rod.plug), @rod.path.place(rod.handle))
-  }
+pub fn Cord.receiver_body(self) -> Body {
+  bodies.receiver(@rod.path.place(rod.plug), @rod.path.place(rod.handle))
 }
 
 pub fn Cord.tilt(self) -> F64 {
@@ -237,26 +227,8 @@ pub fn Cord.take_kink(edit self, kink: Int) {
   @put_finger(:dragging_kink(kink, :beside(kink, spot(0.0, 0.0))))
 }
 
-// A kink that was taken from afar, at this bead, goes as far from there as the pointer has gone
-// from where it was pressed. So it doesn't slide when the cord or the view moves.
-pub fn Cord.steer_kink(edit self, bead: Int, pressed: Spot, tip: Spot, reach_of_tip: F64) {
-  :dragging_kink(kink, _) = @finger else return
-  end = @end_dragged_onto(pressed, tip, reach_of_tip)
-  @finger =
-    :dragging_kink(kink, if end is some(way) { :off(way) } else { :beside(bead, tip - pressed) })
-}
-
-// The glass can lie over the phone or the receiver, so being on one isn't enough. The pointer has
-// to have left the ring that it pressed, and come toward that body.
-fn Cord.end_dragged_onto(self, pressed: Spot, tip: Spot, reach_of_tip: F64) -> Way? {
-  if (tip - pressed).length() < reach_of_tip { return none }
-  end = if phone.gap(tip) < @body_at(:to_receiver).gap(tip) { Way.to_phone } else { :to_receiver }
-  body = @body_at(end)
-
-  // A whole fingertip's reach would leave nowhere to stop on the last few coils.
-  is_on_it =
-    body.gap(tip) < reach_of_tip / 2.0 or (end == :to_receiver and @is_on_receiver(tip, 0.0))
-  if is_on_it and body.gap(tip) < body.gap(pressed) { end } else { none }
+pub fn Cord.aim_finger(edit self, aim: Aim) {
+  if @finger is :dragging_kink(kink, _) { @finger = :dragging_kink(kink, aim) }
 }
 
 // A kink that's dropped on the phone or the receiver goes the rest of the way by itself.

@@ -1,5 +1,6 @@
 import ./cord { Cord }
 import ./geometry { spot }
+import ./steering
 
 const second = 240
 
@@ -80,7 +81,7 @@ test "a kink that's taken from afar stays put while the cord is flung about" {
   resting = spot(600.0, 500.0)
   cord.carry_to(resting)
   for _ in 0..2 * second {
-    cord.steer_kink(kink, resting, resting, 60.0)
+    steering.steer_kink(edit cord, kink, resting, resting, 60.0)
     cord.tick()
     expect cord.finger.kink() == kink and cord.winding.spiral.kinks() == kinks
   }
@@ -93,7 +94,7 @@ test "a kink that's steered onto a body goes off that end of a slack cord, even 
   kink = cord.winding.spiral.kinks()[each(0, 1)]
   (tip, way) = each((spot(0.0, -140.0), Way.to_phone), (cord.receiver(), Way.to_receiver))
   cord.take_kink(kink)
-  cord.steer_kink(kink, spot(900.0, 300.0), tip, 60.0)
+  steering.steer_kink(edit cord, kink, spot(900.0, 300.0), tip, 60.0)
   if each(false, true) { cord.lift_finger() }
   cord.run(10)
   expect cord.finger.kink() is some(moved) and (moved - kink) * way.step > 0
@@ -106,7 +107,7 @@ test "a ring that lies over the phone can still be led toward the receiver, and 
   kink = cord.winding.spiral.kinks()[0]
   (pressed, step) = each((spot(-60.0, -140.0), 40.0), (spot(10.0, -140.0), 80.0))
   cord.take_kink(kink)
-  cord.steer_kink(kink, pressed, pressed + spot(step, 0.0), 60.0)
+  steering.steer_kink(edit cord, kink, pressed, pressed + spot(step, 0.0), 60.0)
   cord.run(second)
   cord.lift_finger()
   cord.run(second)

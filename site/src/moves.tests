@@ -4,6 +4,7 @@ import ./finger
 import ./geometry { spot }
 import ./puzzle { Puzzle }
 import ./spiral { Coils, Spiral }
+import ./steering
 import ./winding { Winding, one_turn }
 
 const second = 240
@@ -53,7 +54,7 @@ test "a kink that's dropped on the phone goes off in the same move" {
   var cord = Puzzle.hidden_braid.cord()
   kink = cord.winding.spiral.kinks()[0]
   cord.take_kink(kink)
-  cord.steer_kink(kink, spot(900.0, 300.0), spot(0.0, -140.0), 60.0)
+  steering.steer_kink(edit cord, kink, spot(900.0, 300.0), spot(0.0, -140.0), 60.0)
   cord.run(20)
   cord.lift_finger()
   cord.run(each(20, 3 * second))

@@ -2,13 +2,15 @@
 import ./address
 import ./attempt { Attempt, allows_hanging, allows_twirls, is_within_limits }
 import ./call { Call }
-import ./camera { Camera, fingertip_pixels }
+import ./camera { Camera }
 import ./cord { Cord, at_ease, is_taken_back, is_twirled, keeps_turns, reach, together }
 import ./geometry { Spot, spot }
+import ./grab
 import ./paint/marks { magnified_kink }
 import ./puzzle { Puzzle }
 import ./rod { tick_seconds }
 import ./spiral { Handedness }
+import ./steering { steer_kink }
 import ./times { Time }
 import ./winding { one_turn }
 
@@ -65,10 +67,7 @@ pub live earpiece =
 
 pub live is_dragging = @carrying is not none or @touching is not none
 
-pub live can_grab = @hovering is some(pixel)
-  and (magnified_kink(@cord, @camera, pixel) is not none
-    or is_on_receiver(pixel)
-    or is_on_cord(pixel))
+pub live can_grab = @hovering is some(pixel) and grab.at(@cord, @camera, pixel) is not none
 
 fn opening_cord() -> Cord { @attempt?.puzzle.cord() else played_with() }
 
@@ -145,20 +144,10 @@ fn tell_puzzle() {
 
 // The pointer
 
-fn fingertip() -> F64 { 12.0 + fingertip_pixels / @camera.zoom }
-
-fn is_on_receiver(pixel: Spot) -> Bool {
-  @cord.is_on_receiver(@camera.to_world(pixel), fingertip())
-}
-
-fn is_on_cord(pixel: Spot) -> Bool {
-  @cord.finger_at(@camera.to_world(pixel), fingertip()) != :away
-}
-
 fn lead_finger(drag: Drag) {
   tip = @camera.to_world(drag.pixel)
   if drag.ring is some(ring) {
-    @cord.steer_kink(ring.bead, @camera.to_world(ring.pressed), tip, fingertip())
+    steer_kink(edit @cord, ring.bead, @camera.to_world(ring.pressed), tip, @camera.reach_of_tip())
   } else {
     @cord.move_finger(tip)
   }
@@ -172,27 +161,25 @@ pub fn press(id: Int, pixel: Spot) {
     @cord.finger.kink() == kink and identical(@carrying, old @carrying)
   }
 
-  // The glass is painted over everything else, so its rings come first.
-  if magnified_kink(@cord, @camera, pixel) is some(kink) {
-    if @touching is not none { return }
-    @touching = Drag { id, pixel, ring: Ring { pressed: pixel, bead: kink } }
-    @cord.take_kink(kink)
-    tell_puzzle()
-    return
-  }
-
   place = @camera.to_world(pixel)
-
-  // A kink that's right beside the receiver has to be reachable too.
-  is_on_kink = @cord.finger_at(place, fingertip()).kink() is not none
-  if is_on_receiver(pixel) and not is_on_kink {
-    if @carrying is not none { return }
-    @carrying = Drag { id, pixel, offset: @cord.receiver() - place }
-    @cord.carry_to(@cord.receiver())
-  } else if is_on_cord(pixel) and @touching is none {
-    @touching = Drag { id, pixel }
-    @cord.touch(place, fingertip())
-    tell_puzzle()
+  match grab.at(@cord, @camera, pixel) else return {
+    :ring_in_glass(kink) => {
+      if @touching is not none { return }
+      @touching = Drag { id, pixel, ring: Ring { pressed: pixel, bead: kink } }
+      @cord.take_kink(kink)
+      tell_puzzle()
+    }
+    :receiver => {
+      if @carrying is not none { return }
+      @carrying = Drag { id, pixel, offset: @cord.receiver() - place }
+      @cord.carry_to(@cord.receiver())
+    }
+    :cord => {
+      if @touching is not none { return }
+      @touching = Drag { id, pixel }
+      @cord.touch(place, @camera.reach_of_tip())
+      tell_puzzle()
+    }
   }
 }
 

@@ -9,6 +9,7 @@ import ./measure
 import ./puzzle { Puzzle }
 import ./rod { handle, plug, socket }
 import ./spiral { coil_count, piece_count }
+import ./steering
 import ./tangles
 import ./winding { Winding }
 import ./wire
@@ -132,7 +133,7 @@ test "steering kinks from afar breaks no rule, however the cord is carried meanw
     cord.take_kink(kink)
     for _ in 0..4 {
       cord.carry_to(anywhere(edit dice))
-      cord.steer_kink(kink, pressed, anywhere(edit dice), 60.0)
+      steering.steer_kink(edit cord, kink, pressed, anywhere(edit dice), 60.0)
       cord.run(20 + dice.below(second))
       check_picture(cord)
       expect cord.winding.is_held_at(-6)
