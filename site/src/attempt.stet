@@ -60,14 +60,13 @@ pub fn is_within_limits(attempt: Attempt?, winding: Winding) -> Bool {
     or winding.grip is :held(turns) and -spent <= turns - playing.puzzle.turns <= spent
 }
 
-// Pays for a twirl, unless the cord is going to refuse it. Returns false if there's none left.
+// Pays for a twirl, if there's one left and the cord will take it. Returns whether it paid.
 pub fn Attempt.spend_twirl(edit self, winding: Winding, handedness: Handedness) -> Bool {
-  claim result == (old @twirls_left > 0)
-  claim @twirls_left
-    == old @twirls_left - if result and winding.can_twirl(handedness) { 1 } else { 0 }
+  claim result == (old @twirls_left > 0 and winding.can_twirl(handedness))
+  claim @twirls_left == old @twirls_left - if result { 1 } else { 0 }
 
-  if @twirls_left == 0 { return false }
-  if winding.can_twirl(handedness) { @twirls_left -= 1 }
+  if @twirls_left == 0 or not winding.can_twirl(handedness) { return false }
+  @twirls_left -= 1
   true
 }
 

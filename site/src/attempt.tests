@@ -68,7 +68,7 @@ test "carrying the receiver, or dragging the cord, doesn't break the second" {
 test "a twirl either way spends one, and one that the cord refuses costs nothing" {
   var attempt = Attempt(:office_phone)
   strained = Winding.holding(12, Spiral())
-  expect attempt.spend_twirl(strained, :right) and attempt.twirls_left == 4
+  expect not attempt.spend_twirl(strained, :right) and attempt.twirls_left == 4
   for handedness in [Handedness.left, :right, :right, :left] {
     expect attempt.spend_twirl(Winding(), handedness)
   }
