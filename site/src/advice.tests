@@ -64,7 +64,7 @@ fn Player.make(edit self, move: Move) {
     :pick_up => if not @cord.is_held() { @cord.carry_to(at_ease) }
     :new_cord => {
       @cord = Cord()
-      @call.change_cord()
+      @call.forget_cord()
     }
     :swing(laps) => tangles.swing(edit @cord, laps)
     :lift_over_phone(laps) => tangles.lift_over_phone(edit @cord, laps)

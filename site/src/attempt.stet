@@ -91,7 +91,12 @@ pub fn Attempt.notice(edit self, cord: Cord) {
   claim @met_at == if is_resting_on_goal(@puzzle, cord) { old @met_at } else { none }
   claim @ticks == old @ticks
 
-  if not is_resting_on_goal(@puzzle, cord) { @met_at = none }
+  if not @has_noticed(cord) { @met_at = none }
+}
+
+// The second is running only if this cord is at rest on its goal.
+pub fn Attempt.has_noticed(self, cord: Cord) -> Bool {
+  @met_at is none or is_resting_on_goal(@puzzle, cord)
 }
 
 // Sees the cord as one more tick has left it.

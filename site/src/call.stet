@@ -33,7 +33,7 @@ data History {
 }
 
 pub fn Call.new() -> Call { Call {} }
-pub fn Call.change_cord(edit self) { @history = History {} }
+pub fn Call.forget_cord(edit self) { @history = History {} }
 pub fn Call.heard(self) -> Text? { @lines.first() }
 pub fn Call.next(self) -> Pastime? { Pastime.all.first_where(pastime => not @done.has(pastime)) }
 

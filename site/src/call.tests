@@ -42,7 +42,7 @@ test "kinks that are twirled away, or thrown out with their cord, weren't chased
     cord.chase_a_kink()
     call.watch(cord, 0.1)
     cord = Cord()
-    call.change_cord()
+    call.forget_cord()
   }
 
   pass(edit call, edit cord, 3)

@@ -54,6 +54,7 @@ pub live has_twirls = allows_twirls(@attempt)
 pub live can_hang = allows_hanging(@attempt)
 
 tested claim is_within_limits(@attempt, @cord.winding)
+tested claim if @attempt is some(attempt) { attempt.has_noticed(@cord) }
 
 pub live done = @call.done
 pub live next = @call.next()
@@ -110,7 +111,7 @@ pub fn advance(seconds: F64) -> Time? {
   claim if old @attempt is not none { identical(@call, old @call) }
   claim identical(@set_aside, old @set_aside)
 
-  if @carrying is some(drag) { @cord.carry_to(@camera.to_world(drag.pixel) + drag.offset) }
+  if @carrying is some(drag) { lead_receiver(drag) }
   if @touching is some(drag) { lead_finger(drag) }
   @seconds_owed += seconds
   ticks = (@seconds_owed / tick_seconds).floor()
@@ -137,19 +138,27 @@ pub fn resize(stage: Spot) {
   if stage != @camera.stage { @camera = Camera(@cord, stage) }
 }
 
-// A puzzle has to hear of anything that breaks its second, in case that's undone by the next frame.
-fn tell_puzzle() {
+// All that the player does to the cord goes through here. A puzzle has to hear at once of anything
+// that breaks its second, in case that's undone before the next tick.
+fn change_cord(change: fn(edit Cord)) {
+  change(edit @cord)
   if edit @attempt is some(attempt) { attempt.notice(@cord) }
 }
 
 // The pointer
 
+fn lead_receiver(drag: Drag) {
+  place = @camera.to_world(drag.pixel) + drag.offset
+  change_cord((edit cord) => cord.carry_to(place))
+}
+
 fn lead_finger(drag: Drag) {
   tip = @camera.to_world(drag.pixel)
   if drag.ring is some(ring) {
-    steer_kink(edit @cord, ring.bead, @camera.to_world(ring.pressed), tip, @camera.reach_of_tip())
+    (pressed, reach_of_tip) = (@camera.to_world(ring.pressed), @camera.reach_of_tip())
+    change_cord((edit cord) => steer_kink(edit cord, ring.bead, pressed, tip, reach_of_tip))
   } else {
-    @cord.move_finger(tip)
+    change_cord((edit cord) => cord.move_finger(tip))
   }
 }
 
@@ -166,19 +175,17 @@ pub fn press(id: Int, pixel: Spot) {
     :ring_in_glass(kink) => {
       if @touching is not none { return }
       @touching = Drag { id, pixel, ring: Ring { pressed: pixel, bead: kink } }
-      @cord.take_kink(kink)
-      tell_puzzle()
+      change_cord((edit cord) => cord.take_kink(kink))
     }
     :receiver => {
       if @carrying is not none { return }
       @carrying = Drag { id, pixel, offset: @cord.receiver() - place }
-      @cord.carry_to(@cord.receiver())
+      change_cord((edit cord) => cord.carry_to(cord.receiver()))
     }
     :cord => {
       if @touching is not none { return }
       @touching = Drag { id, pixel }
-      @cord.touch(place, @camera.reach_of_tip())
-      tell_puzzle()
+      change_cord((edit cord) => cord.touch(place, @camera.reach_of_tip()))
     }
   }
 }
@@ -196,13 +203,13 @@ pub fn release(id: Int) {
   claim keeps_turns(old @cord.winding, @cord.winding)
 
   if @carrying is some(drag) and drag.id == id {
-    @cord.carry_to(@camera.to_world(drag.pixel) + drag.offset)
+    lead_receiver(drag)
     @carrying = none
   }
 
   if @touching is some(drag) and drag.id == id {
     lead_finger(drag)
-    @cord.lift_finger()
+    change_cord((edit cord) => cord.lift_finger())
     @touching = none
   }
 }
@@ -259,8 +266,7 @@ pub fn twirl(handedness: Handedness) {
     return
   }
 
-  @cord.twirl(handedness)
-  tell_puzzle()
+  change_cord((edit cord) => cord.twirl(handedness))
 }
 
 pub fn bring_together() {
@@ -284,7 +290,7 @@ pub fn nudge(step: Spot) {
 
 fn send_hand(place: Spot) {
   @carrying = none
-  @cord.carry_to(place)
+  change_cord((edit cord) => cord.carry_to(place))
 }
 
 pub fn hang_or_pick_up() {
@@ -300,16 +306,14 @@ pub fn hang_or_pick_up() {
 
   if not allows_hanging(@attempt) { return }
   @carrying = none
-  if @cord.is_held() { @cord.let_go() } else { @cord.carry_to(at_ease) }
-  tell_puzzle()
+  change_cord((edit cord) => if cord.is_held() { cord.let_go() } else { cord.carry_to(at_ease) })
 }
 
 pub fn chase_a_kink() {
   claim keeps_turns(old @cord.winding, @cord.winding)
 
   @touching = none
-  @cord.chase_a_kink()
-  tell_puzzle()
+  change_cord((edit cord) => cord.chase_a_kink())
 }
 
 pub fn undo() {
@@ -332,9 +336,8 @@ pub fn undo() {
 
   // A pointer that's only pulling the cord about isn't making a move, and can go on.
   if @cord.finger is not :dragging_cord(_, _) { @touching = none }
-  @cord.undo()
+  change_cord((edit cord) => cord.undo())
   if @attempt is none { @call.forget_strain() }
-  tell_puzzle()
 }
 
 // A puzzle has to be solved with its own cord, and a new one would meet some goals at once.
@@ -346,7 +349,7 @@ pub fn new_cord() {
   @carrying = none
   @touching = none
   @cord = Cord()
-  @call.change_cord()
+  @call.forget_cord()
 }
 
 // The puzzles
@@ -396,7 +399,7 @@ pub fn leave_puzzle() {
 
 // A finger that Chase a kink sent isn't part of a drag, and goes on when the cord comes back.
 fn end_gestures() {
-  if @touching is not none { @cord.lift_finger() }
+  if @touching is not none { change_cord((edit cord) => cord.lift_finger()) }
   @carrying = none
   @touching = none
   @wheel_travel = 0.0
