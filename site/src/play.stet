@@ -32,8 +32,8 @@ data Drag { id: Int, pixel: Spot, offset: Spot = spot(0.0, 0.0), ring: Ring? = n
 data Ring { pressed: Spot, bead: Int }
 
 // On a touch screen, one finger can carry the receiver while another plays with the cord.
-var carrying: Drag? = none
-var touching: Drag? = none
+var receiver_drag: Drag? = none
+var finger_drag: Drag? = none
 
 // Where a mouse is resting on the stage.
 var hovering: Spot? = none
@@ -66,7 +66,7 @@ pub live seconds_on_hold = @attempt?.seconds() else @call.seconds.floor().to_int
 pub live earpiece =
   @camera.to_stage(@cord.earpiece() + if @is_held { spot(0.0, -48.0) } else { spot(52.0, 0.0) })
 
-pub live is_dragging = @carrying is not none or @touching is not none
+pub live is_dragging = @receiver_drag is not none or @finger_drag is not none
 
 pub live can_grab = @hovering is some(pixel) and grab.at(@cord, @camera, pixel) is not none
 
@@ -111,8 +111,8 @@ pub fn advance(seconds: F64) -> Time? {
   claim if old @attempt is not none { identical(@call, old @call) }
   claim identical(@set_aside, old @set_aside)
 
-  if @carrying is some(drag) { lead_receiver(drag) }
-  if @touching is some(drag) { lead_finger(drag) }
+  if @receiver_drag is some(drag) { lead_receiver(drag) }
+  if @finger_drag is some(drag) { lead_finger(drag) }
   @seconds_owed += seconds
   ticks = (@seconds_owed / tick_seconds).floor()
   @seconds_owed -= ticks * tick_seconds
@@ -166,25 +166,25 @@ pub fn press(id: Int, pixel: Spot) {
   claim keeps_turns(old @cord.winding, @cord.winding)
 
   // A ring in the glass takes the kink that it shows, and leaves the receiver alone.
-  claim if old @touching is none and magnified_kink(old @cord, old @camera, pixel) is some(kink) {
-    @cord.finger.kink() == kink and identical(@carrying, old @carrying)
+  claim if old @finger_drag is none and magnified_kink(old @cord, old @camera, pixel) is some(kink) {
+    @cord.finger.kink() == kink and identical(@receiver_drag, old @receiver_drag)
   }
 
   place = @camera.to_world(pixel)
   match grab.at(@cord, @camera, pixel) else return {
     :ring_in_glass(kink) => {
-      if @touching is not none { return }
-      @touching = Drag { id, pixel, ring: Ring { pressed: pixel, bead: kink } }
+      if @finger_drag is not none { return }
+      @finger_drag = Drag { id, pixel, ring: Ring { pressed: pixel, bead: kink } }
       change_cord((edit cord) => cord.take_kink(kink))
     }
     :receiver => {
-      if @carrying is not none { return }
-      @carrying = Drag { id, pixel, offset: @cord.receiver() - place }
+      if @receiver_drag is not none { return }
+      @receiver_drag = Drag { id, pixel, offset: @cord.receiver() - place }
       change_cord((edit cord) => cord.carry_to(cord.receiver()))
     }
     :cord => {
-      if @touching is not none { return }
-      @touching = Drag { id, pixel }
+      if @finger_drag is not none { return }
+      @finger_drag = Drag { id, pixel }
       change_cord((edit cord) => cord.touch(place, @camera.reach_of_tip()))
     }
   }
@@ -194,24 +194,33 @@ pub fn move(id: Int, pixel: Spot) {
   claim keeps_turns(old @cord.winding, @cord.winding)
 
   @hovering = pixel
-  if edit @carrying is some(drag) and drag.id == id { drag.pixel = pixel }
-  if edit @touching is some(drag) and drag.id == id { drag.pixel = pixel }
+  if edit @receiver_drag is some(drag) and drag.id == id { drag.pixel = pixel }
+  if edit @finger_drag is some(drag) and drag.id == id { drag.pixel = pixel }
 }
 
-// Letting go of the pointer doesn't drop the receiver. The hand goes on to where it was sent.
+// A pointer's last move may have come since the last frame. Letting go doesn't drop the receiver.
 pub fn release(id: Int) {
   claim keeps_turns(old @cord.winding, @cord.winding)
 
-  if @carrying is some(drag) and drag.id == id {
+  if @receiver_drag is some(drag) and drag.id == id {
     lead_receiver(drag)
-    @carrying = none
+    end_receiver_drag()
   }
 
-  if @touching is some(drag) and drag.id == id {
+  if @finger_drag is some(drag) and drag.id == id {
     lead_finger(drag)
-    change_cord((edit cord) => cord.lift_finger())
-    @touching = none
+    end_finger_drag()
   }
+}
+
+// Every drag ends by one of these two. The hand goes on to where it was last sent.
+fn end_receiver_drag() { @receiver_drag = none }
+
+// A finger that Chase a kink sent isn't part of a drag, and goes on.
+fn end_finger_drag() {
+  if @finger_drag is none { return }
+  @finger_drag = none
+  change_cord((edit cord) => cord.lift_finger())
 }
 
 const notch = 90.0
@@ -289,7 +298,7 @@ pub fn nudge(step: Spot) {
 }
 
 fn send_hand(place: Spot) {
-  @carrying = none
+  end_receiver_drag()
   change_cord((edit cord) => cord.carry_to(place))
 }
 
@@ -305,14 +314,14 @@ pub fn hang_or_pick_up() {
   }
 
   if not allows_hanging(@attempt) { return }
-  @carrying = none
+  end_receiver_drag()
   change_cord((edit cord) => if cord.is_held() { cord.let_go() } else { cord.carry_to(at_ease) })
 }
 
 pub fn chase_a_kink() {
   claim keeps_turns(old @cord.winding, @cord.winding)
 
-  @touching = none
+  end_finger_drag()
   change_cord((edit cord) => cord.chase_a_kink())
 }
 
@@ -321,7 +330,7 @@ pub fn undo() {
   claim if old @cord.memory.before_move is some(before) and (old @cord.winding).can_restore(before) {
     is_taken_back(before, old @cord.winding, @cord.winding) and not @cord.can_undo()
   } else {
-    identical(@cord, old @cord) and identical(@touching, old @touching)
+    identical(@cord, old @cord) and identical(@finger_drag, old @finger_drag)
   }
 
   // It's free, and leaves the hand and the call's waiting cord alone.
@@ -330,24 +339,24 @@ pub fn undo() {
   claim @attempt?.solved_at == old @attempt?.solved_at
   claim @call.done == old @call.done and identical(@call.seconds, old @call.seconds)
   claim if old @attempt is not none { identical(@call, old @call) }
-  claim identical(@carrying, old @carrying) and identical(@set_aside, old @set_aside)
+  claim identical(@receiver_drag, old @receiver_drag) and identical(@set_aside, old @set_aside)
 
   if not @cord.can_undo() { return }
 
   // A pointer that's only pulling the cord about isn't making a move, and can go on.
-  if @cord.finger is not :dragging_cord(_, _) { @touching = none }
+  if @cord.finger is not :dragging_cord(_, _) { end_finger_drag() }
   change_cord((edit cord) => cord.undo())
   if @attempt is none { @call.forget_strain() }
 }
 
-// A puzzle has to be solved with its own cord, and a new one would meet some goals at once.
+// A puzzle has to be solved with its own cord, and a new one would meet some goals at once. The call
+// goes on, and so the camera and any part of a scroll are kept.
 pub fn new_cord() {
   claim if old @attempt is none { @cord.winding.is_held_at(0) } else { identical(@cord, old @cord) }
   claim if old @attempt is none { @cord.remembers_nothing() }
 
   if @attempt is not none { return }
-  @carrying = none
-  @touching = none
+  end_drags()
   @cord = Cord()
   @call.forget_cord()
 }
@@ -359,7 +368,7 @@ pub fn start(puzzle: Puzzle) {
   claim is_within_limits(@attempt, @cord.winding)
   claim last Puzzle.cord(puzzle) returned fresh and identical(@cord, fresh)
   claim @cord.remembers_nothing()
-  claim @carrying is none and @touching is none and @wheel_travel == 0.0
+  claim @receiver_drag is none and @finger_drag is none and @wheel_travel == 0.0
 
   // The call is kept as it is, however many puzzles follow.
   claim identical(@call, old @call)
@@ -372,11 +381,10 @@ pub fn start(puzzle: Puzzle) {
     identical(@set_aside, old @set_aside)
   }
 
-  end_gestures()
+  end_drags()
   if @attempt is none { @set_aside = @cord }
   @attempt = Attempt(puzzle)
-  @cord = puzzle.cord()
-  @camera = Camera(@cord, @camera.stage)
+  change_scene(puzzle.cord())
 }
 
 pub fn leave_puzzle() {
@@ -384,23 +392,26 @@ pub fn leave_puzzle() {
   claim if old @attempt is none {
     identical(@cord, old @cord)
   } else {
-    @carrying is none
-      and @touching is none
+    @receiver_drag is none
+      and @finger_drag is none
       and @wheel_travel == 0.0
       and if old @set_aside is some(kept) { identical(@cord, kept) }
   }
 
   if @attempt is none { return }
-  end_gestures()
+  end_drags()
   @attempt = none
-  @cord = @set_aside.take() else played_with()
-  @camera = Camera(@cord, @camera.stage)
+  change_scene(@set_aside.take() else played_with())
 }
 
-// A finger that Chase a kink sent isn't part of a drag, and goes on when the cord comes back.
-fn end_gestures() {
-  if @touching is not none { change_cord((edit cord) => cord.lift_finger()) }
-  @carrying = none
-  @touching = none
+// No drag outlasts its cord. They end first, so that a cord isn't set aside with a pointer on it.
+fn end_drags() {
+  end_receiver_drag()
+  end_finger_drag()
+}
+
+fn change_scene(take cord: Cord) {
+  @cord = cord
+  @camera = Camera(@cord, @camera.stage)
   @wheel_travel = 0.0
 }
