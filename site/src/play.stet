@@ -12,6 +12,7 @@ import ./rod { tick_seconds }
 import ./spiral { Handedness }
 import ./steering { steer_kink }
 import ./times { Time }
+import ./wheel { Wheel, notch }
 import ./winding { one_turn }
 
 // The puzzle that's being played, if any.
@@ -38,8 +39,7 @@ var finger_drag: Drag? = none
 // Where a mouse is resting on the stage.
 var hovering: Spot? = none
 
-// How far the wheel has turned toward the next twirl.
-var wheel_travel = 0.0
+var wheel = Wheel()
 
 // Time that has passed, but doesn't yet make a whole tick.
 var seconds_owed = 0.0
@@ -223,10 +223,7 @@ fn end_finger_drag() {
   change_cord((edit cord) => cord.lift_finger())
 }
 
-const notch = 90.0
-
-// A notch of a wheel is one twirl, and a trackpad's small steps add up to one. Twirls aren't saved
-// up, so that the receiver stops soon after the wheel does.
+// Twirls aren't saved up, so that the receiver stops soon after the wheel does.
 pub fn turn_wheel(travel: F64) {
   claim keeps_turns(old @cord.winding, @cord.winding)
     or any handedness: Handedness { is_twirled(old @cord.winding, @cord.winding, handedness) }
@@ -237,16 +234,8 @@ pub fn turn_wheel(travel: F64) {
     is_twirled(old @cord.winding, @cord.winding, if travel > 0.0 { :right } else { :left })
   }
 
-  // Scrolling one way forgets any part of a scroll the other way.
-  is_same_way = if travel > 0.0 { @wheel_travel > 0.0 } else { @wheel_travel < 0.0 }
-  if travel != 0.0 and not is_same_way { @wheel_travel = 0.0 }
-  @wheel_travel += travel
-  if @wheel_travel.abs() < notch { return }
-  if @cord.winding.lag().abs() < 2 * one_turn {
-    twirl(if @wheel_travel > 0.0 { :right } else { :left })
-  }
-
-  @wheel_travel = 0.0
+  handedness = @wheel.turn(travel) else return
+  if @cord.winding.lag().abs() < 2 * one_turn { twirl(handedness) }
 }
 
 // The buttons and keys. One that needs the receiver or the finger takes it from the pointer.
@@ -368,7 +357,7 @@ pub fn start(puzzle: Puzzle) {
   claim is_within_limits(@attempt, @cord.winding)
   claim last Puzzle.cord(puzzle) returned fresh and identical(@cord, fresh)
   claim @cord.remembers_nothing()
-  claim @receiver_drag is none and @finger_drag is none and @wheel_travel == 0.0
+  claim @receiver_drag is none and @finger_drag is none and @wheel.travel == 0.0
 
   // The call is kept as it is, however many puzzles follow.
   claim identical(@call, old @call)
@@ -394,7 +383,7 @@ pub fn leave_puzzle() {
   } else {
     @receiver_drag is none
       and @finger_drag is none
-      and @wheel_travel == 0.0
+      and @wheel.travel == 0.0
       and if old @set_aside is some(kept) { identical(@cord, kept) }
   }
 
@@ -413,5 +402,5 @@ fn end_drags() {
 fn change_scene(take cord: Cord) {
   @cord = cord
   @camera = Camera(@cord, @camera.stage)
-  @wheel_travel = 0.0
+  @wheel = Wheel()
 }
