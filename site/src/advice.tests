@@ -60,7 +60,7 @@ fn Player.make(edit self, move: Move) {
     :pull => @cord.carry_to(spot(reach, 0.0))
     :together => @cord.carry_to(together)
     :chase => if not @cord.winding.spiral.kinks().is_empty() { @cord.chase_a_kink() }
-    :hang => @cord.let_go()
+    :hang => @cord.let_hang()
     :pick_up => if not @cord.is_held() { @cord.carry_to(at_ease) }
     :new_cord => {
       @cord = Cord()

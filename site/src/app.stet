@@ -24,7 +24,7 @@ claim never uses Cord.twirl except [play.twirl, play.played_with]
 claim never uses play.twirl except [play.turn_wheel, controls.TwirlButton, commands.run]
 
 // The receiver is dropped only by its button or a key.
-claim never uses Cord.let_go except [play.hang_or_pick_up]
+claim never uses Cord.let_hang except [play.hang_or_pick_up]
 claim never uses play.hang_or_pick_up except [controls.HangButton, commands.run]
 
 // The cord is swapped only by its button, or by those that start and leave a puzzle.

@@ -39,7 +39,7 @@ test "a drop, a twirl or a finger on a kink starts the second again, however bri
   attempt.run(edit cord, second - 10)
   cause = each(Break.drop, :twirl, :touch)
   match cause {
-    :drop => cord.let_go()
+    :drop => cord.let_hang()
     :twirl => cord.twirl(:left)
     :touch => cord.take_kink(cord.winding.spiral.kinks()[0])
   }
@@ -100,7 +100,7 @@ fn fidget(edit cord: Cord, edit dice: random.Rng, is_down: Bool) -> Bool {
       return false
     }
     5 => cord.twirl(if dice.below(2) == 0 { :left } else { :right })
-    6 => if cord.is_held() { cord.let_go() } else { cord.carry_to(at_ease) }
+    6 => if cord.is_held() { cord.let_hang() } else { cord.carry_to(at_ease) }
     _ if is_down => {
       cord.lift_finger()
       return false

@@ -116,12 +116,12 @@ test "gold that goes is ticked as chased just when a finger took it off, at any 
 
 test "dangling counts only if there was twist, and it's left to unwind" {
   var call = Call(), cord = Cord()
-  cord.let_go()
+  cord.let_hang()
   pass(edit call, edit cord, 1)
   cord.carry_to(together)
   twirl(edit cord, -4)
   pass(edit call, edit cord, 2)
-  cord.let_go()
+  cord.let_hang()
   call.watch(cord, 0.1)
   cord.carry_to(together)
   twirl(edit cord, 4)
@@ -134,7 +134,7 @@ test "a cord that's let hang as soon as the advice says so counts as dangled" {
   twirl(edit cord, each(-2, 2))
   pass(edit call, edit cord, 2)
   expect call.advice(cord) == "Now let it hang."
-  cord.let_go()
+  cord.let_hang()
   pass(edit call, edit cord, 1)
   expect call.advice(cord) == "Watch the receiver spin the twist away."
   pass(edit call, edit cord, 6)
@@ -181,7 +181,7 @@ test "a cord that's too twisted for its kink to be chased off is left hanging un
   cord.chase_a_kink()
   pass(edit call, edit cord, 4)
   expect call.advice(cord) == "The cord can’t take any more twist. Let it hang for a while."
-  cord.let_go()
+  cord.let_hang()
   while not cord.winding.spiral.kinks().is_empty() {
     expect call.advice(cord) == "Watch the receiver spin the twist away."
     pass(edit call, edit cord, 1)
@@ -196,7 +196,7 @@ test "a cord that's wound round the receiver won't braid, and the advice gets it
   pass(edit call, edit cord, 6)
   expect cord.winding.tally().braids < 30 and not cord.winding.can_twirl(:right)
   expect call.advice(cord) == "The cord is wound round the receiver. Let it hang to free it."
-  cord.let_go()
+  cord.let_hang()
   pass(edit call, edit cord, 5)
   expect call.advice(cord) == "Pick the receiver up."
 }
@@ -216,7 +216,7 @@ test "a lone kink can reverse the whole of a hanging cord, and the advice gets i
   var cord = Cord()
   cord.carry_to(spot(reach, 0.0))
   cord.run(720)
-  cord.let_go()
+  cord.let_hang()
 
   // One kink goes off the top, and the other is then taken all the way down.
   cord.touch(finger.place_of(cord.rod.path, cord.winding.spiral.kinks()[0]), 5.0)

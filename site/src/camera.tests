@@ -6,7 +6,7 @@ fn shows(camera: Camera, place: Spot) -> Bool {
 test "a hanging receiver stays in sight, and so does the phone" {
   var cord = Cord()
   var camera = Camera(cord, each(spot(980.0, 620.0), spot(390.0, 520.0)))
-  cord.let_go()
+  cord.let_hang()
   for _ in 0..240 {
     cord.run(4)
     camera.follow(cord, 1.0 / 60.0, false)

@@ -46,7 +46,7 @@ pub type Cord {
   pub readonly memory: Memory = Memory(),
 }
   // While both ends are held, the turns in the cord stay fixed, however it coils.
-  claim every method except [twirl, let_go] { keeps_turns(old @winding, @winding) }
+  claim every method except [twirl, let_hang] { keeps_turns(old @winding, @winding) }
   // A finger that's on a kink is on a real one, and so is the magnifying glass that follows it.
   claim if @finger.kink() is some(kink) { @winding.spiral.changes_handedness_at(kink) }
   // Only the passing of time moves the cord.
@@ -180,8 +180,8 @@ pub fn Cord.twirl(edit self, handedness: Handedness) {
   @is_smoothed = false
 }
 
-pub fn Cord.let_go(edit self) {
+pub fn Cord.let_hang(edit self) {
   claim not @is_held() and @winding.turned == old @winding.turned
 
-  @winding.let_go()
+  @winding.let_hang()
 }

@@ -31,7 +31,7 @@ test "pulling the ends apart turns a braid back into twist" {
 
 test "a hanging receiver spins the turns away" {
   var cord = braided(8)
-  cord.let_go()
+  cord.let_hang()
   cord.run(14 * second)
   expect cord.winding.tally().total == 0 and cord.spin.abs() < 0.05
   cord.carry_to(at_ease)
@@ -100,7 +100,7 @@ test "a cord whose ends are flung together while they're hooked round each other
   cord.carry_to(together)
   cord.run(3 * second)
   expect (cord.receiver() - together).length() < 5.0
-  cord.let_go()
+  cord.let_hang()
   cord.run(6 * second)
   expect cord.receiver().y > 1100.0
 }

@@ -49,7 +49,7 @@ test "a finger that goes past the end of the cord takes both kinks off it" {
 
 test "a hanging receiver doesn't get rid of kinks, until they're chased off" {
   var cord = kinked()
-  cord.let_go()
+  cord.let_hang()
   cord.run(8 * second)
   expect cord.winding.spiral.kinks().size == 2 and cord.winding.tally().total == -60
   cord.chase_a_kink()

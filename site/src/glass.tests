@@ -132,7 +132,7 @@ test "every ring that's painted can be grabbed, and its kink goes as far as the 
   if is_hanging {
     tab.click("Let it hang")
     wait(10s)
-    settled.let_go()
+    settled.let_hang()
     settled.run(2400)
   }
 

@@ -44,7 +44,7 @@ test "a chase that's stalled from the start isn't a move, until hanging lets it 
   undo(edit cord)
   expect is_wound_as(cord, :too_tight)
 
-  hung.let_go()
+  hung.let_hang()
   hung.run(3 * second)
   hung.undo()
   expect hung.winding.reversed_coils() == 60 and hung.winding.strain() == -12 * one_turn
@@ -95,7 +95,7 @@ test "a cord that had over twelve turns before the move can have them back" {
 test "twist that has been spun away comes back only to a receiver that's hanging" {
   var cord = Puzzle.too_tight.cord()
   chase(edit cord)
-  cord.let_go()
+  cord.let_hang()
   cord.run(20 * second)
   cord.carry_to(at_ease)
   cord.run(2 * second)
@@ -103,7 +103,7 @@ test "twist that has been spun away comes back only to a receiver that's hanging
   cord.undo()
   expect cord == held and cord.winding.is_as_new() and not cord.can_undo()
 
-  cord.let_go()
+  cord.let_hang()
   undo(edit cord)
   expect not cord.is_held() and cord.winding.spiral.kinks() == [144]
   expect cord.winding.tally().total == -240

@@ -25,7 +25,7 @@ fn fidget(edit cord: Cord, edit dice: random.Rng) {
     0..=3 => cord.carry_to(anywhere(edit dice))
     4 | 5 => for _ in 0..dice.below(13) { cord.twirl(:left) }
     6 => for _ in 0..dice.below(13) { cord.twirl(:right) }
-    7 => cord.let_go()
+    7 => cord.let_hang()
     8 | 9 => {
       cord.touch(finger.place_of(cord.rod.path, dice.below(piece_count)), 80.0)
       cord.move_finger(anywhere(edit dice))
@@ -63,7 +63,7 @@ test "rough play breaks no rule, and leaves nothing that can't be undone" {
   cord.lift_finger()
   cord.carry_to(spot(900.0, 300.0))
   cord.run(2 * second)
-  cord.let_go()
+  cord.let_hang()
   for _ in 0..12 {
     cord.chase_a_kink()
     cord.run(3 * second)
@@ -92,7 +92,7 @@ test "the picture of each puzzle's cord keeps the rules, from its first frame an
 test "the picture keeps the rules all the way to a cord that's inside out, and back by Undo" {
   set_time_limit(120s)
   var cord = Puzzle.inside_out.cord()
-  cord.let_go()
+  cord.let_hang()
   cord.run(5 * second)
   cord.touch(finger.place_of(cord.rod.path, 36), 5.0)
   cord.move_finger(spot(0.0, 3000.0))
@@ -108,7 +108,7 @@ test "the picture keeps the rules all the way to a cord that's inside out, and b
 
   // That's the longest move there is. Held, the cord would be left with 154 turns of twist.
   expect not cord.can_undo()
-  cord.let_go()
+  cord.let_hang()
   cord.undo()
   cord.carry_to(together)
   for _ in 0..10 {
@@ -168,7 +168,7 @@ test "Undo in rough play goes back to before the last move, and breaks no rule" 
       4 => for _ in 0..dice.below(7) {
         cord.twirl(if index % 2 == 0 { :left } else { :right })
       }
-      5 => cord.let_go()
+      5 => cord.let_hang()
       else => {
         was = copy cord
         cord.undo()

@@ -353,7 +353,7 @@ test "8 is solved by leading its kink down a hanging cord, and has no next puzzl
   var player = either_player(:inside_out)
   tab = player.tab
   player.press("Let it hang")
-  player.twin.let_go()
+  player.twin.let_hang()
   player.pause(5s)
   player.take_kink(0)
   player.move_to(player.twin.receiver())

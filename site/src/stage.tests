@@ -126,7 +126,7 @@ test "a hanging receiver can be picked up by hand" {
   tab.click("Let it hang")
   wait(10s)
   var hanging = Cord()
-  hanging.let_go()
+  hanging.let_hang()
   hanging.run(2000)
   camera = Camera(hanging, stage_of(tab))
 
@@ -251,7 +251,7 @@ test "the marks follow a pair of kinks that's dragged up the cord, and stay with
 
   tab.click("Let it hang")
   wait(10s)
-  settled.let_go()
+  settled.let_hang()
   settled.run(2400)
   expect_marks_only_at(tab, kinks, settled)
 }

@@ -23,7 +23,7 @@ pub fn swing(edit cord: Cord, laps: Int) {
 // Lets the receiver hang, and then lifts it by its cord over the top of the phone. The first lap
 // only takes up the slack.
 pub fn lift_over_phone(edit cord: Cord, laps: Int) {
-  cord.let_go()
+  cord.let_hang()
   cord.run(960)
   cord.touch(cord.rod.path.place(78).xy(), 5.0)
   for place in circle(spot(0.0, -140.0), 200.0, laps, 960) {

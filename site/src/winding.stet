@@ -124,7 +124,7 @@ pub fn Winding.lag(self) -> Int {
   if @grip is :held(turns) { turns * one_turn - @turned } else { 0 }
 }
 
-pub fn Winding.let_go(edit self) {
+pub fn Winding.let_hang(edit self) {
   claim identical(self, Winding { ..old self, grip: :hanging })
 
   @grip = :hanging

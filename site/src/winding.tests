@@ -37,7 +37,7 @@ test "a held receiver can't spin, and a hanging one can't be twirled" {
   var winding = twirled(4)
   winding.spin(-one_turn)
   expect winding.is_held_at(4)
-  winding.let_go()
+  winding.let_hang()
   winding.twirl(:right)
   winding.spin(-one_turn)
   expect winding.grip == :hanging and winding.tally().total == 30
@@ -46,7 +46,7 @@ test "a held receiver can't spin, and a hanging one can't be twirled" {
 test "the receiver is picked up at the nearest turn" {
   for (angle_in_tenths, turns) in [(-16, -2), (-14, -1), (4, 0), (6, 1)] {
     var winding = Winding()
-    winding.let_go()
+    winding.let_hang()
     winding.spin(angle_in_tenths * one_tenth)
     winding.pick_up()
     expect winding.grip == :held(turns)

@@ -39,7 +39,7 @@ pub fn hang_or_pick_up() {
 
   if not allows_hanging(@attempt) { return }
   end_receiver_drag()
-  change_cord((edit cord) => if cord.is_held() { cord.let_go() } else { cord.carry_to(at_ease) })
+  change_cord((edit cord) => if cord.is_held() { cord.let_hang() } else { cord.carry_to(at_ease) })
 }
 
 pub fn chase_a_kink() {
