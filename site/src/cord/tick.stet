@@ -83,6 +83,8 @@ fn Cord.push_kink(edit self) {
 
 // Coils spring back on a slack cord, and give way on one that's nearly straight.
 fn Cord.settle_spiral(edit self) {
+  proved require @finger.kink() is none
+
   if not @is_nearly_straight() {
     @weak_spot = kinking.next_weak_spot(@weak_spot)
     @is_smoothed = false
