@@ -2,11 +2,10 @@ import random
 
 import ./cord { at_ease, together }
 import ./finger
+import ./fixtures { second }
 import ./geometry { spot }
 import ./spiral { Coils, Spiral }
 import ./steering
-
-const second = 240
 
 // This meets the goal of Twins from the start.
 fn four_kinks() -> Cord { Puzzle.office_phone.cord() }

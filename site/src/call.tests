@@ -1,21 +1,15 @@
 import ./cord { reach, together }
 import ./finger
+import ./fixtures { second, twirl, wound }
 import ./geometry { spot }
-import ./spiral { Spiral, piece_count }
+import ./spiral { piece_count }
 import ./steering
 import ./tangles
-import ./winding { Winding }
 
 fn pass(edit call: Call, edit cord: Cord, seconds: Int) {
   for _ in 0..10 * seconds {
     cord.run(24)
     call.watch(cord, 0.1)
-  }
-}
-
-fn twirl(edit cord: Cord, turns: Int) {
-  for _ in 0..turns.abs() {
-    cord.twirl(if turns > 0 { :right } else { :left })
   }
 }
 
@@ -50,27 +44,25 @@ test "kinks that are twirled away, or thrown out with their cord, weren't chased
 }
 
 // A straight cord whose only gold is a few pieces, which a finger has left there.
-fn left_with_gold(from: Int, to: Int) -> Cord {
-  var winding = Winding.holding(-6, Spiral())
-  for piece in from..to { winding.wind(piece, :left) }
-  var cord = Cord.wound(winding)
+fn straight_with_a_sliver(from: Int, to: Int) -> Cord {
+  var cord = Cord.wound(wound(-6, [(from, to)]))
   cord.take_kink(cord.winding.spiral.kinks()[0])
   cord.carry_to(spot(reach, 0.0))
-  cord.run(3 * 240)
+  cord.run(3 * second)
   cord.lift_finger()
   cord
 }
 
 fn pass_a_second(edit call: Call, edit cord: Cord, frames: Int) {
   for frame in 0..frames {
-    cord.run(240 * (frame + 1) / frames - 240 * frame / frames)
+    cord.run(second * (frame + 1) / frames - second * frame / frames)
     call.watch(cord, 1.0 / F64(frames))
   }
 }
 
 test "chasing off the last of the gold counts, at a steady 60 frames a second or a steady 10" {
   (pieces, tenths) = each((3, 3), (1, 1))
-  var call = Call(), cord = left_with_gold(0, pieces)
+  var call = Call(), cord = straight_with_a_sliver(0, pieces)
   pass(edit call, edit cord, 2)
   expect cord.winding.reversed_coils() == tenths and call.done == [:kink]
   cord.chase_a_kink()
@@ -91,7 +83,7 @@ test "gold that goes is ticked as chased just when a finger took it off, at any 
   how: Riddance,
 ) {
   from = if is_at_phone { 0 } else { piece_count - pieces }
-  var call = Call(), cord = left_with_gold(from, from + pieces)
+  var call = Call(), cord = straight_with_a_sliver(from, from + pieces)
   pass(edit call, edit cord, 2)
   kink = cord.winding.spiral.kinks()[0]
   end = if is_at_phone { spot(-20.0, -140.0) } else { cord.receiver() }
@@ -223,7 +215,7 @@ test "a lone kink can reverse the whole of a hanging cord, and the advice gets i
   cord.move_finger(spot(0.0, -300.0))
   while cord.winding.spiral.kinks().size == 2 { cord.tick() }
   cord.move_finger(spot(0.0, 3000.0))
-  cord.run(60 * 240)
+  cord.run(60 * second)
   expect cord.winding.spiral.reversed_pieces() == 960 and Call().advice(cord).contains("whole cord")
 
   cord.carry_to(spot(reach, 0.0))

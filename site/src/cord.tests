@@ -1,13 +1,9 @@
+import ./fixtures { second, twirl }
 import ./tangles
-
-const second = 240
 
 fn braided(turns: Int) -> Cord {
   var cord = Cord()
-  for _ in 0..turns.abs() {
-    cord.twirl(if turns > 0 { :right } else { :left })
-  }
-
+  twirl(edit cord, turns)
   cord.carry_to(together)
   cord.run(6 * second)
   cord

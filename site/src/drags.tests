@@ -2,6 +2,7 @@
 import test_tabs { BrowserTab, css, wait }
 
 import ./cord { together }
+import ./fixtures { second }
 import ./geometry { spot }
 import ./picture { pixels_of, point, receiver_pixel, stage_of }
 import ./puzzle { Puzzle }
@@ -43,7 +44,7 @@ test "the key c ends a drag of a kink, and chases only the first gold" {
   set_time_limit(120s)
   tab = open("/?puzzle=6")
   var twin = Puzzle.gold_tips.cord()
-  twin.run(3 * 240)
+  twin.run(3 * second)
   wait(3s)
   pixels = pixels_of(tab, twin)
   point(tab, pixels[kinks(tab)[2]])

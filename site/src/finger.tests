@@ -1,8 +1,7 @@
 import ./cord { Cord }
+import ./fixtures { second }
 import ./geometry { spot }
 import ./steering
-
-const second = 240
 
 // A cord that's held out fairly straight, with three reversed coils and no twist.
 fn kinked() -> Cord {

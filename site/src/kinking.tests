@@ -1,17 +1,4 @@
-fn wound(turns: Int, reversed: [(Int, Int)] = []) -> Winding {
-  var winding = Winding()
-  for (from, to) in reversed {
-    for piece in from..to { winding.wind(piece, :left) }
-  }
-
-  for _ in 0..turns.abs() {
-    winding.twirl(if turns > 0 { :right } else { :left })
-  }
-
-  winding.spin(winding.lag())
-  expect winding.is_held_at(turns)
-  winding
-}
+import ./fixtures { wound }
 
 fn pulled(take winding: Winding) -> Winding {
   for _ in 0..200 { give_way(edit winding, 400) }

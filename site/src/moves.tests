@@ -1,13 +1,12 @@
 // What counts as a move, and what Undo does to the cord.
 import ./cord { Cord, at_ease, reach }
 import ./finger
+import ./fixtures { second }
 import ./geometry { spot }
 import ./puzzle { Puzzle }
 import ./spiral { Coils, Spiral }
 import ./steering
 import ./winding { Winding, one_turn }
-
-const second = 240
 
 fn chase(edit cord: Cord) {
   cord.chase_a_kink()

@@ -1,3 +1,5 @@
+import ./fixtures { second, wound }
+
 test "each puzzle starts held where a new cord is, with its own turns and reversed coils" {
   // The kinks are in coils from the phone.
   starts: List<(Int, Int, List<Int>)> = [
@@ -30,7 +32,7 @@ test "a puzzle's cord that's left alone keeps its kinks, and never meets its goa
   set_time_limit(120s)
   puzzle = Puzzle.all[each(0..8)]
   var left = puzzle.cord()
-  for _ in 0..20 * 240 {
+  for _ in 0..20 * second {
     left.tick()
     expect not puzzle.is_met_by(left.winding)
   }
@@ -41,16 +43,6 @@ test "a puzzle's cord that's left alone keeps its kinks, and never meets its goa
 test "only the numbers 1 to 8 name a puzzle" {
   expect numbered("1") == :hidden_braid and numbered("8") == :inside_out
   expect numbered(each("", "0", "9", "x", "-1", "+3", "03", "3.0", " 3", "33")) is none
-}
-
-// Each run is of pieces, and leaves out its end.
-fn wound(turns: Int, runs: [(Int, Int)]) -> Winding {
-  var spiral = Spiral()
-  for (from, to) in runs {
-    for piece in from..to { spiral.wind(piece, :left) }
-  }
-
-  Winding.holding(turns, spiral)
 }
 
 test "each goal is met right at its edge, and not one piece short of it" {

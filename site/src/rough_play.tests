@@ -4,6 +4,7 @@ import random
 import ./bodies
 import ./cord { Cord, reach, together }
 import ./finger
+import ./fixtures { second }
 import ./geometry { Spot, spot }
 import ./measure
 import ./puzzle { Puzzle }
@@ -13,8 +14,6 @@ import ./steering
 import ./tangles
 import ./winding { Winding }
 import ./wire
-
-const second = 240
 
 fn anywhere(edit dice: random.Rng) -> Spot {
   spot(dice.float() - 0.3, dice.float() - 0.4) * [500.0, 1200.0, 6000.0][dice.below(3)]

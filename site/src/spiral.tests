@@ -1,8 +1,4 @@
-fn reversed(from: Int, to: Int) -> Spiral {
-  var spiral = Spiral()
-  for piece in from..to { spiral.wind(piece, :left) }
-  spiral
-}
+import ./fixtures { with_gold }
 
 test "a new cord is one right-handed stretch, with no kinks" {
   expect Spiral().kinks().is_empty()
@@ -10,16 +6,16 @@ test "a new cord is one right-handed stretch, with no kinks" {
 }
 
 test "a reversed stretch in the middle has a kink at each end" {
-  spiral = reversed(100, 130)
+  spiral = with_gold([(100, 130)])
   expect spiral.kinks() == [100, 130]
   expect spiral.stretches().map(stretch => stretch.size()) == [100, 30, 830]
   expect spiral.stretch_at(129) == Stretch { from: 100, to: 130, handedness: :left }
 }
 
 test "the ends of the cord aren't kinks" {
-  expect reversed(0, 30).kinks() == [30]
-  expect reversed(700, 960).kinks() == [700]
-  expect reversed(0, 960).kinks().is_empty()
+  expect with_gold([(0, 30)]).kinks() == [30]
+  expect with_gold([(700, 960)]).kinks() == [700]
+  expect with_gold([(0, 960)]).kinks().is_empty()
 }
 
 test "the stretches cover the cord, and alternate" (pieces: List<Piece>) {

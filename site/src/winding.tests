@@ -1,9 +1,7 @@
-fn twirled(turns: Int) -> Winding {
-  var winding = Winding()
-  for _ in 0..turns.abs() {
-    winding.twirl(if turns > 0 { :right } else { :left })
-  }
+import ./fixtures { twirls, wound }
 
+fn twirled(turns: Int, take winding: Winding = Winding()) -> Winding {
+  for handedness in twirls(turns) { winding.twirl(handedness) }
   winding.spin(winding.lag())
   winding
 }
@@ -11,6 +9,16 @@ fn twirled(turns: Int) -> Winding {
 test "turns go in as twist" {
   expect twirled(3).tally() == Tally { total: 30, twist: 30, braids: 0, reversed: 0 }
   expect twirled(-2).is_held_at(-2)
+}
+
+test "reversing wire and twirling winds a cord just as laying it that way does" {
+  (turns, gold) = (each(-8..=4), each([(0, 24), (130, 154)], [(100, 108), (200, 212)]))
+  var winding = Winding()
+  for (from, to) in gold {
+    for piece in from..to { winding.wind(piece, :left) }
+  }
+
+  expect twirled(turns, winding) == wound(turns, gold) and twirled(turns) == wound(turns)
 }
 
 test "a braid takes its turns from the twist" {

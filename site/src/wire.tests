@@ -1,4 +1,5 @@
 import ./cord { together }
+import ./fixtures { twirl }
 import ./measure
 import ./path { Path, link_count }
 import ./tangles
@@ -14,10 +15,7 @@ test "a new cord is 80 right-handed coils, from the socket to the plug" {
 test "the turns that were put in can be counted in the picture as it braids" {
   turns = each(-9, 5)
   var cord = Cord()
-  for _ in 0..turns.abs() {
-    cord.twirl(if turns > 0 { :right } else { :left })
-  }
-
+  twirl(edit cord, turns)
   cord.run(900)
   cord.carry_to(together)
   for _ in 0..10 {
