@@ -1,6 +1,6 @@
 import test_tabs { BoundingBox, BrowserTab, becomes_true, css, role, wait }
 
-import ./visit { click_times, is_inside, open, open_on_touch_screen, shares, tenths, total }
+import ./visit { click_times, is_inside, open, shares, strip, tenths, total }
 
 with test_tabs
 
@@ -48,7 +48,7 @@ test "the strip rings both ends of the three reversed coils, and their bar is a 
   tab = open()
   tab.click("Pull straight")
   wait(4s)
-  expect tab.texts(css(".strip p")) == ["2 kinks", "3 coils reversed"]
+  expect strip(tab) == ["2 kinks", "3 coils reversed"]
   (from, to) = (tab.attribute(css("line.left"), "x1"), tab.attribute(css("line.left"), "x2"))
   expect (to?.to_int() else 0) - (from?.to_int() else 0) == 36
   expect tab.attribute(css(".strip circle:first-of-type"), "cx") == from
@@ -142,7 +142,7 @@ fn open_each_scene(is_touch: Bool) -> BrowserTab {
     :puzzle(number) | :solved(number) => "/?puzzle={number}"
   }
 
-  tab = if is_touch { open_on_touch_screen(address) } else { open(address) }
+  tab = open(address, is_touch: is_touch)
   if scene != :call {
     expect tab.count(css(".brief h2, .brief p, .brief button")) == 7
   }

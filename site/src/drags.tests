@@ -6,11 +6,9 @@ import ./fixtures { second }
 import ./geometry { spot }
 import ./picture { pixels_of, point, receiver_pixel, stage_of }
 import ./puzzle { Puzzle }
-import ./visit { is_fixed_at, kinks, open, strip }
+import ./visit { is_dragging, is_fixed_at, kinks, open, strip }
 
 with test_tabs
-
-fn is_dragging(tab: BrowserTab) -> Bool { tab.is_visible(css("canvas.dragging")) }
 
 fn open_dragging_the_receiver() -> BrowserTab {
   tab = open()

@@ -6,8 +6,8 @@ import ./cord { Cord, together }
 import ./finger
 import ./geometry { Spot, spot }
 import ./paint/marks
-import ./picture { canvas, first_kink, is_ringed, point, stage_of }
-import ./visit { is_fixed_at, kinks, open, open_on_touch_screen, shares }
+import ./picture { canvas, is_ringed, point, stage_of }
+import ./visit { is_dragging, is_fixed_at, kinks, open, shares, strip, ticked }
 
 with test_tabs
 
@@ -15,8 +15,8 @@ with test_tabs
 fn kinked_twin(tab: BrowserTab, turns: Int) -> Cord {
   var settled = picture.pulled_twin(tab)
   picture.twirl_left(edit settled, turns)
-  picture.take_kink(edit settled, 0)
-  picture.leave_kink_at(edit settled, first_kink(tab))
+  picture.touch_kink(edit settled, 0)
+  picture.settle_with_kink_at(edit settled, kinks(tab)[0])
   settled
 }
 
@@ -58,7 +58,7 @@ test "either ring in the glass holds its kink still, and then drags it off at th
   )
 
   expect tab.is_visible("No kinks") and shares(tab) == ["0.0", "0.0", "0.0"]
-  expect tab.texts(css(".done")).has("Chase the kinks off the end")
+  expect ticked(tab).has("Chase the kinks off the end")
 }
 
 // The bubble's corner, which is just above the earpiece.
@@ -76,7 +76,7 @@ fn touch_and_drag(tab: BrowserTab, from: Spot, to: Spot, time: Duration) {
 
 test "a finger drags a ring in the glass halfway, and then off at the receiver, which stays put" {
   set_time_limit(120s)
-  tab = open_on_touch_screen()
+  tab = open(is_touch: true)
   tab.resize(390, 800)
   wait(100ms)
   always(
@@ -87,7 +87,7 @@ test "a finger drags a ring in the glass halfway, and then off at the receiver, 
       (before, sights) = (kinks(tab), sights_of(tab, kinked_twin(tab, 6)))
       touch_and_drag(tab, sights.rings[1], sights.rings[1].mix(sights.receiver, 0.5), 3s)
       expect kinks(tab)[0] > before[0] + 100 and kinks(tab)[1] > before[1] + 100
-      expect tab.texts(css(".strip p")) == ["2 kinks", "3 coils reversed"]
+      expect strip(tab) == ["2 kinks", "3 coils reversed"]
       expect shares(tab)[2] == "−6.0"
 
       earpiece = earpiece_pixel(tab)
@@ -112,7 +112,7 @@ test "the empty part of the glass takes nothing" {
   tab.pointer_down()
   point(tab, sights.phone)
   wait(2s)
-  expect kinks(tab) == before and not tab.is_visible(css("canvas.dragging"))
+  expect kinks(tab) == before and not is_dragging(tab)
 }
 
 fn are_near(kinks: [Int], wanted: [Int], beads: Int) -> Bool {
@@ -168,7 +168,7 @@ test "Undo ends a drag in the glass, and takes it back" {
   wait(1s)
   expect kinks(tab)[0] < start[0] - 50
   tab.press("u")
-  expect not tab.is_visible(css("canvas.dragging"))
+  expect not is_dragging(tab)
   point(tab, sights.phone)
   wait(2s)
   tab.pointer_up()
@@ -195,14 +195,14 @@ test "a drag goes on after the glass has gone" {
   expect kinks(tab) == start and marks.glass_for(kinked_twin(tab, 6), camera) is none
   point(tab, camera.to_stage(spot(0.0, -140.0)))
   wait(2s)
-  expect tab.is_visible("No kinks") and tab.is_visible(css("canvas.dragging"))
+  expect tab.is_visible("No kinks") and is_dragging(tab)
   tab.pointer_up()
-  expect is_fixed_at(tab, "−6") and not tab.is_visible(css("canvas.dragging"))
+  expect is_fixed_at(tab, "−6") and not is_dragging(tab)
 }
 
 test "a second finger on the glass doesn't take the drag from the first" {
   set_time_limit(120s)
-  tab = open_on_touch_screen()
+  tab = open(is_touch: true)
   tab.click("Pull straight")
   wait(4s)
   (start, sights) = (kinks(tab), sights_of(tab, kinked_twin(tab, 6)))
@@ -214,5 +214,5 @@ test "a second finger on the glass doesn't take the drag from the first" {
   tab.finger_move(canvas, sights.rings[0].x - 100.0, sights.rings[0].y)
   wait(500ms)
   tab.cancel_touch()
-  expect kinks(tab)[0] < start[0] - 50 and not tab.is_visible(css("canvas.dragging"))
+  expect kinks(tab)[0] < start[0] - 50 and not is_dragging(tab)
 }

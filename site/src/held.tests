@@ -5,7 +5,7 @@ import test_tabs { BrowserTab, becomes_true, css, wait }
 import ./commands
 import ./geometry { spot }
 import ./picture { canvas, point, receiver_pixel }
-import ./visit { click_times, is_fixed_at, open, open_on_touch_screen, total }
+import ./visit { click_times, is_dragging, is_fixed_at, kinks, open, total }
 
 with test_tabs
 
@@ -100,14 +100,14 @@ test "nothing that a mouse does changes the turns, short of a notch of the wheel
     for pixel in [
       spot(60.0, 600.0),
       pixels[100],
-      pixels[picture.first_kink(tab)],
+      pixels[kinks(tab)[0]],
       pixels[960] + spot(30.0, 10.0),
     ] {
       point(tab, pixel)
       tab.pointer_down()
       point(tab, pixel - spot(30.0, 10.0))
       wait(300ms)
-      expect tab.is_visible(css("canvas.dragging")) == (pixel.y != 600.0)
+      expect is_dragging(tab) == (pixel.y != 600.0)
       tab.pointer_up()
     }
   })
@@ -115,7 +115,7 @@ test "nothing that a mouse does changes the turns, short of a notch of the wheel
 
 test "no touch changes the turns, whether it's lifted or interrupted" {
   set_time_limit(120s)
-  tab = open_on_touch_screen()
+  tab = open(is_touch: true)
   tab.resize(390, 800)
   expect_turns_to_stay(tab, () => {
     tab.click("Ends together")

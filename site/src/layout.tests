@@ -5,9 +5,7 @@ import ./camera { Camera }
 import ./geometry { Spot, spot }
 import ./picture { canvas, is_cream, stage_of }
 import ./puzzle { Puzzle }
-import ./visit {
-  click_times, is_inside, open, open_on_touch_screen, shares, strip, tenths, timer, total,
-}
+import ./visit { click_times, is_inside, open, shares, strip, tenths, timer, total }
 
 with test_tabs
 
@@ -56,7 +54,7 @@ test "the summary has the ledger's figures, and they add up, whatever the cord i
 
 // Starts puzzle 4 on each small phone.
 fn start_on_a_small_phone() -> BrowserTab {
-  tab = open_on_touch_screen("/?puzzle=4")
+  tab = open("/?puzzle=4", is_touch: true)
   (width, height) = each((320, 568), (568, 320), (740, 360))
   tab.resize(width, height)
   wait(100ms)

@@ -1,11 +1,10 @@
 import test_tabs { BrowserTab, becomes_true, css, role, wait }
 
 import ./picture { point }
-import ./visit { click_times, is_inside, kinks, open, shares, strip, total }
+import ./visit { click_times, is_inside, kinks, open, shares, strip, tenths, ticked, total }
 
 with test_tabs
 
-fn ticked(tab: BrowserTab) -> List<Text> { tab.texts(css(".done")) }
 fn advice(tab: BrowserTab) -> Text { tab.texts(css(".advice"))[0] }
 
 fn is_heard(tab: BrowserTab, line: Str) -> Bool {
@@ -28,7 +27,7 @@ test "following the advice ticks off the whole notepad, and somebody finally spe
 
   tab.click("Ends together")
   click_times(tab, "Twirl right", 6)
-  expect becomes_true(9s, () => ticked(tab).size == 4) and visit.tenths(shares(tab)[1]) >= 30
+  expect becomes_true(9s, () => ticked(tab).size == 4) and tenths(shares(tab)[1]) >= 30
 
   tab.click("Pull straight")
   for _ in 0..4 {

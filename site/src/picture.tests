@@ -4,6 +4,7 @@ import test_tabs { BrowserTab, TestColor, css, wait }
 import ./camera { Camera }
 import ./cord { Cord, reach, together }
 import ./finger
+import ./fixtures { twirl }
 import ./geometry { Spot, spot }
 
 pub const canvas = css("canvas")
@@ -45,10 +46,6 @@ pub fn pixels_of(tab: BrowserTab, settled: Cord) -> List<Spot> {
   List.filled_by(961, bead => camera.to_stage(finger.place_of(settled.rod.path, bead)))
 }
 
-pub fn first_kink(tab: BrowserTab) -> Int {
-  tab.attribute(css(".strip circle:first-of-type"), "cx")?.to_int() else panic("there's no kink")
-}
-
 pub fn is_cream(color: TestColor) -> Bool { color.r > 190 and color.g > 190 and color.b > 170 }
 
 // A ring's radius is about 11 pixels when the cord is pulled straight.
@@ -59,16 +56,20 @@ pub fn is_ringed(tab: BrowserTab, pixel: Spot, radius: F64 = 11.0) -> Bool {
   })
 }
 
+// The rest are for doing to a twin what a test has done to the page's cord.
+
 pub fn twirl_left(edit settled: Cord, turns: Int) {
-  for _ in 0..turns { settled.twirl(:left) }
+  twirl(edit settled, -turns)
   settled.run(1200)
 }
 
-pub fn take_kink(edit settled: Cord, index: Int) {
+pub fn touch_kink(edit settled: Cord, index: Int) {
   settled.touch(finger.place_of(settled.rod.path, settled.winding.spiral.kinks()[index]), 5.0)
 }
 
-pub fn leave_kink_at(edit settled: Cord, bead: Int) {
+// Points the finger straight at this bead, lifts it once its kink is there, and lets the cord
+// settle.
+pub fn settle_with_kink_at(edit settled: Cord, bead: Int) {
   for _ in 0..480 {
     settled.move_finger(finger.place_of(settled.rod.path, bead))
     settled.tick()

@@ -5,7 +5,10 @@ import ./camera { Camera }
 import ./cord { at_ease }
 import ./geometry { spot }
 import ./picture { canvas, point }
-import ./visit { choose, click_times, is_fixed_at, is_inside, open, shares, strip, timer, total }
+import ./visit {
+  choose, click_times, is_dragging, is_fixed_at, is_inside, kinks, open, shares, solved_in, strip,
+  tenths, ticked, timer, total,
+}
 
 with test_tabs
 
@@ -94,10 +97,10 @@ test "leaving a puzzle that the page opened on gives the opening call" {
   tab = open("/?puzzle=6")
   wait(2s)
   tab.click("Leave the puzzle")
-  expect is_fixed_at(tab, "−6") and visit.tenths(shares(tab)[1]) < -30
+  expect is_fixed_at(tab, "−6") and tenths(shares(tab)[1]) < -30
   expect timer(tab) == "On hold 0:00" and tab.address() == "/"
   wait(1s)
-  expect strip(tab) == ["No kinks"] and tab.count(css(".done")) == 0
+  expect strip(tab) == ["No kinks"] and ticked(tab).is_empty()
 }
 
 test "the list gives each puzzle's goal, and choosing one starts it" {
@@ -135,11 +138,11 @@ test "a solved puzzle keeps its limits and its time, and the help leads back to 
     wait(5s)
   }
 
-  result = visit.solved_in(tab) else panic("it isn't solved")
+  result = solved_in(tab) else panic("it isn't solved")
   for key in ["a", "h", "s"] { tab.press(key) }
   wait(5s)
   expect is_fixed_at(tab, "−6") and strip(tab) == ["2 kinks", "3 coils reversed"]
-  expect visit.solved_in(tab) == result
+  expect solved_in(tab) == result
   tab.click("How it works")
   expect tab.texts(css("dialog footer button")) == ["Back to the puzzle"]
 }
@@ -165,7 +168,7 @@ test "leaving brings back the call's cord, notepad and timer, however many puzzl
   expect is_fixed_at(tab, "+2") and strip(tab) == ["No kinks"] and shares(tab) == figures
   expect time == "On hold 0:02" and timer(tab) == time and tab.address() == "/"
   wait(1s)
-  expect timer(tab) == "On hold 0:03" and tab.count(css(".done")) == 0
+  expect timer(tab) == "On hold 0:03" and ticked(tab).is_empty()
 }
 
 test "a call that's left in the middle of things goes on from there" {
@@ -180,7 +183,7 @@ test "a call that's left in the middle of things goes on from there" {
   expect tab.texts(css(".bubble")) == ["…"]
   tab.click("Leave the puzzle")
   expect tab.is_visible("Free to spin") and strip(tab)[0] == "2 kinks"
-  expect tab.texts(css(".bubble")) == ["(A chair creaks.)"] and tab.count(css(".done")) == 1
+  expect tab.texts(css(".bubble")) == ["(A chair creaks.)"] and ticked(tab).size == 1
   wait(5s)
   expect strip(tab) == ["No kinks"]
 }
@@ -210,10 +213,10 @@ test "starting, restarting or leaving ends a drag, and forgets part of a scroll"
   camera = Camera(twin, picture.stage_of(tab))
   point(tab, camera.to_stage(each(twin.receiver(), twin.rod.path.place(9).xy())))
   tab.pointer_down()
-  expect tab.is_visible(css("canvas.dragging"))
+  expect is_dragging(tab)
 
   swap(tab, how)
-  expect not tab.is_visible(css("canvas.dragging"))
+  expect not is_dragging(tab)
   point(tab, spot(900.0, 600.0))
   wait(1s)
   tab.pointer_up()
@@ -226,17 +229,17 @@ test "a kink that was held when a puzzle started isn't still held when the call 
   set_time_limit(120s)
   tab = open()
   pixels = picture.pull_straight(tab)
-  kink = picture.first_kink(tab)
+  kink = kinks(tab)[0]
   point(tab, pixels[kink])
   tab.pointer_down()
   point(tab, pixels[0])
   wait(100ms)
-  left_at = picture.first_kink(tab)
+  left_at = kinks(tab)[0]
   swap(tab, :start)
   tab.pointer_up()
   tab.click("Leave the puzzle")
   wait(2s)
-  expect left_at < kink and picture.first_kink(tab) == left_at
+  expect left_at < kink and kinks(tab)[0] == left_at
 }
 
 test "going back to an earlier address leaves the puzzle as it is, and names it again" {

@@ -252,7 +252,7 @@ test "a cord that's wound tight round either body stays outside it, wherever its
     var dragged = copy cord
     start = dragged.winding.spiral.kinks().last() else panic("a pull leaves kinks")
     for step in 1..=30 {
-      tangles.leave_kink_at(edit dragged, start + (end - start) * step / 30)
+      tangles.lead_last_kink_to(edit dragged, start + (end - start) * step / 30)
       for _ in 0..second / 2 {
         dragged.tick()
         expect_outside_bodies(dragged)

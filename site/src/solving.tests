@@ -8,10 +8,7 @@ import ./geometry { Spot }
 import ./paint/marks
 import ./picture { canvas, stage_of }
 import ./puzzle { Puzzle }
-import ./visit {
-  click_times, is_fixed_at, kinks, open, open_on_touch_screen, shares, solved_in, strip, tenths,
-  timer, total,
-}
+import ./visit { click_times, is_dragging, is_fixed_at, kinks, open, shares, solved_in, strip, tenths, timer, total }
 
 with test_tabs
 
@@ -26,7 +23,7 @@ type Player {
 
 fn either_player(puzzle: Puzzle) -> Player {
   (address, is_touch) = ("/?puzzle={puzzle.number()}", each(false, true))
-  tab = if is_touch { open_on_touch_screen(address) } else { open(address) }
+  tab = open(address, is_touch: is_touch)
   if is_touch { tab.resize(390, 800) }
   var player = Player {
     tab,
@@ -257,7 +254,7 @@ test "in 4, Undo passes over a press that shifts nothing, and leaves the result 
   expect strip(tab)[0] == "4 kinks"
   player.take_kink(2)
   player.pause(200ms)
-  expect tab.is_visible(css("canvas.dragging"))
+  expect is_dragging(tab)
   player.let_go()
   expect kinks(tab) == moved
 

@@ -6,10 +6,10 @@ import ./finger
 import ./geometry { Spot }
 import ./paint/marks
 import ./picture {
-  canvas, first_kink, is_cream, is_ringed, leave_kink_at, pixels_of, point, pull_straight,
-  pulled_twin, receiver_pixel, stage_of, take_kink, twin, twirl_left,
+  canvas, is_cream, is_ringed, pixels_of, point, pull_straight, pulled_twin, receiver_pixel,
+  settle_with_kink_at, stage_of, touch_kink, twin, twirl_left,
 }
-import ./visit { click_times, open, open_on_touch_screen, shares, total }
+import ./visit { click_times, is_dragging, kinks, open, shares, tenths, total }
 
 with test_tabs
 
@@ -24,7 +24,7 @@ test "dragging the receiver to the edge of the stage pulls the cord straight, an
   wait(5s)
   tab.pointer_up()
   expect shares(tab) == ["0.0", "0.0", "−6.0"] and tab.is_visible("Fixed while held")
-  expect not tab.is_visible(css("canvas.dragging"))
+  expect not is_dragging(tab)
 }
 
 test "dragging the bare wall does nothing" {
@@ -34,17 +34,17 @@ test "dragging the bare wall does nothing" {
   tab.pointer_down()
   point(tab, spot(900.0, 400.0))
   wait(3s)
-  expect visit.tenths(shares(tab)[1]) < -30 and not tab.is_visible(css("canvas.dragging"))
+  expect tenths(shares(tab)[1]) < -30 and not is_dragging(tab)
 }
 
 test "a kink can be dragged along the cord, and then off its end" {
   tab = open()
   pixels = pull_straight(tab)
-  point(tab, pixels[first_kink(tab)])
+  point(tab, pixels[kinks(tab)[0]])
   tab.pointer_down()
   point(tab, pixels[120])
   wait(2s)
-  expect (first_kink(tab) - 120).abs() < 15 and shares(tab)[2] == "−6.0"
+  expect (kinks(tab)[0] - 120).abs() < 15 and shares(tab)[2] == "−6.0"
   point(tab, pixels[0] - spot(40.0, 40.0))
   wait(2s)
   expect tab.is_visible("No kinks") and total(tab) == "−6"
@@ -61,23 +61,23 @@ test "a notch of the wheel is one twirl, and small steps add up to one" {
 }
 
 test "a second finger doesn't take the receiver from the first, and an interruption ends the drag" {
-  tab = open_on_touch_screen()
+  tab = open(is_touch: true)
   start = receiver_pixel(tab)
   tab.finger_down(canvas, start.x, start.y)
   tab.finger_down(canvas, start.x, start.y + 30.0, finger: 2)
   tab.finger_move(canvas, 920.0, 400.0, finger: 2)
   wait(2s)
   tab.finger_up(finger: 2)
-  expect visit.tenths(shares(tab)[1]) < -30 and tab.is_visible(css("canvas.dragging"))
+  expect tenths(shares(tab)[1]) < -30 and is_dragging(tab)
   tab.cancel_touch()
-  expect not tab.is_visible(css("canvas.dragging")) and total(tab) == "−6"
+  expect not is_dragging(tab) and total(tab) == "−6"
 }
 
 type Ending = cord_first | receiver_first | interrupted
 
 test "one finger carries the receiver while another has the cord, and the turns never move" {
   set_time_limit(90s)
-  tab = open_on_touch_screen()
+  tab = open(is_touch: true)
   ending = each(Ending.cord_first, :receiver_first, :interrupted)
   start = receiver_pixel(tab)
   by_the_socket = Camera(twin(together), stage_of(tab)).to_stage(spot(5.0, 25.0))
@@ -97,7 +97,7 @@ test "one finger carries the receiver while another has the cord, and the turns 
         wait(300ms)
 
         // Whichever finger is left has hold of something.
-        expect tab.is_visible(css("canvas.dragging"))
+        expect is_dragging(tab)
         tab.finger_up(finger: last)
       }
 
@@ -105,7 +105,7 @@ test "one finger carries the receiver while another has the cord, and the turns 
     },
   )
 
-  expect not tab.is_visible(css("canvas.dragging"))
+  expect not is_dragging(tab)
 }
 
 test "a receiver that's dropped during a drag isn't picked up again by that drag" {
@@ -152,7 +152,7 @@ test "the picture is gold between the kinks and red elsewhere, and has rings onl
   set_time_limit(90s)
   tab = open()
   pixels = pull_straight(tab)
-  kink = first_kink(tab)
+  kink = kinks(tab)[0]
   expect colors_across(tab, pixels[kink + 18]).any(is_gold)
   expect is_ringed(tab, pixels[kink]) and is_ringed(tab, pixels[kink + 36])
   for bead in [kink - 90, kink + 130] {
@@ -177,13 +177,13 @@ fn is_labeled(tab: BrowserTab, pixel: Spot, across: Spot) -> Bool {
 
 // Looks at each kink, at its mirror image along the cord, and at the cord's ends. Kinks open the
 // coils out, so the twin needs its own in the same places.
-fn expect_marks_only_at(tab: BrowserTab, kinks: [Int], settled: Cord) {
-  expect tab.count(css(".strip circle")) == kinks.size
+fn expect_marks_only_at(tab: BrowserTab, marked: [Int], settled: Cord) {
+  expect tab.count(css(".strip circle")) == marked.size
   pixels = pixels_of(tab, settled)
   across = (pixels[960] - pixels[0]).normalize_or_zero().perpendicular()
-  for bead in kinks + kinks.map(kink => 960 - kink) + [0, 960] {
-    expect is_ringed(tab, pixels[bead]) == kinks.has(bead)
-    expect is_labeled(tab, pixels[bead], across) == kinks.has(bead)
+  for bead in marked + marked.map(kink => 960 - kink) + [0, 960] {
+    expect is_ringed(tab, pixels[bead]) == marked.has(bead)
+    expect is_labeled(tab, pixels[bead], across) == marked.has(bead)
   }
 
   glass =
@@ -203,7 +203,7 @@ test "a stretch that runs off either end is gold to that end, and is marked only
   // Nine reversed coils are too many to go off the end between two frames.
   click_times(tab, "Twirl left", 12)
   wait(5s)
-  point(tab, pixels[first_kink(tab) + 108 * leader])
+  point(tab, pixels[kinks(tab)[0] + 108 * leader])
   tab.pointer_down()
   point(tab, pixels[end].mix(pixels[stop], -0.3))
   expect becomes_true(3s, () => tab.is_visible("1 kink"))
@@ -214,14 +214,14 @@ test "a stretch that runs off either end is gold to that end, and is marked only
 
   var settled = pulled_twin(tab)
   for turns in [9, 9] { twirl_left(edit settled, turns) }
-  take_kink(edit settled, leader)
+  touch_kink(edit settled, leader)
   settled.move_finger(
     finger.place_of(settled.rod.path, end).mix(finger.place_of(settled.rod.path, stop), -0.3)
   )
   while settled.winding.spiral.kinks().size == 2 { settled.tick() }
-  leave_kink_at(edit settled, stop)
+  settle_with_kink_at(edit settled, stop)
 
-  kink = first_kink(tab)
+  kink = kinks(tab)[0]
   expect (kink - stop).abs() < 10
   expect_marks_only_at(tab, [kink], settled)
   reversed = colors_across(tab, pixels[(end + kink) / 2])
@@ -234,26 +234,26 @@ test "the marks follow a pair of kinks that's dragged up the cord, and stay with
   set_time_limit(120s)
   tab = open()
   pixels = pull_straight(tab)
-  point(tab, pixels[first_kink(tab)])
+  point(tab, pixels[kinks(tab)[0]])
   tab.pointer_down()
   point(tab, pixels[200])
   wait(2s)
   tab.pointer_up()
   wait(1s)
-  kinks = [first_kink(tab), first_kink(tab) + 36]
+  marked = [kinks(tab)[0], kinks(tab)[0] + 36]
 
   var settled = pulled_twin(tab)
   twirl_left(edit settled, 6)
-  take_kink(edit settled, 0)
-  leave_kink_at(edit settled, 200)
-  expect (kinks[0] - 200).abs() < 15
-  expect_marks_only_at(tab, kinks, settled)
+  touch_kink(edit settled, 0)
+  settle_with_kink_at(edit settled, 200)
+  expect (marked[0] - 200).abs() < 15
+  expect_marks_only_at(tab, marked, settled)
 
   tab.click("Let it hang")
   wait(10s)
   settled.let_hang()
   settled.run(2400)
-  expect_marks_only_at(tab, kinks, settled)
+  expect_marks_only_at(tab, marked, settled)
 }
 
 fn is_skin(color: TestColor) -> Bool { color.r == 201 and color.g == 141 and color.b == 98 }

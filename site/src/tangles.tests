@@ -35,7 +35,7 @@ pub fn lift_over_phone(edit cord: Cord, laps: Int) {
 }
 
 // Drags the last kink along the cord, round whatever is in the way, and leaves it near this bead.
-pub fn leave_kink_at(edit cord: Cord, bead: Int) {
+pub fn lead_last_kink_to(edit cord: Cord, bead: Int) {
   start = cord.winding.spiral.kinks().last() else return
   step = if bead > start { 12 } else { -12 }
   cord.touch(finger.place_of(cord.rod.path, start), 5.0)

@@ -6,8 +6,8 @@ import ./geometry { spot }
 import ./picture { canvas, stage_of }
 import ./puzzle { Puzzle }
 import ./visit {
-  choose, click_times, hold, is_fixed_at, kinks, open, open_on_touch_screen, shares, solved_in,
-  strip, tenths, timer, total,
+  choose, click_times, hold, is_dragging, is_fixed_at, kinks, open, shares, solved_in, strip,
+  tenths, ticked, timer, total,
 }
 
 with test_tabs
@@ -40,8 +40,6 @@ fn is_gold_only_at(tab: BrowserTab, first_coil: Int, last_coil: Int) -> Bool {
 
 // Twist and Braids together, in tenths.
 fn strain(tab: BrowserTab) -> Int { shares(tab)[..2].sum(figure => tenths(figure)) }
-
-fn ticked(tab: BrowserTab) -> List<Text> { tab.texts(css(".done")) }
 
 test "Undo takes back a chase, once, and the timer runs on" {
   set_time_limit(120s)
@@ -191,7 +189,7 @@ test "twist that Undo takes out of a hanging cord doesn't tick off dangling" {
 
 test "Undo doesn't take the receiver or the cord from the fingers that have them" {
   set_time_limit(120s)
-  tab = open_on_touch_screen("/?puzzle=1")
+  tab = open("/?puzzle=1", is_touch: true)
   var twin = Puzzle.hidden_braid.cord()
   twin.chase_a_kink()
   twin.run(2400)
@@ -200,7 +198,7 @@ test "Undo doesn't take the receiver or the cord from the fingers that have them
   pixel = Camera(twin, stage_of(tab)).to_stage(place)
   tab.finger_down(canvas, pixel.x, pixel.y)
   tab.press("u")
-  expect is_gold_only_at(tab, 39, 41) and tab.is_visible(css("canvas.dragging"))
+  expect is_gold_only_at(tab, 39, 41) and is_dragging(tab)
 }
 
 test "How it works lists Undo's key" {

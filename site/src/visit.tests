@@ -2,17 +2,9 @@
 import test_tabs { BoundingBox, BrowserTab, css, open_blank_tab, wait }
 
 // The cord moves just the same at a low frame rate, and the tests have less to paint.
-pub fn open(address: Str = "/") -> BrowserTab {
+pub fn open(address: Str = "/", is_touch: Bool = false) -> BrowserTab {
   tab = open_blank_tab()
-  tab.set_frame_rate(10)
-  tab.visit(address)
-  wait(300ms)
-  tab
-}
-
-pub fn open_on_touch_screen(address: Str = "/") -> BrowserTab {
-  tab = open_blank_tab()
-  tab.add_touch_screen()
+  if is_touch { tab.add_touch_screen() }
   tab.set_frame_rate(10)
   tab.visit(address)
   wait(300ms)
@@ -54,6 +46,11 @@ pub fn kinks(tab: BrowserTab) -> List<Int> {
     tab.attribute(css(".strip circle:nth-of-type({i + 1})"), "cx")?.to_int() else panic("no kink")
   })
 }
+
+// The things that are ticked on the notepad.
+pub fn ticked(tab: BrowserTab) -> List<Text> { tab.texts(css(".done")) }
+
+pub fn is_dragging(tab: BrowserTab) -> Bool { tab.is_visible(css("canvas.dragging")) }
 
 // What the page says of a puzzle that's solved, or none if it isn't.
 pub fn solved_in(tab: BrowserTab) -> Text? { tab.texts(css(".result p")).first() }

@@ -45,7 +45,7 @@ test "a cord that's wound tight round the receiver keeps its turns when a kink i
   tangles.swing(edit cord, 3)
   cord.carry_to(geometry.spot(3000.0, 0.0))
   cord.run(1200)
-  tangles.leave_kink_at(edit cord, 772)
+  tangles.lead_last_kink_to(edit cord, 772)
   cord.run(480)
   expect cord.winding.is_held_at(0) and measure.linking_number(cord) == 80.0
   expect cord.is_wound_round_receiver()
