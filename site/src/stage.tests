@@ -145,8 +145,20 @@ fn colors_across(tab: BrowserTab, pixel: Spot) -> List<TestColor> {
   List.filled_by(9, i => tab.color_at(canvas, pixel.x, pixel.y + F64(i - 4) * 1.5))
 }
 
-fn is_red(color: TestColor) -> Bool { color.r > 150 and color.g < 110 }
+// Gold that's in the shade has as little green as red wire does, so the hue has to tell them apart.
+// In degrees, that's 8 for red and 42 for gold, and this cuts at 25.
+fn is_red(color: TestColor) -> Bool {
+  (r, g, b) = (color.r, color.g, color.b)
+  r > 150 and g < 110 and 60 * (g - b) < 25 * (r - b)
+}
+
 fn is_gold(color: TestColor) -> Bool { color.r > 150 and color.g > 120 and color.b < 100 }
+
+test "red wire is red on either side of a coil, and gold isn't, even by its dark edge" {
+  expect is_red(TestColor { r: 233, g: 81, b: 58, a: 255 })
+  expect is_red(TestColor { r: 184, g: 42, b: 20, a: 255 })
+  expect not is_red(TestColor { r: 156, g: 105, b: 18, a: 255 })
+}
 
 test "the picture is gold between the kinks and red elsewhere, and has rings only at the kinks" {
   set_time_limit(90s)
