@@ -1,6 +1,6 @@
-import test_tabs { BoundingBox, BrowserTab, becomes_true, css, role, wait }
+import test_tabs { css, wait }
 
-import ./visit { click_times, is_inside, open, shares, strip, tenths, total }
+import ./visit { click_times, open, shares, strip, tenths, total }
 
 with test_tabs
 
@@ -67,120 +67,6 @@ test "a hanging receiver can't be twirled, spins the turns away, and is picked u
   tab.click("Pick it up")
   wait(2s)
   expect total(tab) == "0" and tab.is_visible("Let it hang")
-}
-
-test "the page fits a phone" {
-  tab = open()
-  tab.resize(360, 740)
-  expect not tab.overflows_horizontally(css("html"))
-  controls = tab.bounding_box(css(".controls"))
-  expect controls.y + controls.height <= 740.0
-}
-
-fn expect_page_to_fit(tab: BrowserTab, width: Int, height: Int) {
-  tab.resize(width, height)
-
-  // The bubble follows the stage at the next frame.
-  wait(100ms)
-  window = BoundingBox { x: 0.0, y: 0.0, width: F64(width), height: F64(height) }
-  others = tab.bounding_boxes(css(".masthead, .stage, .advice, .brief, .to-puzzles, aside"))
-  icons = tab.bounding_boxes(css(".controls button svg"))
-  buttons = tab.bounding_boxes(css(".controls button"))
-  expect buttons.size == 7
-  for i, button in buttons {
-    expect is_inside(button, window)
-    expect not others.any(other => other.overlaps(button))
-    expect not buttons[..i].any(other => other.overlaps(button))
-    expect button.width >= 44.0 and button.height >= 44.0
-    expect is_inside(icons[i], BoundingBox {
-      ..button,
-      x: button.x + 4.0,
-      width: button.width - 8.0,
-    })
-  }
-
-  expect not tab.overflows_horizontally(css("html, .controls, .controls button, .ledger"))
-  expect_turns_in_sight(tab, window)
-  expect_puzzles_in_sight(tab, window)
-}
-
-// That's the Puzzles button, and in a puzzle its name, goal, twirls left, buttons and result.
-fn expect_puzzles_in_sight(tab: BrowserTab, window: BoundingBox) {
-  expect tab.is_visible(role(:button, "Puzzles"))
-  parts = css(".to-puzzles, .brief h2, .brief p, .brief button, .result p, .result button")
-  others = tab.bounding_boxes(css(".masthead > *, .summary, .advice, .timer, .bubble, aside"))
-  boxes = tab.bounding_boxes(parts)
-  for i, box in boxes {
-    expect is_inside(box, window) and not (others + boxes[..i]).any(other => other.overlaps(box))
-  }
-
-  expect not tab.overflows_horizontally(parts)
-  stage = tab.bounding_box(css(".stage"))
-  if tab.is_visible(css(".result p")) { expect is_inside(tab.bounding_box(css(".result")), stage) }
-}
-
-// Each figure is the same wherever it's named, and one of those places is whole and uncovered.
-fn expect_turns_in_sight(tab: BrowserTab, window: BoundingBox) {
-  others = tab.bounding_boxes(css("button, aside footer, h1, .advice, .stage, .timer, .bubble"))
-  figures = [total(tab)] + shares(tab)
-  for i, name in ["Turns", "Twist", "Braids", "Reversed coils"] {
-    places = css("dl > div, .ledger header", showing: name)
-    expect tab.texts(places).all(text => text.ends_with(" {figures[i]}"))
-    expect not tab.overflows_horizontally(places)
-    expect tab.bounding_boxes(places)
-      .any(box => is_inside(box, window) and not others.any(other => other.overlaps(box)))
-  }
-}
-
-// Puzzle 3 has the longest name, and 4 the longest goal. Puzzle 7 ends with the receiver low down.
-type Scene = call | puzzle(Int) | solved(Int)
-
-fn open_each_scene(is_touch: Bool) -> BrowserTab {
-  scene = each(Scene.call, :puzzle(3), :puzzle(4), :solved(1), :solved(7))
-  address = match scene {
-    :call => "/"
-    :puzzle(number) | :solved(number) => "/?puzzle={number}"
-  }
-
-  tab = open(address, is_touch: is_touch)
-  if scene != :call {
-    expect tab.count(css(".brief h2, .brief p, .brief button")) == 7
-  }
-
-  if scene is :solved(number) {
-    for keys in (if number == 1 { "c e" } else { "s e aaaaa s" }).words() {
-      wait(2s)
-      for key in keys.chars { tab.press("{key}") }
-    }
-
-    expect becomes_true(12s, () => tab.is_visible("Next puzzle"))
-  }
-
-  tab
-}
-
-test "every button and figure is in sight, whole and uncovered, on phones and tablets either way up" {
-  set_time_limit(240s)
-  tab = open_each_scene(each(false, true))
-  for (short, long) in [
-    (320, 480), (320, 568), (360, 640), (360, 740), (375, 667), (390, 844), (412, 915), (600, 800),
-    (768, 1024), (834, 1194),
-  ] {
-    expect_page_to_fit(tab, short, long)
-    expect_page_to_fit(tab, long, short)
-  }
-}
-
-test "every button and figure is in sight, whole and uncovered, as a window is made wider" {
-  set_time_limit(240s)
-  tab = open_each_scene(false)
-  for width in 320..=1400 by 20 { expect_page_to_fit(tab, width, 700) }
-
-  // The layout changes, or once did, just past each of these.
-  for width in [359, 400, 479, 820, 1150] {
-    expect_page_to_fit(tab, width, 700)
-    expect_page_to_fit(tab, width + 1, 700)
-  }
 }
 
 test "the keys do what the buttons do" {

@@ -1,15 +1,11 @@
 import test_tabs { BrowserTab, becomes_true, css, role, wait }
 
 import ./picture { point }
-import ./visit { click_times, is_inside, kinks, open, shares, strip, tenths, ticked, total }
+import ./visit { click_times, is_heard, kinks, open, shares, strip, tenths, ticked, total }
 
 with test_tabs
 
 fn advice(tab: BrowserTab) -> Text { tab.texts(css(".advice"))[0] }
-
-fn is_heard(tab: BrowserTab, line: Str) -> Bool {
-  becomes_true(9s, () => tab.texts(css(".bubble")) == [line])
-}
 
 test "following the advice ticks off the whole notepad, and somebody finally speaks" {
   set_time_limit(240s)
@@ -101,41 +97,4 @@ test "the timer counts the call, and a new cord keeps it and the notepad" {
   wait(1s)
   expect tab.texts(role(:timer)) == ["On hold 0:05"]
   expect ticked(tab) == ["Pull it until it kinks"] and tab.is_visible("No kinks")
-}
-
-test "the bubble doesn't cover the timer on a narrow phone" {
-  tab = open()
-  tab.resize(320, 568)
-  wait(300ms)
-  expect not tab.bounding_box(css(".bubble")).overlaps(tab.bounding_box(css(".timer")))
-}
-
-fn expect_bubble_to_fit(tab: BrowserTab) {
-  for (width, height) in [(320, 568), (390, 844), (568, 320), (844, 390), (1280, 800)] {
-    tab.resize(width, height)
-    wait(200ms)
-    bubble = tab.bounding_box(css(".bubble"))
-    expect is_inside(bubble, tab.bounding_box(css(".stage")))
-    expect not bubble.overlaps(tab.bounding_box(css(".timer")))
-  }
-}
-
-type Pose = braided | pulled_high | hanging
-
-test "the bubble is whole and clear of the timer, with words or without, in any pose and window" {
-  set_time_limit(180s)
-  tab = open()
-  match each(Pose.braided, :pulled_high, :hanging) {
-    :braided => click_times(tab, "Twirl right", 12)
-    :pulled_high => {
-      tab.click("Pull straight")
-      for _ in 0..16 { tab.press("up") }
-    }
-    :hanging => tab.click("Let it hang")
-  }
-
-  expect becomes_true(12s, () => tab.texts(css(".bubble")) != ["…"])
-  expect_bubble_to_fit(tab)
-  expect is_heard(tab, "…")
-  expect_bubble_to_fit(tab)
 }

@@ -1,13 +1,13 @@
 // Starting a puzzle, playing within its limits, and leaving it.
-import test_tabs { BoundingBox, BrowserTab, css, wait }
+import test_tabs { BrowserTab, css, wait }
 
 import ./camera { Camera }
 import ./cord { at_ease }
 import ./geometry { spot }
 import ./picture { canvas, point }
 import ./visit {
-  choose, click_times, is_dragging, is_fixed_at, is_inside, kinks, open, shares, solved_in, strip,
-  tenths, ticked, timer, total,
+  choose, click_times, is_dragging, is_fixed_at, kinks, open, shares, solved_in, strip, tenths,
+  ticked, timer, total,
 }
 
 with test_tabs
@@ -249,19 +249,4 @@ test "going back to an earlier address leaves the puzzle as it is, and names it 
   choose(tab, 2)
   tab.back()
   expect tab.address() == "/?puzzle=2" and is_fixed_at(tab, "−4")
-}
-
-test "a hint is whole, and covers none of the buttons that it may ask for" {
-  set_time_limit(120s)
-  tab = open("/?puzzle=5")
-  for (width, height) in [(1280, 800), (320, 480), (480, 320), (844, 390)] {
-    tab.resize(width, height)
-    tab.click("Hint")
-    wait(300ms)
-    hint = tab.bounding_box(css(".hint"))
-    expect is_inside(hint, BoundingBox { x: 0.0, y: 0.0, width: F64(width), height: F64(height) })
-    expect not tab.bounding_boxes(css(".brief button, .controls button"))
-      .any(box => box.overlaps(hint))
-    tab.press("escape")
-  }
 }

@@ -8,7 +8,10 @@ import ./geometry { Spot }
 import ./paint/marks
 import ./picture { canvas, stage_of }
 import ./puzzle { Puzzle }
-import ./visit { click_times, is_dragging, is_fixed_at, kinks, open, shares, solved_in, strip, tenths, timer, total }
+import ./visit {
+  click_times, is_dragging, is_fixed_at, kinks, open, shares, solved_in, strip, tenths, timer,
+  total,
+}
 
 with test_tabs
 

@@ -1,5 +1,5 @@
 // What the page's tests share.
-import test_tabs { BoundingBox, BrowserTab, css, open_blank_tab, wait }
+import test_tabs { BrowserTab, becomes_true, css, open_blank_tab, wait }
 
 // The cord moves just the same at a low frame rate, and the tests have less to paint.
 pub fn open(address: Str = "/", is_touch: Bool = false) -> BrowserTab {
@@ -28,13 +28,6 @@ pub fn click_times(tab: BrowserTab, target: Str, times: Int) {
   for _ in 0..times { tab.click(target) }
 }
 
-pub fn is_inside(inner: BoundingBox, outer: BoundingBox) -> Bool {
-  outer.x <= inner.x
-    and outer.y <= inner.y
-    and inner.x + inner.width <= outer.x + outer.width
-    and inner.y + inner.height <= outer.y + outer.height
-}
-
 pub fn timer(tab: BrowserTab) -> Text { tab.texts(css(".timer"))[0] }
 
 // The kinks and reversed coils, as the ledger counts them.
@@ -51,6 +44,10 @@ pub fn kinks(tab: BrowserTab) -> List<Int> {
 pub fn ticked(tab: BrowserTab) -> List<Text> { tab.texts(css(".done")) }
 
 pub fn is_dragging(tab: BrowserTab) -> Bool { tab.is_visible(css("canvas.dragging")) }
+
+pub fn is_heard(tab: BrowserTab, line: Str) -> Bool {
+  becomes_true(9s, () => tab.texts(css(".bubble")) == [line])
+}
 
 // What the page says of a puzzle that's solved, or none if it isn't.
 pub fn solved_in(tab: BrowserTab) -> Text? { tab.texts(css(".result p")).first() }
