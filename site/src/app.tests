@@ -69,48 +69,7 @@ test "a hanging receiver can't be twirled, spins the turns away, and is picked u
   expect total(tab) == "0" and tab.is_visible("Let it hang")
 }
 
-test "the keys do what the buttons do" {
-  set_time_limit(90s)
-  tab = open()
-  for key in ["d", "d", "a"] { tab.press(key) }
-  tab.press("s")
-  wait(4s)
-  expect total(tab) == "−5" and shares(tab)[2] == "−5.0"
-  tab.press("c")
-  wait(3s)
-  tab.press("e")
-  wait(3s)
-  expect tab.is_visible("No kinks") and tenths(shares(tab)[1]) < -20
-  tab.press("h")
-  expect tab.is_visible("Free to spin")
-}
-
-test "the arrow keys carry the receiver, as far as the cord reaches" {
-  set_time_limit(90s)
-  tab = open()
-  for _ in 0..45 { tab.press("right") }
-  wait(4s)
-  expect tab.is_visible("2 kinks")
-}
-
-test "keys don't play with the cord from behind the help" {
-  tab = open()
-  tab.click("How it works")
-  expect tab.has_text(css("dialog"), "Let it hang, or pick it up")
-  tab.press("h")
-  tab.click("Back to the call")
-  expect tab.count(css("dialog")) == 0 and tab.is_visible("Fixed while held")
-}
-
 test "pressing things at random breaks nothing" {
   set_time_limit(120s)
   open().run_random_steps(30)
-}
-
-test "holding the key down doesn't drop the receiver and snatch it back" {
-  tab = open()
-  tab.key_down("h")
-  tab.key_repeat("h")
-  tab.key_up("h")
-  expect tab.is_visible("Free to spin")
 }

@@ -1,4 +1,4 @@
-// Undo on the page. solving.tests and glass.tests have it take back drags.
+// Undo on the page. solving.tests and glass.tests have it take back drags, and keys.tests a held c.
 import test_tabs { BrowserTab, css, wait }
 
 import ./camera { Camera }
@@ -6,8 +6,8 @@ import ./geometry { spot }
 import ./picture { canvas, stage_of }
 import ./puzzle { Puzzle }
 import ./visit {
-  choose, click_times, hold, is_dragging, is_fixed_at, kinks, open, shares, solved_in, strip,
-  tenths, ticked, timer, total,
+  choose, click_times, is_dragging, is_fixed_at, is_gold_only_at, kinks, open, shares, solved_in,
+  strip, tenths, ticked, timer, total, undo,
 }
 
 with test_tabs
@@ -17,11 +17,6 @@ fn chase(tab: BrowserTab) {
   wait(10s)
 }
 
-fn undo(tab: BrowserTab) {
-  tab.click("Undo")
-  wait(5s)
-}
-
 // Opens the call, and pulls its cord straight.
 fn open_kinked() -> BrowserTab {
   tab = open()
@@ -29,13 +24,6 @@ fn open_kinked() -> BrowserTab {
   wait(5s)
   expect strip(tab) == ["2 kinks", "3 coils reversed"] and tab.is_disabled("Undo")
   tab
-}
-
-fn is_gold_only_at(tab: BrowserTab, first_coil: Int, last_coil: Int) -> Bool {
-  gold = css("line.left")
-  tab.count(gold) == 1
-    and tab.attribute(gold, "x1") == "{12 * (first_coil - 1)}"
-    and tab.attribute(gold, "x2") == "{12 * last_coil}"
 }
 
 // Twist and Braids together, in tenths.
@@ -63,34 +51,6 @@ test "the key u goes back one move only, and spends no twirl" {
     expect strip(tab) == ["2 kinks", "3 coils reversed"] and is_gold_only_at(tab, 50, 52)
     expect strain(tab) == 20 and tab.is_visible("4 twirls left")
   }
-}
-
-test "Undo takes back the whole of a press of c that's held until it repeats" {
-  set_time_limit(120s)
-  tab = open("/?puzzle=1")
-  hold(tab, "c", each(1s, 2500ms))
-  undo(tab)
-  expect strip(tab) == ["2 kinks", "3 coils reversed"] and is_gold_only_at(tab, 39, 41)
-}
-
-test "c chases only the first gold, however long it's held" {
-  set_time_limit(120s)
-  tab = open("/?puzzle=4")
-  before = kinks(tab)
-  hold(tab, "c", 5s)
-  expect strip(tab) == ["4 kinks", "4 coils reversed"] and kinks(tab) == before[2..]
-  undo(tab)
-  expect kinks(tab) == before
-}
-
-test "two presses of c are two moves" {
-  set_time_limit(120s)
-  tab = open("/?puzzle=4")
-  before = kinks(tab)
-  for _ in 0..2 { hold(tab, "c", 3s) }
-  expect kinks(tab) == before[4..]
-  undo(tab)
-  expect kinks(tab) == before[2..]
 }
 
 test "Undo ends a chase that has stalled" {

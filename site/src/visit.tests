@@ -40,6 +40,13 @@ pub fn kinks(tab: BrowserTab) -> List<Int> {
   })
 }
 
+pub fn is_gold_only_at(tab: BrowserTab, first_coil: Int, last_coil: Int) -> Bool {
+  gold = css("line.left")
+  tab.count(gold) == 1
+    and tab.attribute(gold, "x1") == "{12 * (first_coil - 1)}"
+    and tab.attribute(gold, "x2") == "{12 * last_coil}"
+}
+
 // The things that are ticked on the notepad.
 pub fn ticked(tab: BrowserTab) -> List<Text> { tab.texts(css(".done")) }
 
@@ -57,14 +64,8 @@ pub fn choose(tab: BrowserTab, puzzle: Int) {
   tab.click(css(".puzzle-list li:nth-child({puzzle}) button"))
 }
 
-// Holds a key down for this long. As on most keyboards, it starts to repeat after half a second.
-pub fn hold(tab: BrowserTab, key: Str, time: Duration) {
-  tab.key_down(key)
-  wait(500ms)
-  for _ in 5..time.ms() / 100 {
-    tab.key_repeat(key)
-    wait(100ms)
-  }
-
-  tab.key_up(key)
+// Presses Undo, and waits for long enough to see that the kinks stay.
+pub fn undo(tab: BrowserTab) {
+  tab.click("Undo")
+  wait(5s)
 }
