@@ -1,6 +1,6 @@
 import test_tabs { BrowserTab, becomes_true, css, wait }
 
-import ./visit { open, shares, tenths, total }
+import ./visit { open, shares, strip, tenths, total }
 
 with test_tabs
 
@@ -32,6 +32,19 @@ test "seven turns to the left reverse three and a half coils" {
   wait(5s)
   expect total(tab) == "−7" and shares(tab)[2] == "−7.0"
   expect tab.texts(css(".coils")) == ["3.5 coils reversed"]
+}
+
+test "the strip rings both ends of the three reversed coils, and their bar is a quarter long" {
+  tab = open()
+  tab.click("Pull straight")
+  wait(4s)
+  expect strip(tab) == ["2 kinks", "3 coils reversed"]
+  (from, to) = (tab.attribute(css("line.left"), "x1"), tab.attribute(css("line.left"), "x2"))
+  expect (to?.to_int() else 0) - (from?.to_int() else 0) == 36
+  expect tab.attribute(css(".strip circle:first-of-type"), "cx") == from
+  expect tab.attribute(css(".strip circle:last-of-type"), "cx") == to
+  (track, bar) = (tab.bounding_box(css(".reversed .bar")), tab.bounding_box(css(".reversed span")))
+  expect (bar.width - track.width / 4.0).abs() < 1.0 and (bar.x - track.x - bar.width).abs() < 1.0
 }
 
 // The count is shown just when there's gold on the strip, and is half the figure's size.

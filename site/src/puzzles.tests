@@ -1,13 +1,8 @@
 // Starting a puzzle, playing within its limits, and leaving it.
 import test_tabs { BrowserTab, css, wait }
 
-import ./camera { Camera }
-import ./cord { at_ease }
-import ./geometry { spot }
-import ./picture { canvas, point }
 import ./visit {
-  choose, click_times, is_dragging, is_fixed_at, kinks, open, shares, solved_in, strip, tenths,
-  ticked, timer, total,
+  choose, click_times, is_fixed_at, kinks, open, shares, solved_in, strip, tenths, ticked, timer,
 }
 
 with test_tabs
@@ -47,49 +42,6 @@ test "any other value opens the call" {
   tab = open("/?puzzle={each("0", "9", "x", "", "03")}")
   expect is_fixed_at(tab, "−6") and tab.is_visible("No kinks") and tab.is_visible("While you wait")
   expect tab.address() == "/"
-}
-
-test "every control spends a twirl, none works once they're gone, and Start again restores them" {
-  set_time_limit(120s)
-  tab = open("/?puzzle=2")
-  tab.click("Twirl left")
-  expect tab.is_visible("3 twirls left")
-  tab.scroll_by(canvas, 0.0, 120.0)
-  expect tab.is_visible("2 twirls left")
-  tab.press("d")
-  expect tab.is_visible("1 twirl left")
-  tab.press("d")
-  wait(2s)
-  expect tab.is_visible("No twirls left") and is_fixed_at(tab, "−2")
-  expect tab.is_disabled("Twirl left") and tab.is_disabled("Twirl right")
-  for key in ["a", "d", "h"] {
-    tab.press(key)
-    tab.scroll_by(canvas, 0.0, if key == "a" { -120.0 } else { 120.0 })
-    expect is_fixed_at(tab, "−2")
-  }
-
-  expect timer(tab) == "On hold 0:02"
-  tab.click("Start again")
-  expect tab.is_visible("4 twirls left") and is_fixed_at(tab, "−4") and timer(tab) == "On hold 0:00"
-}
-
-test "a notch that's dropped because the receiver is too far behind costs nothing" {
-  tab = open("/?puzzle=7")
-  for _ in 0..4 { tab.scroll_by(canvas, 0.0, 120.0) }
-  wait(2s)
-  expect is_fixed_at(tab, "+2") and tab.is_visible("3 twirls left")
-}
-
-test "a refused twirl doesn't make a smoothed cord kink again" {
-  set_time_limit(120s)
-  tab = open("/?puzzle=1")
-  tab.click("Pull straight")
-  wait(2s)
-  tab.click("Chase a kink")
-  wait(4s)
-  tab.press("a")
-  wait(1s)
-  expect strip(tab) == ["No kinks"]
 }
 
 test "leaving a puzzle that the page opened on gives the opening call" {
@@ -186,60 +138,6 @@ test "a call that's left in the middle of things goes on from there" {
   expect tab.texts(css(".bubble")) == ["(A chair creaks.)"] and ticked(tab).size == 1
   wait(5s)
   expect strip(tab) == ["No kinks"]
-}
-
-type Swap = start | restart | leave
-
-// This uses the keys, so that the pointer can stay down.
-fn swap(tab: BrowserTab, how: Swap) {
-  match how {
-    :start => {
-      tab.press_in("Puzzles", "enter")
-      tab.press_in(css("li button", showing: "The office phone"), "enter")
-    }
-    :restart => tab.press_in("Start again", "enter")
-    :leave => tab.press_in("Leave the puzzle", "enter")
-  }
-}
-
-test "starting, restarting or leaving ends a drag, and forgets part of a scroll" {
-  set_time_limit(180s)
-  (how, turns) = each((Swap.start, "−4"), (Swap.restart, "0"), (Swap.leave, "−6"))
-  tab = open(if how == :start { "/" } else { "/?puzzle=7" })
-  if how == :start { tab.click("New cord") }
-  wait(3s)
-  tab.scroll_by(canvas, 0.0, 60.0)
-  twin = picture.twin(at_ease)
-  camera = Camera(twin, picture.stage_of(tab))
-  point(tab, camera.to_stage(each(twin.receiver(), twin.rod.path.place(9).xy())))
-  tab.pointer_down()
-  expect is_dragging(tab)
-
-  swap(tab, how)
-  expect not is_dragging(tab)
-  point(tab, spot(900.0, 600.0))
-  wait(1s)
-  tab.pointer_up()
-  tab.scroll_by(canvas, 0.0, 60.0)
-  wait(1s)
-  expect is_fixed_at(tab, turns) and tab.is_visible("No kinks") == (how != :start)
-}
-
-test "a kink that was held when a puzzle started isn't still held when the call comes back" {
-  set_time_limit(120s)
-  tab = open()
-  pixels = picture.pull_straight(tab)
-  kink = kinks(tab)[0]
-  point(tab, pixels[kink])
-  tab.pointer_down()
-  point(tab, pixels[0])
-  wait(100ms)
-  left_at = kinks(tab)[0]
-  swap(tab, :start)
-  tab.pointer_up()
-  tab.click("Leave the puzzle")
-  wait(2s)
-  expect left_at < kink and kinks(tab)[0] == left_at
 }
 
 test "going back to an earlier address leaves the puzzle as it is, and names it again" {

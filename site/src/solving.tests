@@ -8,10 +8,7 @@ import ./geometry { Spot }
 import ./paint/marks
 import ./picture { canvas, stage_of }
 import ./puzzle { Puzzle }
-import ./visit {
-  click_times, is_dragging, is_fixed_at, kinks, open, shares, solved_in, strip, tenths, timer,
-  total,
-}
+import ./visit { is_dragging, is_fixed_at, kinks, open, shares, solved_in, strip, tenths, timer }
 
 with test_tabs
 

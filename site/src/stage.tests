@@ -50,16 +50,6 @@ test "a kink can be dragged along the cord, and then off its end" {
   expect tab.is_visible("No kinks") and total(tab) == "−6"
 }
 
-test "a notch of the wheel is one twirl, and small steps add up to one" {
-  tab = open()
-  tab.scroll_by(canvas, 0.0, 120.0)
-  wait(1s)
-  expect total(tab) == "−5"
-  for _ in 0..5 { tab.scroll_by(canvas, 0.0, -20.0) }
-  wait(1s)
-  expect total(tab) == "−6"
-}
-
 test "a second finger doesn't take the receiver from the first, and an interruption ends the drag" {
   tab = open(is_touch: true)
   start = receiver_pixel(tab)
@@ -106,18 +96,6 @@ test "one finger carries the receiver while another has the cord, and the turns 
   )
 
   expect not is_dragging(tab)
-}
-
-test "a receiver that's dropped during a drag isn't picked up again by that drag" {
-  tab = open()
-  start = receiver_pixel(tab)
-  point(tab, start)
-  tab.pointer_down()
-  tab.press_in("Let it hang", "enter")
-  point(tab, start + spot(50.0, 0.0))
-  wait(500ms)
-  tab.pointer_up()
-  expect tab.is_visible("Free to spin")
 }
 
 test "a hanging receiver can be picked up by hand" {

@@ -12,6 +12,16 @@ fn turns_after(tab: BrowserTab, steps: [F64]) -> Text {
   total(tab)
 }
 
+test "a notch of the wheel is one twirl, and small steps add up to one" {
+  tab = open()
+  tab.scroll_by(canvas, 0.0, 120.0)
+  wait(1s)
+  expect total(tab) == "−5"
+  for _ in 0..5 { tab.scroll_by(canvas, 0.0, -20.0) }
+  wait(1s)
+  expect total(tab) == "−6"
+}
+
 test "part of a scroll one way doesn't swallow a notch the other way" {
   set_time_limit(90s)
   tab = open()
