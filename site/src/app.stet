@@ -4,18 +4,20 @@ import widgets/shortcuts
 import ./address
 import ./attempt { Attempt }
 import ./best_times
+import ./bubble { Bubble }
 import ./commands
 import ./controls { Controls, NewCordButton }
 import ./cord { Cord }
 import ./help { Help }
 import ./ledger { Ledger, Summary }
-import ./notepad { Advice, Bubble, Notepad, Timer }
+import ./notepad { Advice, Notepad }
 import ./paint/marks
 import ./path
 import ./play
 import ./puzzle { Puzzle }
 import ./puzzles { Brief, PuzzleList, Result }
 import ./stage { Stage }
+import ./timer { Timer }
 import ./winding
 
 // There are three ways to change the turns in a held cord, and no other handler or task may use

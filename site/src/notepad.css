@@ -38,62 +38,10 @@ li {
   text-align: center;
 }
 
-.timer, .column { position: absolute; pointer-events: none; user-select: none }
-
-.timer {
-  top: 0.6rem;
-  right: 0.6rem;
-  display: flex;
-  align-items: center;
-  gap: 0.4rem;
-  padding: 0.2rem 0.7rem;
-  border-radius: 1rem;
-  background: rgb(11 38 45 / 0.7);
-  font-variant-numeric: tabular-nums;
-}
-
-.timer.narrow {
-  top: 0.3rem;
-  right: 0.3rem;
-  justify-content: center;
-  width: 3.5rem;
-  padding: 0.15rem 0.2rem;
-  border-radius: 0.6rem;
-  font-size: 0.75rem;
-  line-height: 1.15;
-  text-align: center;
-}
-
-.timer.narrow :global(svg) { display: none }
-
-.column {
-  top: 0;
-  display: flex;
-  align-items: end;
-  width: max-content;
-  max-width: min(15rem, 39%);
-  padding-top: 0.5rem;
-}
-
-.column.under-timer { padding-top: 2.5rem }
-.column.leftward { translate: -100% 0 }
-
-.bubble {
-  padding: 0.3rem 0.8rem;
-  border-radius: 1rem 1rem 1rem 0.1rem;
-  background: var(--cream);
-  box-shadow: 0 3px 8px rgb(0 0 0 / 0.3);
-  color: #33211d;
-  font: italic 1.1rem/1.25 var(--font-heading);
-}
-
-.leftward .bubble { border-radius: 1rem 1rem 0.1rem 1rem }
-
 @media (height <= 46.25em) {
   li { padding: 0.12rem 0 }
 }
 
 @media (width <= 51.25em) {
   .advice { display: grid; place-items: center; min-height: 2.9rem; padding-top: 0.4rem; font-size: 0.92rem; line-height: 1.25 }
-  .bubble { font-size: 0.9rem }
 }

@@ -48,6 +48,9 @@ pub live heard = if @attempt is some(attempt) { attempt.heard() } else { @call.h
 pub live advice = @call.advice(@cord)
 pub live seconds_on_hold = @attempt?.seconds() else @call.seconds.floor().to_int_clamped()
 
+// A short stage has no room above the receiver.
+pub live is_stage_short = @camera.stage.y < 320.0
+
 // Where on the stage the call's words come from: above the earpiece, or beside it if it's hanging.
 pub live earpiece =
   @camera.to_stage(@cord.earpiece() + if @is_held { spot(0.0, -48.0) } else { spot(52.0, 0.0) })

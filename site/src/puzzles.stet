@@ -5,9 +5,9 @@ import widgets/floating
 import widgets/menus
 
 import ./best_times
-import ./notepad { as_time }
 import ./play
 import ./puzzle { Puzzle }
+import ./timer { as_time }
 
 pub view PuzzleList(on.close) {
   <dialog.Dialog class="puzzle-list" aria-label="Puzzles" on.close={on.close()}>
