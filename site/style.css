@@ -112,28 +112,63 @@ aside footer button { color: var(--dim) }
 .help b { color: var(--gold) }
 .help .shortcuts { display: block; columns: 14rem; column-gap: 2rem }
 
-/* Windows are measured in ems, here and in the other sheets, since larger text needs more room. */
-@media (width <= 71.875em) {
-  .controls button { flex-direction: column; gap: 0.1rem; min-height: 3.25rem; padding-inline: 0.2rem; font-size: 0.8rem }
-}
+/*
+The layouts
 
+The rules above, and the sheets in src/, are for a large window. Every change for a smaller one is
+here. Windows are measured in ems, so that larger text gets the layout of a smaller window.
+
+- Side by side: the ledger is beside the stage, and the page fills the window.
+- Stacked: the ledger is below the buttons, a summary repeats its figures, and the page scrolls.
+- Sideways: it's stacked, but on a phone that's on its side, with the buttons in one row.
+
+The sheets in src/ come after this one, so a rule that overrides theirs names an outer element too.
+*/
+
+/* A short window has less spacing, in any layout. */
 @media (height <= 46.25em) {
   .masthead { padding-block: 0.6rem }
   aside { gap: 0.6rem }
+  .notepad li { padding: 0.12rem 0 }
 }
 
-/* Where there's room, a puzzle goes by the ledger, as the notepad does. */
-@media (width > 51.25em) and (height >= 38.75em) {
-  main.puzzling {
-    grid-template:
-      "stage masthead" auto
-      "stage advice" auto
-      "stage side" minmax(0, 1fr)
-      "controls side" auto
-      / minmax(0, 1fr) 21rem;
+/* Side by side */
+@media (width > 51.25em) {
+  /* Seven buttons fit in a row here only with their icons above their labels. */
+  @media (width <= 71.875em) {
+    .controls button { flex-direction: column; gap: 0.1rem; min-height: 3.25rem; padding-inline: 0.2rem; font-size: 0.8rem }
+  }
+
+  /* Where there's room, a puzzle goes by the ledger, as the notepad does. */
+  @media (height >= 38.75em) {
+    main.puzzling {
+      grid-template:
+        "stage masthead" auto
+        "stage advice" auto
+        "stage side" minmax(0, 1fr)
+        "controls side" auto
+        / minmax(0, 1fr) 21rem;
+    }
+
+    main .brief {
+      gap: 0.7rem;
+      margin: 0 1.25rem 1rem;
+      padding: 0.7rem 0.9rem 0.9rem;
+      border-top: 0.6rem solid #a3261b;
+      box-shadow: 0 3px 0 #d9cbaa, 0 8px 16px rgb(0 0 0 / 0.35);
+    }
+
+    .brief .words { grid-template-columns: 1fr }
+    .brief .words > * { padding-block: 0.3rem; border-bottom: 1px solid #b9cfd6 }
+    .brief .words h2 { font-size: 1.2rem }
+    .brief .goal { order: 0; font: italic 1.05rem/1.25 var(--font-heading) }
+    .brief .twirls { font-size: 0.95rem }
+    .brief .actions { display: grid; grid-template-columns: 1fr 1fr; gap: 0.4rem }
+    .brief .actions > button { font-size: 0.9rem }
   }
 }
 
+/* Stacked */
 @media (width <= 51.25em) {
   main {
     /* The stage leaves room for everything down to the buttons. */
@@ -149,71 +184,86 @@ aside footer button { color: var(--dim) }
   }
 
   .masthead { padding: 0.6rem 0 0.6rem 0.75rem }
-  .to-puzzles { margin-block: 0 }
   .masthead h1 { font-size: 1.35rem }
   .masthead p { margin: 0; font-size: 0.85rem }
-
-  /* There are three buttons in the first row, and four in the second. */
-  .controls { display: flex; flex-wrap: wrap }
-  .controls button { flex: 1 1 30%; flex-direction: row; gap: 0.35rem; min-height: 2.75rem }
-  .controls button:nth-child(4) { flex-basis: 29% }
-  .controls button:nth-child(5) { flex-basis: 27% }
-  .controls button:nth-child(6) { flex-basis: 22.5% }
-  .controls button:nth-child(7) { flex-basis: 14.5% }
-
+  .to-puzzles { margin-block: 0 }
+  .stage .bubble { font-size: 0.9rem }
+  main .summary { display: grid }
+  main .advice { display: grid; place-items: center; min-height: 2.9rem; padding-top: 0.4rem; font-size: 0.92rem; line-height: 1.25 }
   aside { padding: 0 0.75rem; overflow: visible }
   aside footer { position: static }
-}
 
-/* A puzzle needs more room than the advice, and takes it from the subtitle and the stage. */
-@media (width <= 51.25em) {
+  /* The first three buttons share a row evenly. The other four share the next by the lengths of
+     their labels, and leave the rest of it for the gaps. */
+  .controls { display: flex; flex-wrap: wrap }
+  .controls button { flex: 1 1 var(--share, 30%); gap: 0.35rem; padding-inline: 0.2rem; font-size: 0.8rem }
+  .controls button:nth-child(4) { --share: 29% } /* Ends together */
+  .controls button:nth-child(5) { --share: 27% } /* Chase a kink */
+  .controls button:nth-child(6) { --share: 22.5% } /* Let it hang */
+  .controls button:nth-child(7) { --share: 14.5% } /* Undo */
+
+  /* A puzzle needs more room than the advice, and takes it from the subtitle and the stage. */
   main.puzzling { grid-template-rows: auto max(min(60svh, 100svh - 19.25rem), 10rem) }
   .puzzling .masthead p { display: none }
   .puzzling .controls { padding-top: 0.4rem }
-}
 
-/* A small phone on its side is short, so the buttons take one row and the summary goes by the title. */
-@media (width >= 30em) and (width <= 51.25em) and (height <= 35em) {
-  main {
-    grid-template:
-      "masthead summary summary"
-      "stage stage stage" max(100svh - 10.5rem, 8rem)
-      "advice advice puzzles"
-      "controls controls controls"
-      "side side side"
-      / auto minmax(0, 1fr) auto;
+  /* A phone, either way up, has no room for an icon beside its label. */
+  @media (width < 30em), (height <= 35em) {
+    .controls button { flex-direction: column; gap: 0.1rem }
   }
 
-  main.puzzling {
-    grid-template:
-      "masthead summary summary"
-      "stage stage advice" minmax(calc(100svh - 7.25rem), auto)
-      "controls controls controls"
-      "side side side"
-      / auto minmax(0, 1fr) 13.5rem;
+  /* Sideways. The summary goes by the title, and a puzzle goes beside the stage. */
+  @media (width >= 30em) and (height <= 35em) {
+    main {
+      grid-template:
+        "masthead summary summary"
+        "stage stage stage" max(100svh - 10.5rem, 8rem)
+        "advice advice puzzles"
+        "controls controls controls"
+        "side side side"
+        / auto minmax(0, 1fr) auto;
+    }
+
+    main.puzzling {
+      grid-template:
+        "masthead summary summary"
+        "stage stage advice" minmax(calc(100svh - 7.25rem), auto)
+        "controls controls controls"
+        "side side side"
+        / auto minmax(0, 1fr) 13.5rem;
+    }
+
+    .masthead { padding-right: 0.75rem }
+    .masthead p { display: none }
+    .to-puzzles { margin-top: 0.4rem }
+    .controls { display: grid; padding-block: 0.4rem }
+    main .brief { align-content: space-between; margin: 0 0.4rem }
+    .brief .words { grid-template-columns: 1fr; gap: 0.15rem }
+    .brief .goal { order: 0 }
+    .brief .actions { display: grid; grid-template-columns: auto auto }
   }
 
-  .to-puzzles { margin-top: 0.4rem }
-  .masthead { padding-right: 0.75rem }
-  .masthead p { display: none }
-  .controls { display: grid; padding-block: 0.4rem }
-  .controls button { flex-direction: column; gap: 0.1rem }
-}
+  /* A narrow phone has smaller margins and labels. */
+  @media (width <= 25em) {
+    .to-puzzles { margin-right: 0.5rem; padding-inline: 0.5rem; font-size: 0.8rem }
+    .to-puzzles svg { display: none }
+    .controls { gap: 0.35rem; padding-inline: 0.5rem }
+    .controls button { font-size: 0.75rem }
+    main .brief { margin-inline: 0.5rem; padding-inline: 0.35rem }
+    .brief .actions > button { padding-inline: 0.2rem; font-size: 0.75rem }
+  }
 
-@media (width <= 25em) {
-  .controls { gap: 0.35rem; padding-inline: 0.5rem }
-  .controls button { font-size: 0.75rem }
-  .to-puzzles { margin-right: 0.5rem; padding-inline: 0.5rem; font-size: 0.8rem }
-  .to-puzzles svg { display: none }
-}
-
-/* There's no room here for an icon beside its label. */
-@media (width < 30em) {
-  .controls button { flex-direction: column; gap: 0.1rem }
-}
-
-/* Large text leaves a phone with less room than the narrowest has otherwise, so rows wrap. */
-@media (320px <= width < 20em) {
-  .controls button:nth-child(n) { flex-basis: 30% }
-  aside footer { flex-wrap: wrap }
+  /* Large text leaves a phone with less room than the narrowest has otherwise, so rows wrap. */
+  @media (320px <= width < 20em) {
+    .controls button { flex-basis: 30% }
+    aside footer { flex-wrap: wrap }
+    main .ledger { padding-inline: 0.5rem }
+    .ledger h2, main .summary dt { white-space: normal }
+    main .summary { align-items: end }
+    .brief .words { grid-template-columns: 1fr }
+    .brief .actions { display: grid; grid-template-columns: auto auto }
+    .stage .result { flex-direction: column }
+    .stage .result p { padding-block: 0.25rem 0 }
+    .stage .result button { margin-left: 0.25rem }
+  }
 }

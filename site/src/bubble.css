@@ -23,7 +23,3 @@
 }
 
 .leftward .bubble { border-radius: 1rem 1rem 0.1rem 1rem }
-
-@media (width <= 51.25em) {
-  .bubble { font-size: 0.9rem }
-}

@@ -54,14 +54,3 @@ circle { fill: none; stroke: var(--cream); stroke-width: 6 }
 .summary dt { color: var(--dim); font-size: 0.75rem }
 .summary dd { font-size: 1.1rem; font-weight: 600 }
 .summary .turns { border-right: 1px solid #27535a }
-
-@media (width <= 51.25em) {
-  .summary { display: grid }
-}
-
-/* This is a phone with large text. */
-@media (320px <= width < 20em) {
-  .ledger { padding-inline: 0.5rem }
-  h2, .summary dt { white-space: normal }
-  .summary { align-items: end }
-}

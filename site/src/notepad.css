@@ -37,11 +37,3 @@ li {
   font-size: 1.05rem;
   text-align: center;
 }
-
-@media (height <= 46.25em) {
-  li { padding: 0.12rem 0 }
-}
-
-@media (width <= 51.25em) {
-  .advice { display: grid; place-items: center; min-height: 2.9rem; padding-top: 0.4rem; font-size: 0.92rem; line-height: 1.25 }
-}

@@ -75,43 +75,3 @@ small { grid-column: 1; color: var(--dim) }
 
 .result p { white-space: nowrap; padding: 0.55rem 0.75rem; font: italic 700 1.1rem/1.25 var(--font-heading) }
 .result :global(button) { margin: 0.25rem 0.25rem 0.25rem 0; border: 0; background: var(--night); color: var(--cream); pointer-events: auto }
-
-@media (width > 51.25em) and (height >= 38.75em) {
-  .brief {
-    gap: 0.7rem;
-    margin: 0 1.25rem 1rem;
-    padding: 0.7rem 0.9rem 0.9rem;
-    border-top: 0.6rem solid #a3261b;
-    box-shadow: 0 3px 0 #d9cbaa, 0 8px 16px rgb(0 0 0 / 0.35);
-  }
-
-  .words { grid-template-columns: 1fr }
-  .words > * { padding-block: 0.3rem; border-bottom: 1px solid #b9cfd6 }
-  .brief h2 { font-size: 1.2rem }
-  .goal { order: 0; font: italic 1.05rem/1.25 var(--font-heading) }
-  .twirls { font-size: 0.95rem }
-  .actions { display: grid; grid-template-columns: 1fr 1fr; gap: 0.4rem }
-  .actions > :global(button) { font-size: 0.9rem }
-}
-
-/* On a small phone on its side, it's beside the stage. */
-@media (width >= 30em) and (width <= 51.25em) and (height <= 35em) {
-  .brief { align-content: space-between; margin: 0 0.4rem }
-  .words { grid-template-columns: 1fr; gap: 0.15rem }
-  .goal { order: 0 }
-  .actions { display: grid; grid-template-columns: auto auto }
-}
-
-@media (width <= 25em) {
-  .brief { margin-inline: 0.5rem; padding-inline: 0.35rem }
-  .actions > :global(button) { padding-inline: 0.2rem; font-size: 0.75rem }
-}
-
-/* This is a phone with large text. */
-@media (320px <= width < 20em) {
-  .words { grid-template-columns: 1fr }
-  .actions { display: grid; grid-template-columns: auto auto }
-  .result { flex-direction: column }
-  .result p { padding-block: 0.25rem 0 }
-  .result :global(button) { margin-left: 0.25rem }
-}
