@@ -1,6 +1,6 @@
 import test_tabs { wait }
 
-import ./visit { open, shares, tenths, total }
+import ./visit { is_fixed_at, open, shares, strip, tenths, ticked, total }
 
 with test_tabs
 
@@ -10,6 +10,28 @@ test "the page opens on a braid of six turns to the left" {
   [twist, braids, reversed] = shares(tab).map(tenths) else panic("there are three figures")
   expect twist + braids == -60 and braids < -30 and reversed == 0
   expect tab.is_visible("No kinks") and tab.is_disabled("Chase a kink")
+}
+
+test "the first game in README.md comes out as shown, for a player who's prompt or one who isn't" {
+  set_time_limit(240s)
+  (tab, dawdle) = (open(), each(0s, 4s))
+  wait(10s + dawdle)
+  expect is_fixed_at(tab, "−6") and shares(tab) == ["−2.0", "−4.0", "0.0"]
+  steps: List<(Text, Duration, Text)> = [
+    ("Pull straight", 5s, "−6 0.0 0.0 −6.0 2 kinks 3 coils reversed"),
+    ("Chase a kink", 5s, "−6 −6.0 0.0 0.0 No kinks"),
+    ("Ends together", 10s, "−6 −2.0 −4.0 0.0 No kinks"),
+    ("Let it hang", 15s, "0.0 0.0 0.0 0.0 No kinks"),
+    ("Pick it up", 5s, "0 0.0 0.0 0.0 No kinks"),
+  ]
+
+  for (button, time, ledger) in steps {
+    tab.click(button)
+    wait(time + dawdle)
+    expect ([total(tab)] + shares(tab) + strip(tab)).join(" ") == ledger
+  }
+
+  expect ticked(tab).size == 3
 }
 
 test "pulling straight turns the braid into reversed coils, and the total never moves" {
